@@ -1,0 +1,109 @@
+// The club and everyone around it.
+import random { Rng }
+import ./names
+import ./page { Refusal, listed }
+import ./person { Age, Frame, Person, Standing, Temper }
+
+pub const town = "Vilamenuda"
+pub const last_year = 30
+
+pub type Id = index of Club.people
+
+pub data Club {
+  year: Int = 1,
+  people: List<Person> = [],  // Nobody is ever removed, so an Id is good for life.
+  crowd: Int = 75,            // the neighbours who press in around the base, as the pinya
+}
+
+// The founding members, apart from those with stories of their own.
+const founders: [Age] = [
+  6, 8, 9, 11, 12, 13, 15, 16, 17, 19, 21, 23, 25, 28, 30, 33, 36, 39, 42, 45, 48, 51,
+]
+
+// The child whose growing up the game follows.
+pub fn Club.star(self) -> Id { Id.at(@people, 0) }
+
+pub fn found(edit rng: Rng) -> Club {
+  var club = Club {}
+  club.people.push(Person {
+    name: "Laia",
+    family: "Roig",
+    trade: "blacksmith",
+    is_woman: true,
+    age: 7,
+    frame: 740,
+    sinew: 125,
+    balance: 70,
+    temper: :calm,
+  })
+
+  for age in founders {
+    id = club.add_stranger(edit rng, age, :member)
+    club.people[id].balance = rng.between(25, 45)
+  }
+
+  club
+}
+
+pub fn pick(edit rng: Rng, choices: [Text]) -> Text { choices[rng.below(choices.size)] }
+
+pub fn Club.add_stranger(edit self, edit rng: Rng, age: Age, standing: Standing) -> Id {
+  is_woman = rng.chance(0.5)
+  frame: Frame = if is_woman { rng.between(480, 720) } else { rng.between(600, 880) }
+  @people.push(Person {
+    name: @unused_name(edit rng, is_woman),
+    family: pick(edit rng, names.families),
+    trade: pick(edit rng, names.trades),
+    is_woman,
+    age,
+    frame,
+    sinew: rng.between(85, 115),
+    balance: rng.between(12, 32),
+    temper: Temper.all[rng.below(Temper.all.size)],
+    standing,
+  })
+
+  Id.at(@people, @people.size - 1)
+}
+
+// The player calls people by their first names, so no two who are about may share one.
+fn Club.unused_name(self, edit rng: Rng, is_woman: Bool) -> Text {
+  taken = Set.of(@people.filter(each => each.standing != :gone).map(each => each.name))
+  choices = if is_woman { names.women } else { names.men }
+  free = choices.filter(name => not taken.has(name))
+  if free.is_empty() {
+    "{pick(edit rng, choices).first_bytes(5)}{@people.size}"
+  } else {
+    pick(edit rng, free)
+  }
+}
+
+pub fn Club.ids(self) -> List<Id> { List.filled_by(@people.size, at => Id.at(@people, at)) }
+
+pub fn Club.with_standing(self, standing: Standing) -> List<Id> {
+  @ids().filter(id => @people[id].standing == standing)
+}
+
+pub fn Club.members(self) -> List<Id> { @with_standing(:member) }
+
+pub fn Club.name(self, id: Id) -> Text { @people[id].name }
+
+pub fn Club.names(self, ids: [Id]) -> Text { listed(ids.map(id => @name(id))) }
+
+// Finds someone by their first name, or by enough of its start.
+pub fn Club.find(self, typed: Str) -> Id {
+  wanted = names.key(typed)
+  matches = @ids().filter(id => {
+    @people[id].standing != :gone and names.key(@people[id].name).starts_with(wanted)
+  })
+
+  if matches.first_where(id => names.key(@people[id].name) == wanted) is some(exact) {
+    return exact
+  }
+
+  match matches {
+    [] => fail Refusal { why: "Nobody here goes by that name. `club` lists everyone." }
+    [only] => only
+    else => fail Refusal { why: "That could be {@names(matches)}. Type a little more." }
+  }
+}

@@ -1,0 +1,22 @@
+test "names are found without accents or capitals, and by their start" {
+  var rng = random.new(1)
+  var club = found(edit rng)
+  club.people.truncate(3)
+  club.people[1].name = "Martí"
+  club.people[2].name = "Martina"
+  expect Int(club.find("LA")) == 0
+    and Int(club.find("marti")) == 1
+    and Int(club.find("martin")) == 2
+  expect club.find("mar") fails Refusal {
+    why: "That could be Martí and Martina. Type a little more.",
+  }
+
+  expect club.find("zz") fails Refusal { .. }
+}
+
+test "no two people share a name, even when the names run out" {
+  var rng = random.new(2)
+  var club = found(edit rng)
+  for _ in 0..250 { _ = club.add_stranger(edit rng, 20, :member) }
+  expect Set.of(club.people.map(each => names.key(each.name))).size == club.people.size
+}

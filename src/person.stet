@@ -1,0 +1,110 @@
+// One person, and how a body changes with the years.
+
+// Weights are in tenths of a kilo, so that they add up exactly.
+pub type Weight = Int where 0 <= it <= 2000
+pub type Frame = Int where 450 <= it <= 1100
+pub type Age = Int where it >= 0
+pub type Percent = Int where 0 <= it <= 100
+
+pub table Temper | word: Str | jitters: Int {
+  calm           | "calm"    | 1
+  lively         | "lively"  | 2
+  jumpy          | "jumpy"   | 3
+}
+
+pub type Standing =
+  | member
+  | neighbour  // lives in town, and might be invited
+  | rival      // climbs for the other club
+  | baby       // joins when old enough
+  | student    // is away, and will be back
+  | gone       // has retired to the pinya, or moved on
+
+pub data Person {
+  name: Text,
+  family: Text,
+  trade: Text,
+  is_woman: Bool,
+  age: Age,
+  frame: Frame,  // the weight that they'll have at 22
+  sinew: Int,    // natural strength for their weight, where 100 is ordinary
+  balance: Percent,
+  temper: Temper,
+  standing: Standing = :member,
+  spurts: Age = 0,  // how many years their body is ahead of their age
+  fitness: Percent = 0,
+}
+
+pub const joining_age = 6
+pub const adult_age = 18
+const full_grown_age = 22
+
+// Thousandths of the full-grown weight, at each age until then.
+const growth: [Int; 22] = [
+  50, 140, 180, 210, 240, 270, 300, 335, 375, 420, 470,
+  530, 600, 680, 755, 820, 870, 910, 940, 960, 975, 990,
+]
+
+// Grown-ups go on filling out until they're sixty.
+pub fn weight_at(frame: Frame, age: Age) -> Weight {
+  share = if age < full_grown_age {
+    growth[age]
+  } else {
+    1000 + 6 * (min(age, 60) - full_grown_age)
+  }
+
+  frame * share / 1000
+}
+
+pub proof fn everyone_gets_heavier(frame: Frame, age: Age) {
+  require age < 60
+
+  claim weight_at(frame, age + 1) > weight_at(frame, age) by { cases age }
+}
+
+// Strength for one's weight, as a percentage of what it is in the prime of life.
+pub fn vigour_at(age: Age) -> Int {
+  if age < 24 {
+    45 + age * 55 / 24
+  } else if age <= 38 {
+    100
+  } else {
+    max(100 - 2 * (age - 38), 30)
+  }
+}
+
+pub fn Person.weight(self) -> Weight { @weight_in(0) }
+
+pub fn Person.weight_in(self, years: Age) -> Weight { weight_at(@frame, @age + @spurts + years) }
+
+// What they can carry without help, in tenths of a kilo.
+pub fn Person.strength(self) -> Int { @strength_in(0) }
+
+pub fn Person.strength_in(self, years: Age) -> Int {
+  @weight_in(years) * 2 * vigour_at(@age + years) * (@sinew + @fitness) / 10_000
+}
+
+// Children learn twice as fast, and everyone learns less as they near perfection.
+pub fn Person.practise(edit self, lessons: Int) {
+  require 0 <= lessons <= 25
+
+  pace = if @age < 15 { 4 } else { 2 }
+  @balance += ((100 - @balance) * lessons * pace + 50) / 100
+}
+
+pub fn Person.full_name(self) -> Text { "{@name} {@family}" }
+
+pub fn Person.occupation(self) -> Text {
+  if @age >= adult_age { @trade } else if @is_woman { "schoolgirl" } else { "schoolboy" }
+}
+
+pub fn Person.she(self) -> Str {
+  if @is_woman { "she" } else { "he" }
+}
+
+pub fn Person.her(self) -> Str {
+  if @is_woman { "her" } else { "his" }
+}
+
+pub fn kilos(tenths: Int) -> Int { (tenths + 5) / 10 }
+pub fn exact_kilos(tenths: Int) -> Text { "{tenths / 10}.{tenths % 10}" }
