@@ -3,6 +3,7 @@ import random { Rng }
 import ./names
 import ./page { Refusal, listed }
 import ./person { Age, Frame, Person, Standing, Temper }
+import ./trust { Trust }
 
 pub const town = "Vilamenuda"
 pub const last_year = 30
@@ -13,6 +14,7 @@ pub data Club {
   year: Int = 1,
   people: List<Person> = [],  // Nobody is ever removed, so an Id is good for life.
   crowd: Int = 75,            // the neighbours who press in around the base, as the pinya
+  trust: Trust = Trust.new(),
 }
 
 // The founding members, apart from those with stories of their own.

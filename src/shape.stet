@@ -12,7 +12,7 @@ pub data Place { storey: Int, column: Int }
 
 pub table Role | label: Str  | one: Str    | youngest: Int | oldest: Int {
   baix         | "baixos"    | "a baix"    | 18            | 99
-  sego         | "segons"    | "a segon"   | 16            | 99
+  segon        | "segons"    | "a segon"   | 16            | 99
   terc         | "terços"    | "a terç"    | 13            | 99
   quart        | "quarts"    | "a quart"   | 11            | 99
   quint        | "quints"    | "a quint"   | 11            | 99

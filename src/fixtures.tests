@@ -1,0 +1,44 @@
+// A club and a tower that are the same every time, for other tests to start from.
+import ./club { Club, Id }
+import ./lineup { Lineup }
+import ./person { Person }
+import ./shape { Shape }
+
+// Three each of 80, 70 and 52 kilos, then four children, and a spare grown-up and child.
+pub fn small_club() -> Club {
+  bodies = [
+    ("Pau", 22, 800),
+    ("Quim", 22, 800),
+    ("Roc", 22, 800),
+    ("Biel", 22, 700),
+    ("Pol", 22, 700),
+    ("Nil", 22, 700),
+    ("Ona", 22, 520),
+    ("Aina", 22, 520),
+    ("Neus", 22, 520),
+    ("Berta", 10, 600),
+    ("Clara", 10, 600),
+    ("Eva", 8, 600),
+    ("Lia", 6, 600),
+    ("Jordi", 22, 750),
+    ("Mar", 7, 600),
+  ]
+
+  Club {
+    people: bodies.map(((name, age, frame)) => Person {
+      name,
+      family: "Puig",
+      trade: "baker",
+      is_woman: frame <= 600,
+      age,
+      frame,
+      sinew: 120,
+      balance: 60,
+      temper: :lively,
+    }),
+  }
+}
+
+pub fn three_of_six(club: Club) -> Lineup {
+  Lineup.of(Shape { width: 3, height: 6 }, club.ids().first_items(13)) else panic("13 are enough")
+}

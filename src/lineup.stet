@@ -1,0 +1,75 @@
+// Who stands where in a tower.
+import ./club { Club, Id }
+import ./loads { Row }
+import ./person { Percent }
+import ./shape { Place, Role, Shape }
+
+// `people` is in the order of `shape.places()`.
+pub type Lineup { pub readonly shape: Shape, pub readonly people: List<Id> }
+  // Every place is filled, and nobody is in two.
+  claim @people.size == @shape.headcount()
+  claim every i in 0..@people.size {
+    every j in 0..i { @people[i] != @people[j] }
+  }
+
+pub fn Lineup.of(shape: Shape, take people: List<Id>) -> Lineup? {
+  if people.size != shape.headcount() { return none }
+  is_distinct = every i in 0..people.size {
+    every j in 0..i { people[i] != people[j] }
+  }
+
+  if is_distinct { Lineup { shape, people } } else { none }
+}
+
+pub fn Lineup.at(self, place: Place) -> Id { @people[@shape.index(place)] }
+
+pub fn Lineup.place_of(self, id: Id) -> Place? { @shape.places()[try @people.find(id)] }
+
+pub fn Lineup.role_of(self, id: Id) -> Role? { @shape.role((try @place_of(id)).storey) }
+
+pub fn Lineup.storey(self, storey: Int) -> [Id] {
+  first = @shape.index(Place { storey, column: 0 })
+  @people[first..first + @shape.people_on(storey)]
+}
+
+// The one or two people whom someone stands on, or nobody for those on the ground.
+pub fn Lineup.beneath(self, place: Place) -> [Id] {
+  if place.storey == 0 { return @people[..0] }
+  (left, right) = @shape.footing(place)
+  @storey(place.storey - 1)[left..right + 1]
+}
+
+// Puts someone in a place. If they were in the tower already, the two change places.
+pub fn Lineup.put(edit self, index: Int, id: Id) {
+  require 0 <= index < @people.size
+
+  claim @people[index] == id
+
+  if @people.find(id) is some(from) { @people.swap(index, from) } else { @people[index] = id }
+}
+
+// The same tower with only the lowest storeys of its trunk, and the same children on top.
+pub fn Lineup.shortened(self, trunk: Int) -> Lineup {
+  require 2 <= trunk <= @shape.trunk()
+
+  people = @people[..trunk * @shape.width] + @people[@people.size - 4..]
+  Lineup.of(Shape { ..@shape, height: trunk + 3 }, people)
+    else panic("a part of a lineup is one too")
+}
+
+// What everyone carries while only the lowest storeys are up.
+pub fn Lineup.loads(self, club: Club, standing: Int) -> List<Row> {
+  var weights = List.filled(standing, [0; 4])
+  for storey in 0..standing {
+    for column, id in @storey(storey) { weights[storey][column] = club.people[id].weight() }
+  }
+
+  loads.carried(@shape, weights)
+}
+
+// Adds to the trust of every joint in the lowest storeys.
+pub fn Lineup.build_trust(self, edit club: Club, standing: Int, amount: Percent) {
+  for place in @shape.places().filter(each => each.storey < standing) {
+    for below in @beneath(place) { club.trust.build(@at(place), below, amount) }
+  }
+}
