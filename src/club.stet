@@ -10,11 +10,18 @@ pub const last_year = 30
 
 pub type Id = index of Club.people
 
+pub data Feud { one: Id, other: Id, over: Text }
+
+pub fn Feud.enemy_of(self, id: Id) -> Id? {
+  if id == @one { @other } else if id == @other { @one } else { none }
+}
+
 pub data Club {
   year: Int = 1,
   people: List<Person> = [],  // Nobody is ever removed, so an Id is good for life.
   crowd: Int = 75,            // the neighbours who press in around the base, as the pinya
   trust: Trust = Trust.new(),
+  feuds: List<Feud> = [],
 }
 
 // The founding members, apart from those with stories of their own.

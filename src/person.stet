@@ -7,9 +7,9 @@ pub type Age = Int where it >= 0
 pub type Percent = Int where 0 <= it <= 100
 
 pub table Temper | word: Str | jitters: Int {
-  calm           | "calm"    | 1
-  lively         | "lively"  | 2
-  jumpy          | "jumpy"   | 3
+  calm           | "calm"    | 2
+  lively         | "lively"  | 3
+  jumpy          | "jumpy"   | 4
 }
 
 pub type Standing =
@@ -33,6 +33,7 @@ pub data Person {
   standing: Standing = :member,
   spurts: Age = 0,  // how many years their body is ahead of their age
   fitness: Percent = 0,
+  is_shaken: Bool = false,  // by a fall, until the day is over
 }
 
 pub const joining_age = 6

@@ -1,0 +1,185 @@
+// How much each person in a tower wobbles, and why. A tower has no wobble but its people's.
+import ./club { Club, Id }
+import ./lineup { Lineup }
+import ./person { Percent, Person }
+import ./shape { Place }
+
+pub type Cause = strain | sway | strangers | top_heavy | feud | nerves | rain | tiredness
+
+pub data Wobble {
+  load: Int,      // what they carry
+  capacity: Int,  // what they could carry there, with the pinya's help
+  strain: Int,
+  sway: Int,
+  strangers: Int,
+  top_heavy: Int,
+  feud: Int,
+  nerves: Int,
+  rain: Int,
+  tiredness: Int,
+}
+
+// A moment in a tower's life: how many storeys are up, and whether it's on its way down.
+pub data Stage { standing: Int, is_descending: Bool = false }
+
+// Up to this much wobble, a person is solid and can't slip.
+pub const solid = 20
+
+pub fn Wobble.total(self) -> Int {
+  @strain + @sway + @strangers + @top_heavy + @feud + @nerves + @rain + @tiredness
+}
+
+// The reasons that the player is given, the largest first.
+pub fn Wobble.causes(self) -> List<(Cause, Int)> {
+  // They account for all of the wobble.
+  claim result.sum(part => part.1) == @total()
+
+  var parts: List<(Cause, Int)> = [
+    (:strain, @strain),
+    (:sway, @sway),
+    (:strangers, @strangers),
+    (:top_heavy, @top_heavy),
+    (:feud, @feud),
+    (:nerves, @nerves),
+    (:rain, @rain),
+    (:tiredness, @tiredness),
+  ]
+
+  prove parts.sum(part => part.1) == @total()
+  parts.retain(part => part.1 != 0)
+  prove parts.sum(part => part.1) == @total()
+  parts.sort_by(part => -part.1)
+  parts
+}
+
+pub fn Wobble.with_nerves(self, nerves: Int) -> Wobble {
+  Wobble { ..self, nerves: @nerves + nerves }
+}
+
+// The chance, in a million, that someone slips during one stage.
+pub fn slip_chance(wobble: Int) -> Int {
+  claim 0 <= result < 1_000_000
+  claim (result == 0) == (wobble <= solid)
+
+  if wobble <= solid { return 0 }
+  excess = min(wobble - solid, 80)
+  excess * excess * excess
+}
+
+// Everyone throws this die as they take their place. Temper multiplies it.
+pub const nerve_die = [0, 0, 0, 1, 1, 2, 2, 3, 4, 8]
+
+pub fn usual_nerves(one: Person) -> Int { 2 * one.temper.jitters }
+
+// The pinya props up the lowest storeys. A big one puts a second ring, the folre, on its shoulders.
+fn capacity(one: Person, storey: Int, crowd: Int) -> Int {
+  hands = min(crowd, 260)
+  help = match storey {
+    0 => 40 + hands / 6
+    1 => 10 + hands / 7
+    2 => max(hands - 120, 0) / 6
+    else => 0
+  }
+
+  one.strength() * (100 + help) / 100
+}
+
+// The higher the tower and the place, the more balance it takes.
+pub fn balance_needed(width: Int, standing: Int, storey: Int) -> Int {
+  max(10 * (standing - 4) + 3 * storey + (if width == 2 { 20 } else { 0 }), 0)
+}
+
+// The wobble at a joint between two people with so much trust.
+pub fn joint(standing: Int, trust: Percent) -> Int {
+  max(7 * (standing - 4), 0) * (100 - trust) / 100
+}
+
+pub proof fn trust_only_steadies(standing: Int, less: Percent, more: Percent) {
+  require 1 <= standing <= 9, less <= more
+
+  claim joint(standing, more) <= joint(standing, less) by { cases standing }
+  claim joint(standing, 100) == 0
+}
+
+// Those whom someone is feuding with, among the people who are up.
+pub fn enemies(club: Club, tower: Lineup, id: Id, standing: Int) -> List<Id> {
+  club.feuds.filter_map(feud => feud.enemy_of(id)).filter(enemy => {
+    tower.place_of(enemy) is some(place) and place.storey < standing
+  })
+}
+
+fn bad_blood(club: Club, tower: Lineup, place: Place, standing: Int) -> Int {
+  enemies(club, tower, tower.at(place), standing).sum(enemy => {
+    is_in_earshot =
+      tower.place_of(enemy) is some(theirs) and (theirs.storey - place.storey).abs() <= 1
+    if is_in_earshot { 18 } else { 8 }
+  })
+}
+
+// The wobble of everyone who's up, in the lineup's order, before the nerve die is thrown.
+pub fn wobbles(club: Club, tower: Lineup, stage: Stage, is_raining: Bool) -> List<Wobble> {
+  loads = tower.loads(club, stage.standing)
+  tower.shape.places().filter(place => place.storey < stage.standing).map(place => {
+    id = tower.at(place)
+    one = club.people[id]
+    load = loads[place.storey][place.column]
+    can_carry = capacity(one, place.storey, club.crowd)
+    below = tower.beneath(place)
+    feet = max(below.size, 1)
+    Wobble {
+      load,
+      capacity: can_carry,
+      strain: max(load * 100 / can_carry - 70, 0) * 3 / 5,
+      sway: max(balance_needed(tower.shape.width, stage.standing, place.storey) - one.balance, 0)
+        * 3 / 5,
+      strangers: below.sum(other => joint(stage.standing, club.trust.between(id, other))) / feet,
+      top_heavy: below.sum(other => max(one.weight() - club.people[other].weight(), 0)) / feet / 8,
+      feud: bad_blood(club, tower, place, stage.standing),
+      nerves: if one.is_shaken { 6 } else { 0 },
+      rain: if is_raining { 3 + place.storey } else { 0 },
+      tiredness: if stage.is_descending { 4 } else { 0 },
+    }
+  })
+}
+
+// The stages that are left once `standing` storeys are up: to the top, and all the way down.
+pub fn stages_after(standing: Int, height: Int) -> List<Stage> {
+  var stages = List<Stage>()
+  for up in standing + 1..=height { stages.push(Stage { standing: up }) }
+  for down in reverse 2..height + 1 { stages.push(Stage { standing: down, is_descending: true }) }
+  stages
+}
+
+// The chance of crowning the tower and getting it down. `nerves` are those of the people who are
+// up already. Each person slips independently, so the chance is a product over people.
+pub fn odds(
+  club: Club,
+  tower: Lineup,
+  is_raining: Bool,
+  standing: Int = 0,
+  nerves: [Int] = [],
+) -> F64 {
+  ahead =
+    stages_after(standing, tower.shape.height).map(stage => wobbles(club, tower, stage, is_raining))
+  var chance = 1.0
+  for at, id in tower.people {
+    totals = ahead.filter_map(stage => stage.get(at)?.total())
+    chance *= if at < nerves.size {
+      chance_to_hold(totals, nerves[at])
+    } else {
+      jitters = club.people[id].temper.jitters
+      nerve_die.sum(face => chance_to_hold(totals, face * jitters)) / F64(nerve_die.size)
+    }
+  }
+
+  chance
+}
+
+fn chance_to_hold(totals: [Int], nerves: Int) -> F64 {
+  var chance = 1.0
+  for total in totals {
+    chance *= 1.0 - F64(slip_chance(total + nerves)) / 1_000_000.0
+  }
+
+  chance
+}
