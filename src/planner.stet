@@ -1,0 +1,84 @@
+// Proposes a lineup. It thinks only of today, and leaves the years ahead to the player.
+import ./club { Club, Id }
+import ./lineup { Lineup }
+import ./page { Refusal }
+import ./safety
+import ./shape { Place, Shape }
+import ./wobble { Stage }
+
+pub fn propose(club: Club, wanted: Shape) -> Lineup {
+  var best = first_draft(club, wanted)
+  var best_cost = cost(club, best)
+  members = club.members()
+  loop {
+    cost_before = best_cost
+    for at, place in wanted.places() {
+      for id in members {
+        if not can_move(club, best, id, place) { continue }
+        var trial = copy best
+        trial.put(at, id)
+        trial_cost = cost(club, trial)
+        if trial_cost < best_cost {
+          best = trial
+          best_cost = trial_cost
+        }
+      }
+    }
+
+    if best_cost == cost_before { return best }
+  }
+}
+
+// The lightest go on top, and the strongest at the bottom.
+fn first_draft(club: Club, wanted: Shape) -> Lineup {
+  var free = club.members(), chosen = List<Id?>.filled(wanted.headcount(), none)
+  base = min(wanted.trunk(), 3)
+
+  // The places with the strictest ages are filled first: the children's, and then the base.
+  in_order = wanted.places().sorted_by(place => {
+    if place.storey >= wanted.trunk() {
+      -place.storey
+    } else if place.storey < base {
+      place.storey
+    } else {
+      20 - place.storey
+    }
+  })
+
+  for place in in_order {
+    role = wanted.role(place.storey)
+    id = free.filter(each => role.suits(club.people[each].age)).min_by(each => {
+      if place.storey < base { -club.people[each].strength() } else { club.people[each].weight() }
+    })
+      else fail Refusal {
+        why: "There aren't enough people for a {wanted.name()}: nobody is left to be {role.one}.",
+      }
+
+    free.retain(each => each != id)
+    chosen[wanted.index(place)] = id
+  }
+
+  Lineup.of(wanted, chosen.filter_map(id => id)) else panic("each place got someone who was free")
+}
+
+// Whether it's worth trying someone in a place, given that its holder would take theirs.
+fn can_move(club: Club, tower: Lineup, id: Id, place: Place) -> Bool {
+  mover = club.people[id]
+  holder = club.people[tower.at(place)]
+  id != tower.at(place)
+    and (mover.weight() - holder.weight()).abs() <= 250
+    and tower.shape.role(place.storey).suits(mover.age)
+    and (tower.role_of(id)?.suits(holder.age) else true)
+}
+
+// One bad wobble is worse than several small ones, and an overload is worst of all.
+fn cost(club: Club, tower: Lineup) -> Int {
+  var sum = 0
+  for at, state in wobble.wobbles(club, tower, Stage { standing: tower.shape.height }, false) {
+    worry = max(state.total() + wobble.usual_nerves(club.people[tower.people[at]]) - 10, 0)
+    sum += worry * worry * worry
+    if safety.is_overloaded(state) { sum += 1_000_000 }
+  }
+
+  sum
+}
