@@ -95,6 +95,12 @@ pub fn Club.with_standing(self, standing: Standing) -> List<Id> {
 
 pub fn Club.members(self) -> List<Id> { @with_standing(:member) }
 
+pub fn Club.check_member(self, id: Id) {
+  if @people[id].standing != :member {
+    fail Refusal { why: "{@name(id)} isn't climbing with you just now." }
+  }
+}
+
 pub fn Club.name(self, id: Id) -> Text { @people[id].name }
 
 pub fn Club.names(self, ids: [Id]) -> Text { listed(ids.map(id => @name(id))) }

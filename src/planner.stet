@@ -29,6 +29,14 @@ pub fn propose(club: Club, wanted: Shape) -> Lineup {
   }
 }
 
+// A proposal that the club would agree to build, if there is one.
+pub fn safe_proposal(club: Club, wanted: Shape) -> Lineup? {
+  safety.check_crowd(club, wanted) catch Refusal(_) { return none }
+  tower = propose(club, wanted) catch Refusal(_) { return none }
+  safety.check(club, tower) catch Refusal(_) { return none }
+  tower
+}
+
 // The lightest go on top, and the strongest at the bottom.
 fn first_draft(club: Club, wanted: Shape) -> Lineup {
   var free = club.members(), chosen = List<Id?>.filled(wanted.headcount(), none)

@@ -7,6 +7,7 @@ import ./shape { Place }
 pub type Cause = strain | sway | strangers | top_heavy | feud | nerves | rain | tiredness
 
 pub data Wobble {
+  standing: Int,  // how many storeys are up
   load: Int,      // what they carry
   capacity: Int,  // what they could carry there, with the pinya's help
   strain: Int,
@@ -127,6 +128,7 @@ pub fn wobbles(club: Club, tower: Lineup, stage: Stage, is_raining: Bool) -> Lis
     below = tower.beneath(place)
     feet = max(below.size, 1)
     Wobble {
+      standing: stage.standing,
       load,
       capacity: can_carry,
       strain: max(load * 100 / can_carry - 70, 0) * 3 / 5,
