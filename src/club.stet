@@ -87,6 +87,11 @@ fn Club.unused_name(self, edit rng: Rng, is_woman: Bool) -> Text {
   }
 }
 
+// These are the families who come whatever happens.
+const faithful = 45
+
+pub fn Club.lose_crowd(edit self, count: Int) { @crowd = max(@crowd - count, faithful) }
+
 pub fn Club.ids(self) -> List<Id> { List.filled_by(@people.size, at => Id.at(@people, at)) }
 
 pub fn Club.with_standing(self, standing: Standing) -> List<Id> {

@@ -4,7 +4,27 @@ import ./club { Club, Id }
 import ./page { Page, Refusal }
 import ./shape { Height, Shape, Width }
 
-pub type Command = help | club | towers | plan(Shape?) | replan | swap(Id, Id) | why(Id) | loads
+pub type Command =
+  | help
+  | club
+  | towers
+  | plan(Shape?)
+  | replan
+  | swap(Id, Id)
+  | why(Id)
+  | loads
+  | festival
+  | build(Shape?)
+  | wait
+  | home
+  | call(Call)
+
+// What the player can call out while a tower is standing. An empty line carries on.
+pub type Call = carry_on | up | go | top | down | steady(Id)
+
+pub fn Command.is_allowed_in_climb(self) -> Bool {
+  self is :help | :club | :why(_) | :loads | :call(_)
+}
 
 pub fn is_quit(line: Str) -> Bool { unicode.lower(line.trim()) is "quit" | "exit" }
 
@@ -24,6 +44,17 @@ pub fn parse(line: Str, club: Club) -> Command {
     ["swap", one, other] => :swap(club.find(one), club.find(other))
     ["why", name] => :why(club.find(name))
     ["loads"] => :loads
+    ["festival"] => :festival
+    ["build"] => :build(none)
+    ["build", width, height] => :build(parse_shape(width, height))
+    ["wait"] => :wait
+    ["home"] => :home
+    [] => :call(:carry_on)
+    ["up"] | ["higher"] => :call(:up)
+    ["go"] => :call(:go)
+    ["top"] => :call(:top)
+    ["down"] => :call(:down)
+    ["steady", name] => :call(:steady(club.find(name)))
     else => fail Refusal { why: hint(words.first()) }
   }
 }
@@ -42,6 +73,8 @@ fn parse_shape(width: Str, height: Str) -> Shape {
 table Section | title: Str {
   looking     | "Looking around"
   planning    | "Planning a tower"
+  square      | "Festival day"
+  climbing    | "While a tower stands"
 }
 
 data Usage { section: Section, form: Text, meaning: Text }
@@ -56,6 +89,15 @@ const usages: List<Usage> = [
   usage(:planning, "replan", "rub out your swaps, and take the best lineup for today"),
   usage(:planning, "why NAME", "all that makes someone wobble"),
   usage(:planning, "loads", "what everyone weighs and carries"),
+  usage(:square, "festival", "go to the square, for three rounds"),
+  usage(:square, "build 3 7", "start a tower (`build` starts the one on the blackboard)"),
+  usage(:square, "wait", "give up a round, to let the rain pass"),
+  usage(:square, "home", "end the day early"),
+  usage(:climbing, "up", "send up the next storey (so does an empty line)"),
+  usage(:climbing, "go", "keep going up until it's crowned, or the odds drop"),
+  usage(:climbing, "top", "send the children up now, for a lower tower"),
+  usage(:climbing, "steady NAME", "talk one person out of their nerves, once a tower"),
+  usage(:climbing, "down", "come down. Before the top, it's safe and earns a second try"),
 ]
 
 fn hint(verb: Str?) -> Text {

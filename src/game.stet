@@ -1,14 +1,27 @@
 // The whole state of a game, and what each command does to it. Nothing here uses a port.
+part square
+
 import random { Rng }
 import ./blackboard
+import ./climb { Climb, Outcome }
 import ./club { Club, Id }
-import ./command { Command }
+import ./command { Call, Command }
+import ./commentary
+import ./festival { Attempt, Day }
+import ./lineup { Lineup }
 import ./page { Page, Refusal }
 import ./plans { Plans }
 import ./roster
 import ./shape { Shape }
+import ./wobble { Wobble }
 
-pub data Game { rng: Rng, club: Club, plans: Plans }
+pub data Game {
+  rng: Rng,
+  club: Club,
+  plans: Plans,
+  day: Day? = none,      // none between festivals
+  climb: Climb? = none,  // the tower that's standing
+}
 
 pub fn Game.new(seed: Int) -> Game {
   var rng = random.new(seed)
@@ -27,10 +40,14 @@ pub fn Game.respond(edit self, line: Str) -> Page {
 }
 
 fn Game.obey(edit self, order: Command, edit out: Page) {
+  if @climb is not none and not order.is_allowed_in_climb() {
+    fail Refusal { why: "Not with people in the air! Go `up`, or come `down`." }
+  }
+
   match order {
     :help => command.show_help(edit out)
     :club => roster.show_members(@club, edit out)
-    :towers => blackboard.show_towers(@club, false, edit out)
+    :towers => blackboard.show_towers(@club, @is_raining(), edit out)
     :plan(wanted) => {
       if wanted is some(chosen) { @plans.choose(@club, chosen) }
       @show_plan(edit out)
@@ -44,24 +61,54 @@ fn Game.obey(edit self, order: Command, edit out: Page) {
       @show_plan(edit out)
     }
     :why(id) => @show_why(id, edit out)
-    :loads => blackboard.show_loads(
-      @club,
-      @plans.current,
-      blackboard.expected(@club, @plans.current, false),
-      edit out,
-    )
+    :loads => {
+      (tower, states) = @tower_in_view()
+      blackboard.show_loads(@club, tower, states, edit out)
+    }
+    :festival => @start_festival(edit out)
+    :build(wanted) => @build(wanted, edit out)
+    :wait => @shelter(edit out)
+    :home => @go_home(edit out)
+    :call(:carry_on) if @climb is none => {}
+    :call(call) => @direct(call, edit out)
   }
 }
 
 fn Game.show_plan(self, edit out: Page) {
-  blackboard.show_plan(@club, @plans.current, false, edit out)
+  blackboard.show_plan(@club, @plans.current, @is_raining(), edit out)
+}
+
+// The tower that's standing, or else the one on the blackboard.
+fn Game.tower_in_view(self) -> (Lineup, List<Wobble>) {
+  if @climb is some(attempt) { return (attempt.tower, attempt.states(@club)) }
+  (@plans.current, blackboard.expected(@club, @plans.current, @is_raining()))
 }
 
 fn Game.show_why(self, id: Id, edit out: Page) {
-  tower = @plans.current
-  at = tower.people.find(id) else fail Refusal { why: "{@club.name(id)} isn't in this tower." }
-  blackboard.show_why(@club, tower, at, blackboard.expected(@club, tower, false)[at], edit out)
+  (tower, states) = @tower_in_view()
+  at = tower.people[..states.size].find(id)
+    else fail Refusal { why: "{@club.name(id)} isn't in the tower." }
+  blackboard.show_why(@club, tower, at, states[at], edit out)
 }
 
 // The line that says where things stand, and asks for the next command.
-pub fn Game.prompt(self) -> Text { "[Year {@club.year}] plan, help or quit?" }
+pub fn Game.prompt(self) -> Text {
+  if @climb is some(attempt) {
+    top = if attempt.lower_tower() is none { "" } else { "top, " }
+    steady = if attempt.has_steadied { "" } else { "steady NAME, " }
+    choices = if attempt.is_crowned {
+      "{steady}why NAME or down"
+    } else {
+      "up, go, {top}{steady}why NAME or down"
+    }
+
+    return "[{attempt.standing} of {attempt.tower.shape.height} storeys] {choices}?"
+  }
+
+  if @day is some(day) {
+    wait = if day.is_raining { "wait, " } else { "" }
+    return "[Round {day.round}, {festival.score(day.attempts)} points] build WIDTH HEIGHT, plan, {wait}home or help?"
+  }
+
+  "[Year {@club.year}] plan, festival or help?"
+}

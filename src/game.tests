@@ -17,3 +17,29 @@ test "a command with the wrong words gets a hint" {
   expect game.hear("swap").starts_with("Try `swap NAME NAME`")
   expect game.hear("plan 3 99999999999999999999").starts_with("A tower is 2, 3 or 4 wide")
 }
+
+fn Game.hear_all(edit self, lines: Str) -> Text {
+  lines.split(';').map(line => @hear(line)).join("")
+}
+
+test "a tower goes up a storey at a time, and scores only when it's down" {
+  var game = Game(1)
+  expect game.hear("build").starts_with("That's for the day itself")
+  expect not game.hear_all("festival;build 3 5").contains("segons")
+  expect game.hear("up").contains("segons")
+  expect game.hear("home").starts_with("Not with people in the air")
+  expect game.hear("go").contains("aleta") and game.day?.attempts == []
+  expect game.hear("down").contains("Descarregat")
+  expect game.prompt().starts_with("[Round 2, 40 points]")
+  expect game.hear("build 3 5").starts_with("You've done the 3 de 5 today")
+  expect game.hear_all("build 3 6;up;top").contains("You've done the 3 de 5 today")
+}
+
+test "three rounds make a day, and then it's next year" {
+  var game = Game(1)
+  _ = game.hear("festival")
+  for _ in 0..5 { _ = game.hear_all("build;down") }
+  expect game.club.year == 1
+  expect game.hear_all("build;down").contains("The day's tally")
+  expect game.club.year == 2 and game.day is none
+}

@@ -1,6 +1,7 @@
 // Reads the player's lines, and prints the game's answers.
 import cli
 import io
+import tasks
 import ./command
 import ./game { Game }
 import ./page { Page }
@@ -12,8 +13,11 @@ data Options {
 
 Options is cli.Cli
 
-fn show(out: Page, has_colour: Bool) {
-  for line in out.lines {
+fn show(out: Page) {
+  is_terminal = Terminal.is_terminal(:output)
+  has_colour = is_terminal and Env.get("NO_COLOR") is none
+  for at, line in out.lines {
+    if is_terminal and out.pauses.has(at) { _ = tasks.sleep(350ms) }
     if has_colour and line.tone != :plain {
       Console.print("\u{1b}[{line.tone.colour}m{line.text}\u{1b}[0m")
     } else {
@@ -23,18 +27,17 @@ fn show(out: Page, has_colour: Bool) {
 }
 
 fn play(options: Options) {
-  has_colour = Terminal.is_terminal(:output) and Env.get("NO_COLOR") is none
   var current = Game(options.seed else Random.below(1_000_000)), input = io.stdin()
   loop {
     var prompt = Page {}
     prompt.gap()
     prompt.say(current.prompt(), :heading)
-    show(prompt, has_colour)
+    show(prompt)
 
     bytes = input.read_line() else return
     line = bytes.utf8_lossy()
     if command.is_quit(line) { return }
-    show(current.respond(line), has_colour)
+    show(current.respond(line))
   }
 }
 

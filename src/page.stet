@@ -18,7 +18,11 @@ pub table Tone | colour: Str {
 }
 
 pub data Line { text: Text, tone: Tone }
-pub data Page { lines: List<Line> = [] }
+
+pub data Page {
+  lines: List<Line> = [],
+  pauses: List<Int> = [],  // the lines that are worth a moment's suspense
+}
 
 // The game can't do what was asked, and nothing has changed.
 pub data Refusal { why: Text }
@@ -38,6 +42,8 @@ pub fn Page.bullet(edit self, text: Str, tone: Tone = :plain) {
     @put(if at == 0 { "  • {row}" } else { "    {row}" }, tone)
   }
 }
+
+pub fn Page.pause(edit self) { @pauses.push(@lines.size) }
 
 pub fn Page.gap(edit self) { @put("") }
 

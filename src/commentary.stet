@@ -1,0 +1,148 @@
+// What's seen and heard in the square while a tower goes up and comes down.
+import ./blackboard { percent }
+import ./climb { Climb, Slip }
+import ./club { Club }
+import ./drawing
+import ./festival { Day }
+import ./page { Page }
+import ./planner
+import ./shape
+import ./wobble
+
+const fine_days: List<Text> = [
+  "The giants have danced, the bells have rung, and every balcony on the square is full.",
+  "The square smells of gunpowder and sugared almonds. The mayor has been told to keep it short.",
+  "Noon, and not a breath of wind. Everyone is winding everyone else into their black sash.",
+  "Swifts over the bell tower, grandmothers in the shade, and the gralles tuning up by the fountain.",
+  "The bar has run out of ice by eleven. Somebody's dog has been made an honorary member.",
+]
+
+pub fn open_day(club: Club, day: Day, edit out: Page) {
+  out.heading("Festa major, year {club.year}")
+  out.say(
+    if day.is_raining {
+      "Rain. The bunting drips and the shirts are slick. You can build in it, or `wait` out a round under the arcades."
+    } else {
+      fine_days[(club.year - 1) % fine_days.size]
+    }
+  )
+}
+
+// The best of the towers that are still open to the club today.
+pub fn open_round(club: Club, day: Day, edit out: Page) {
+  out.heading(
+    "Round {day.round} of {festival.rounds}{if day.is_raining { ", in the rain" } else { "" }}"
+  )
+  var rows = List<List<Text>>()
+  for each in shape.all().sorted_by(kind => kind.points()) {
+    if day.has_completed(each) { continue }
+    tower = planner.safe_proposal(club, each) else continue
+    chance = wobble.odds(club, tower, day.is_raining)
+    if chance >= 0.02 {
+      rows.push(["build {each.width} {each.height}", "{each.points()}", percent(chance)])
+    }
+  }
+
+  rows = copy rows.last_items(6)
+  rows.insert(0, ["", "points", "chance"])
+  out.columns(rows, "lrr")
+}
+
+// One sentence on the storey that has just gone up.
+pub fn announce(club: Club, attempt: Climb, edit out: Page) {
+  storey = attempt.standing - 1
+  who = club.names(attempt.tower.storey(storey))
+  out.pause()
+  out.say(match attempt.tower.shape.role(storey) {
+    :baix => "{who} plant their feet. {club.crowd} neighbours close in around them, chest to back."
+    :segon => "{who} walk in barefoot over the pinya, and lock arms."
+    :terc => "{who} climb, collars between their teeth. The gralles strike up."
+    :quart => "Up go {who}, a foot in each sash."
+    :quint => "{who} come level with the town hall balcony."
+    :sise => "{who} keep climbing. The square has stopped breathing."
+    :dos => "The children's turn. {who} scamper up, helmets on, and link arms."
+    :acotxador => "{who} crouches across the dosos, small as a frog."
+    :enxaneta => "{who} climbs past them all, and steps over the top..."
+  })
+}
+
+// The tower as it stands, and what the player can do about it.
+pub fn show(club: Club, attempt: Climb, edit out: Page) {
+  states = attempt.states(club)
+  out.gap()
+  drawing.draw(club, attempt.tower, states, edit out)
+  blackboard.show_weakest(club, attempt.tower, states, 2, edit out)
+  chance = percent(attempt.odds(club, attempt.tower))
+  if attempt.is_crowned {
+    out.say(
+      "A hand goes up: the aleta! The square roars. But that's only half a tower, and there's a {chance} chance of getting it down.",
+      :gold,
+    )
+    return
+  }
+
+  out.put(
+    "  up: {chance} to finish the {attempt.tower.shape.name()}, for {attempt.tower.shape.points()}",
+    :good,
+  )
+  if attempt.lower_tower() is some(lower) {
+    out.put(
+      "  top: {percent(attempt.odds(club, lower))} to finish it as a {lower.shape.name()}, for {lower.shape.points()}",
+      :good,
+    )
+  }
+}
+
+// One line on the storey that has just come down.
+pub fn announce_descent(club: Club, attempt: Climb, edit out: Page) {
+  out.pause()
+  ids = attempt.tower.storey(attempt.standing)
+  if attempt.standing == 0 {
+    out.say("{club.names(ids)} straighten up, and look at the sky.")
+    return
+  }
+
+  states = attempt.states(club, true)
+  worst = states.find_max_by(state => state.total()) else panic("somebody is still up")
+  tremor = drawing.tremor(states[worst].total())
+  holding = if tremor == :still {
+    ""
+  } else {
+    " {club.name(attempt.tower.people[worst])} is {tremor.word}, but holds."
+  }
+
+  out.say(
+    "{club.names(ids)} {if ids.size == 1 { "slides" } else { "slide" }} down.{holding}",
+    tremor.tone,
+  )
+}
+
+const comforts: List<Text> = [
+  "Everyone is counted, and counted again. The children want to know if they can go again.",
+  "One lost espadrille, one flattened hat, and no harm done. The square applauds anyway.",
+  "Hands reach up and pass the children back to their parents, who have ice creams ready.",
+  "There's a silence, and then somebody at the bottom asks whose foot this is.",
+]
+
+pub fn show_fall(club: Club, attempt: Climb, slip: Slip, edit out: Page) {
+  states = attempt.states(club, attempt.is_crowned)
+  out.gap()
+  drawing.draw(club, attempt.tower, states, edit out)
+  name = club.name(attempt.tower.people[slip.at])
+  out.pause()
+  out.say(
+    "{name} can't hold it. The tower sighs, leans, and folds softly into the arms of the pinya.",
+    :alarming,
+  )
+  blackboard.show_why(club, attempt.tower, slip.at, slip.state, edit out)
+  out.say("{comforts[(club.year + slip.at) % comforts.size]} {name} gets the first hug.")
+}
+
+pub fn show_call_down(may_retry: Bool, edit out: Page) {
+  out.say(
+    "\"Avall!\" The gralles break off, and everyone climbs down in good order. The old hands nod: that's seny, good sense."
+  )
+  if may_retry {
+    out.say("You may try once more in this round, with fresh nerves.", :good)
+  }
+}

@@ -1,0 +1,75 @@
+// The day of the festa major: three rounds in the square.
+import random { Rng }
+import ./climb { Climb, Outcome }
+import ./club { Club }
+import ./lineup { Lineup }
+import ./page { Refusal }
+import ./shape { Shape }
+
+pub const rounds = 3
+
+pub data Attempt { shape: Shape, outcome: Outcome }
+
+pub data Day {
+  is_raining: Bool,
+  round: Int = 1,
+  may_retry: Bool = true,  // A tower that's called down may be followed by one more in its round.
+  attempts: List<Attempt> = [],
+}
+
+pub fn Day.new(edit rng: Rng) -> Day { Day { is_raining: rng.chance(0.2) } }
+
+pub fn Day.is_over(self) -> Bool { @round > rounds }
+
+pub fn Day.has_completed(self, wanted: Shape) -> Bool {
+  @attempts.has(Attempt { shape: wanted, outcome: :safely_down })
+}
+
+pub fn Day.check_is_new(self, wanted: Shape) {
+  if @has_completed(wanted) {
+    fail Refusal {
+      why: "You've done the {wanted.name()} today, and a tower only counts once. `towers` lists the others.",
+    }
+  }
+}
+
+// Each kind of tower counts once, for its best attempt.
+pub fn score(attempts: [Attempt]) -> Int {
+  shape.all().sum(kind => {
+    attempts.filter(each => each.shape == kind).map(each => climb.worth(kind, each.outcome)).max()
+      else 0
+  })
+}
+
+pub fn Day.record(edit self, attempt: Attempt) {
+  @attempts.push(attempt)
+  if attempt.outcome == :called_down and @may_retry { @may_retry = false } else { @next_round() }
+}
+
+fn Day.next_round(edit self) {
+  @round += 1
+  @may_retry = true
+}
+
+// Gives up a round in the hope that the rain will stop.
+pub fn Day.shelter(edit self, edit rng: Rng) {
+  if not @is_raining { fail Refusal { why: "There isn't a cloud to wait for." } }
+  @is_raining = rng.chance(0.15)
+  @next_round()
+}
+
+// What an attempt does to the club. `reached` is how many storeys went up.
+pub fn take_to_heart(edit club: Club, tower: Lineup, reached: Int, outcome: Outcome) {
+  tower.build_trust(edit club, reached, if outcome == :safely_down { 3 } else { 1 })
+  has_fallen = outcome is :fell | :fell_after_crowning
+  for storey in 0..reached {
+    for id in tower.storey(storey) {
+      edit one = club.people[id]
+      one.practise(1)
+      if has_fallen { one.is_shaken = true }
+    }
+  }
+
+  if has_fallen { club.lose_crowd(club.crowd / 14) }
+  if outcome == :safely_down { club.crowd += tower.shape.height - 5 }
+}

@@ -1,0 +1,143 @@
+// The commands of festival day.
+part of game
+
+fn Game.today(self) -> Day {
+  @day else fail Refusal { why: "That's for the day itself. `festival` starts it." }
+}
+
+fn Game.is_raining(self) -> Bool { @day?.is_raining else false }
+
+fn Game.start_festival(edit self, edit out: Page) {
+  if @day is not none {
+    fail Refusal { why: "You're in the square already. Try `build`." }
+  }
+
+  day = Day(edit @rng)
+  commentary.open_day(@club, day, edit out)
+  commentary.open_round(@club, day, edit out)
+  @day = day
+}
+
+fn Game.build(edit self, wanted: Shape?, edit out: Page) {
+  day = @today()
+  var chalked = copy @plans
+  if wanted is some(chosen) { chalked.choose(@club, chosen) }
+  day.check_is_new(chalked.current.shape)
+  attempt = Climb(@club, chalked.current, day.is_raining, edit @rng)
+  @plans = chalked
+  out.heading("{attempt.tower.shape.name()}")
+  commentary.announce(@club, attempt, edit out)
+  commentary.show(@club, attempt, edit out)
+  @climb = attempt
+}
+
+// Answers a command that's given while a tower is standing.
+fn Game.direct(edit self, call: Call, edit out: Page) {
+  var attempt = @climb
+    else fail Refusal { why: "No tower is standing. On festival day, `build` starts one." }
+  reached_before = attempt.standing
+  match call {
+    :steady(id) => {
+      attempt.steady(id)
+      out.say("\"{@club.name(id)}. Breathe. We've got you.\"")
+    }
+    :top => {
+      if attempt.lower_tower() is some(lower) { @today().check_is_new(lower.shape) }
+      attempt.settle_for_less()
+      @rise(edit attempt, edit out)
+    }
+    :up | :go if attempt.is_crowned => fail Refusal {
+      why: "There's only sky up there. Bring it `down`.",
+    }
+    :up => @rise(edit attempt, edit out)
+    :go => @keep_rising(edit attempt, edit out)
+    :down | :carry_on if attempt.is_crowned => @descend(edit attempt, edit out)
+    :carry_on => @rise(edit attempt, edit out)
+    :down => attempt.call_down()
+  }
+
+  if attempt.outcome() is some(outcome) {
+    @climb = none
+    @finish_attempt(attempt, outcome, max(reached_before, attempt.standing), edit out)
+  } else {
+    commentary.show(@club, attempt, edit out)
+    @climb = attempt
+  }
+}
+
+fn Game.rise(edit self, edit attempt: Climb, edit out: Page) {
+  attempt.rise(@club, edit @rng)
+  commentary.announce(@club, attempt, edit out)
+}
+
+// Goes on until the tower is crowned, or there's bad news for the player to think about.
+fn Game.keep_rising(edit self, edit attempt: Climb, edit out: Page) {
+  hoped = attempt.odds(@club, attempt.tower)
+  loop {
+    @rise(edit attempt, edit out)
+    if attempt.outcome() is not none or attempt.is_crowned { return }
+    if attempt.odds(@club, attempt.tower) < hoped * 0.9 {
+      out.say("You don't like the look of that, and hold up a hand.", :uneasy)
+      return
+    }
+  }
+}
+
+fn Game.descend(edit self, edit attempt: Climb, edit out: Page) {
+  while attempt.outcome() is none {
+    attempt.lower(@club, edit @rng)
+    if attempt.slip is none { commentary.announce_descent(@club, attempt, edit out) }
+  }
+}
+
+fn Game.finish_attempt(edit self, attempt: Climb, outcome: Outcome, reached: Int, edit out: Page) {
+  var day = @today()
+  tower = attempt.tower
+  if attempt.slip is some(slip) { commentary.show_fall(@club, attempt, slip, edit out) }
+  points = climb.worth(tower.shape, outcome)
+  match outcome {
+    :safely_down =>
+      out.say("Descarregat! The {tower.shape.name()} is safely down, for {points} points.", :gold)
+    :fell_after_crowning =>
+      out.say("It was crowned, so it counts for half: {points} points.", :uneasy)
+    :fell => {}
+    :called_down => commentary.show_call_down(day.may_retry, edit out)
+  }
+
+  festival.take_to_heart(edit @club, tower, reached, outcome)
+  day.record(Attempt { shape: tower.shape, outcome })
+  @move_on(day, edit out)
+}
+
+fn Game.shelter(edit self, edit out: Page) {
+  var day = @today()
+  day.shelter(edit @rng)
+  out.say(
+    if day.is_raining {
+      "You wait under the arcades. It only rains harder."
+    } else {
+      "You wait under the arcades, and the sun comes out. The cobbles steam."
+    }
+  )
+  @move_on(day, edit out)
+}
+
+fn Game.move_on(edit self, day: Day, edit out: Page) {
+  @day = day
+  if day.is_over() { @go_home(edit out) } else { commentary.open_round(@club, day, edit out) }
+}
+
+fn Game.go_home(edit self, edit out: Page) {
+  day = @today()
+  out.heading("The day's tally")
+  for attempt in day.attempts { out.put("  {attempt.shape.name()}, {attempt.outcome.word}") }
+  out.say("{festival.score(day.attempts)} points.", :good)
+  @day = none
+  @club.year += 1
+  for edit one in @club.people {
+    one.age += 1
+    one.is_shaken = false
+  }
+
+  @plans = Plans(@club, @plans.current.shape)
+}
