@@ -7,6 +7,8 @@ import ./shape { Height, Shape, Width }
 pub type Command =
   | help
   | club
+  | album
+  | poster(Shape)
   | towers
   | plan(Shape?)
   | replan
@@ -37,6 +39,8 @@ pub fn parse(line: Str, club: Club) -> Command {
   match words {
     ["help"] | ["?"] => :help
     ["club"] => :club
+    ["album"] => :album
+    ["poster", width, height] => :poster(parse_shape(width, height))
     ["towers"] => :towers
     ["plan"] => :plan(none)
     ["plan", width, height] => :plan(parse_shape(width, height))
@@ -83,6 +87,8 @@ fn usage(section: Section, form: Str, meaning: Str) -> Usage { Usage { section, 
 
 const usages: List<Usage> = [
   usage(:looking, "club", "everyone who climbs"),
+  usage(:looking, "album", "the towers that the club has managed"),
+  usage(:looking, "poster 3 7", "take the first poster of that tower down from the wall"),
   usage(:planning, "towers", "every tower, with its points and your chances"),
   usage(:planning, "plan 3 7", "chalk up a tower 3 wide and 7 high (`plan` shows it again)"),
   usage(:planning, "swap NAME NAME", "change two people's places, or bring someone in"),

@@ -11,6 +11,7 @@ import ./festival { Attempt, Day }
 import ./lineup { Lineup }
 import ./page { Page, Refusal }
 import ./plans { Plans }
+import ./poster { Poster }
 import ./roster
 import ./shape { Shape }
 import ./wobble { Wobble }
@@ -19,6 +20,7 @@ pub data Game {
   rng: Rng,
   club: Club,
   plans: Plans,
+  album: List<Poster> = [],
   day: Day? = none,      // none between festivals
   climb: Climb? = none,  // the tower that's standing
 }
@@ -47,6 +49,12 @@ fn Game.obey(edit self, order: Command, edit out: Page) {
   match order {
     :help => command.show_help(edit out)
     :club => roster.show_members(@club, edit out)
+    :album => poster.show_album(@album, edit out)
+    :poster(wanted) => {
+      kept = @album.first_where(each => each.shape == wanted)
+        else fail Refusal { why: "There's a space on the wall for that one." }
+      kept.show(edit out)
+    }
     :towers => blackboard.show_towers(@club, @is_raining(), edit out)
     :plan(wanted) => {
       if wanted is some(chosen) { @plans.choose(@club, chosen) }

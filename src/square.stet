@@ -104,9 +104,16 @@ fn Game.finish_attempt(edit self, attempt: Climb, outcome: Outcome, reached: Int
     :called_down => commentary.show_call_down(day.may_retry, edit out)
   }
 
+  if outcome == :safely_down { @celebrate(tower, edit out) }
   festival.take_to_heart(edit @club, tower, reached, outcome)
   day.record(Attempt { shape: tower.shape, outcome })
   @move_on(day, edit out)
+}
+
+fn Game.celebrate(edit self, tower: Lineup, edit out: Page) {
+  printed = Poster(@club, tower, not @album.any(each => each.shape == tower.shape))
+  printed.show(edit out)
+  if printed.is_first { @album.push(printed) }
 }
 
 fn Game.shelter(edit self, edit out: Page) {

@@ -1,0 +1,22 @@
+import random
+
+test "a poster names every member, and keeps its frame" (wanted: Shape, seed: u8, is_first: Bool) {
+  var rng = random.new(seed)
+  var founded = club.found(edit rng)
+  for _ in 0..10 { _ = founded.add_stranger(edit rng, 20, :member) }
+  tower =
+    Lineup.of(wanted, founded.members().first_items(wanted.headcount())) else panic("33 are enough")
+
+  var out = Page {}
+  Poster(founded, tower, is_first).show(edit out)
+  text = out.text()
+  for id in founded.members() {
+    one = founded.people[id]
+    expect text.contains(
+      if tower.people.has(id) { unicode.upper(one.full_name()) } else { one.name }
+    )
+  }
+
+  expect text.contains("NEVER BEFORE") == is_first
+  expect out.lines[1..].all(line => unicode.display_width(line.text) == page.width)
+}
