@@ -70,9 +70,15 @@ pub fn Club.add_stranger(edit self, edit rng: Rng, age: Age, standing: Standing)
     balance: rng.between(12, 32),
     temper: Temper.all[rng.below(Temper.all.size)],
     standing,
+    last_placed: @year - 1,
   })
 
   Id.at(@people, @people.size - 1)
+}
+
+pub fn Club.enrol(edit self, id: Id) {
+  @people[id].standing = :member
+  @people[id].last_placed = @year - 1
 }
 
 // The player calls people by their first names, so no two who are about may share one.

@@ -4,6 +4,7 @@ import ./climb { Climb, Outcome }
 import ./club { Club }
 import ./lineup { Lineup }
 import ./page { Refusal }
+import ./person { Debut }
 import ./shape { Shape }
 
 pub const rounds = 3
@@ -62,10 +63,17 @@ pub fn Day.shelter(edit self, edit rng: Rng) {
 pub fn take_to_heart(edit club: Club, tower: Lineup, reached: Int, outcome: Outcome) {
   tower.build_trust(edit club, reached, if outcome == :safely_down { 3 } else { 1 })
   has_fallen = outcome is :fell | :fell_after_crowning
+  was_crowned = outcome is :safely_down | :fell_after_crowning
   for storey in 0..reached {
+    role = tower.shape.role(storey)
     for id in tower.storey(storey) {
       edit one = club.people[id]
       one.practise(1)
+      one.last_placed = club.year
+      if was_crowned and not one.has_been(role) {
+        one.journey.push(Debut { role, year: club.year })
+      }
+
       if has_fallen { one.is_shaken = true }
     }
   }

@@ -14,6 +14,7 @@ import ./plans { Plans }
 import ./poster { Poster }
 import ./roster
 import ./shape { Shape }
+import ./winter
 import ./wobble { Wobble }
 
 pub data Game {
@@ -80,6 +81,13 @@ fn Game.obey(edit self, order: Command, edit out: Page) {
     :call(:carry_on) if @climb is none => {}
     :call(call) => @direct(call, edit out)
   }
+}
+
+fn Game.next_year(edit self, edit out: Page) {
+  out.heading("Year {@club.year + 1} of {club.last_year}: the winter's news")
+  winter.pass(edit @club, edit @rng, edit out)
+  winter.warn_of_restlessness(@club, edit out)
+  @plans = Plans(@club, @plans.current.shape)
 }
 
 fn Game.show_plan(self, edit out: Page) {

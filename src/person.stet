@@ -1,5 +1,7 @@
 // One person, and how a body changes with the years.
 
+import ./shape { Role }
+
 // Weights are in tenths of a kilo, so that they add up exactly.
 pub type Weight = Int where 0 <= it <= 2000
 pub type Frame = Int where 450 <= it <= 1100
@@ -20,6 +22,9 @@ pub type Standing =
   | student    // is away, and will be back
   | gone       // has retired to the pinya, or moved on
 
+// The first time that someone helped to crown a tower from a storey.
+pub data Debut { role: Role, year: Int }
+
 pub data Person {
   name: Text,
   family: Text,
@@ -34,6 +39,8 @@ pub data Person {
   spurts: Age = 0,  // how many years their body is ahead of their age
   fitness: Percent = 0,
   is_shaken: Bool = false,  // by a fall, until the day is over
+  last_placed: Int = 0,     // the last year that they had a place in a tower
+  journey: List<Debut> = [],
 }
 
 pub const joining_age = 6
@@ -92,6 +99,20 @@ pub fn Person.practise(edit self, lessons: Int) {
   pace = if @age < 15 { 4 } else { 2 }
   @balance += ((100 - @balance) * lessons * pace + 50) / 100
 }
+
+pub fn Person.grow_older(edit self) {
+  // Every year, the light get heavier.
+  claim if old @age + old @spurts < 60 { @weight() > (old self).weight() }
+
+  proof if @age + @spurts < 60 { everyone_gets_heavier(@frame, @age + @spurts) }
+  @age += 1
+  @is_shaken = false
+  if @fitness > 0 { @fitness -= 1 }
+}
+
+pub fn Person.has_been(self, role: Role) -> Bool { @journey.any(debut => debut.role == role) }
+
+pub fn Person.introduction(self) -> Text { "{@name} ({@age}, {kilos(@weight())} kg)" }
 
 pub fn Person.full_name(self) -> Text { "{@name} {@family}" }
 

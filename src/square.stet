@@ -140,11 +140,5 @@ fn Game.go_home(edit self, edit out: Page) {
   for attempt in day.attempts { out.put("  {attempt.shape.name()}, {attempt.outcome.word}") }
   out.say("{festival.score(day.attempts)} points.", :good)
   @day = none
-  @club.year += 1
-  for edit one in @club.people {
-    one.age += 1
-    one.is_shaken = false
-  }
-
-  @plans = Plans(@club, @plans.current.shape)
+  @next_year(edit out)
 }
