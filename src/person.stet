@@ -1,5 +1,6 @@
 // One person, and how a body changes with the years.
 
+import ./club { Id }
 import ./shape { Role }
 
 // Weights are in tenths of a kilo, so that they add up exactly.
@@ -41,6 +42,8 @@ pub data Person {
   is_shaken: Bool = false,  // by a fall, until the day is over
   last_placed: Int = 0,     // the last year that they had a place in a tower
   journey: List<Debut> = [],
+  spouse: Id? = none,
+  parents: List<Id> = [],
 }
 
 pub const joining_age = 6

@@ -1,6 +1,7 @@
 // What a year does to the club: people grow, come and go, marry and fall out.
 import random { Rng }
 import ./club { Club, Id }
+import ./gossip
 import ./page { Page, listed }
 import ./person { Age, kilos }
 import ./shape { Role }
@@ -15,6 +16,7 @@ pub fn pass(edit club: Club, edit rng: Rng, edit out: Page) {
   outgrowing(club, edit out)
   departures(edit club, unplaced, edit rng, edit out)
   arrivals(edit club, edit rng, edit out)
+  gossip.pass(edit club, edit rng, edit out)
 }
 
 fn growth_spurts(edit club: Club, edit rng: Rng, edit out: Page) {
