@@ -22,6 +22,7 @@ pub data Club {
   crowd: Int = 75,            // the neighbours who press in around the base, as the pinya
   trust: Trust = Trust.new(),
   feuds: List<Feud> = [],
+  courting: (Id, Id)? = none,  // the couple who'll marry this winter
 }
 
 // The founding members, apart from those with stories of their own.
@@ -106,10 +107,16 @@ pub fn Club.with_standing(self, standing: Standing) -> List<Id> {
 
 pub fn Club.members(self) -> List<Id> { @with_standing(:member) }
 
-pub fn Club.check_member(self, id: Id) {
+fn Club.check_member(self, id: Id) {
   if @people[id].standing != :member {
     fail Refusal { why: "{@name(id)} isn't climbing with you just now." }
   }
+}
+
+pub fn Club.check_two_members(self, one: Id, other: Id) {
+  if one == other { fail Refusal { why: "That takes two different people." } }
+  @check_member(one)
+  @check_member(other)
 }
 
 pub fn Club.name(self, id: Id) -> Text { @people[id].name }

@@ -15,11 +15,17 @@ pub type Command =
   | swap(Id, Id)
   | why(Id)
   | loads
+  | scheme(Scheme)
   | festival
   | build(Shape?)
   | wait
   | home
   | call(Call)
+
+pub type Scheme = rehearse | train | feast | lunch(Id, Id)
+
+// In Sundays.
+pub fn Scheme.cost(self) -> Int { 1 }
 
 // What the player can call out while a tower is standing. An empty line carries on.
 pub type Call = carry_on | up | go | top | down | steady(Id)
@@ -48,6 +54,10 @@ pub fn parse(line: Str, club: Club) -> Command {
     ["swap", one, other] => :swap(club.find(one), club.find(other))
     ["why", name] => :why(club.find(name))
     ["loads"] => :loads
+    ["rehearse"] => :scheme(:rehearse)
+    ["train"] => :scheme(:train)
+    ["feast"] => :scheme(:feast)
+    ["lunch", one, other] => :scheme(:lunch(club.find(one), club.find(other)))
     ["festival"] => :festival
     ["build"] => :build(none)
     ["build", width, height] => :build(parse_shape(width, height))
@@ -77,6 +87,7 @@ fn parse_shape(width: Str, height: Str) -> Shape {
 table Section | title: Str {
   looking     | "Looking around"
   planning    | "Planning a tower"
+  scheming    | "Scheming, for a Sunday each"
   square      | "Festival day"
   climbing    | "While a tower stands"
 }
@@ -95,6 +106,10 @@ const usages: List<Usage> = [
   usage(:planning, "replan", "rub out your swaps, and take the best lineup for today"),
   usage(:planning, "why NAME", "all that makes someone wobble"),
   usage(:planning, "loads", "what everyone weighs and carries"),
+  usage(:scheming, "rehearse", "the planned tower: trust at every joint, and balance"),
+  usage(:scheming, "train", "the planned tower's trunk: strength, which slowly fades"),
+  usage(:scheming, "feast", "a bigger pinya, which props the base and allows more height"),
+  usage(:scheming, "lunch NAME NAME", "seat two together, to end a feud or make a match"),
   usage(:square, "festival", "go to the square, for three rounds"),
   usage(:square, "build 3 7", "start a tower (`build` starts the one on the blackboard)"),
   usage(:square, "wait", "give up a round, to let the rain pass"),
@@ -116,7 +131,7 @@ pub fn show_help(edit out: Page) {
   for section in Section.all {
     out.heading(section.title)
     for each in usages.filter(entry => entry.section == section) {
-      out.put("  {each.form.pad_end(16)}{each.meaning}")
+      out.put("  {each.form.pad_end(17)}{each.meaning}")
     }
   }
 

@@ -5,7 +5,7 @@ import ./club { Club }
 import ./drawing
 import ./festival { Day }
 import ./page { Page }
-import ./planner
+import ./plans { Plans }
 import ./shape
 import ./wobble
 
@@ -29,14 +29,14 @@ pub fn open_day(club: Club, day: Day, edit out: Page) {
 }
 
 // The best of the towers that are still open to the club today.
-pub fn open_round(club: Club, day: Day, edit out: Page) {
+pub fn open_round(club: Club, plans: Plans, day: Day, edit out: Page) {
   out.heading(
     "Round {day.round} of {festival.rounds}{if day.is_raining { ", in the rain" } else { "" }}"
   )
   var rows = List<List<Text>>()
   for each in shape.all().sorted_by(kind => kind.points()) {
     if day.has_completed(each) { continue }
-    tower = planner.safe_proposal(club, each) else continue
+    tower = plans.safe_lineup_for(club, each) else continue
     chance = wobble.odds(club, tower, day.is_raining)
     if chance >= 0.02 {
       rows.push(["build {each.width} {each.height}", "{each.points()}", percent(chance)])

@@ -1,11 +1,11 @@
 // The whole state of a game, and what each command does to it. Nothing here uses a port.
-part square
+part square, sundays
 
 import random { Rng }
-import ./blackboard
+import ./blackboard { percent }
 import ./climb { Climb, Outcome }
 import ./club { Club, Id }
-import ./command { Call, Command }
+import ./command { Call, Command, Scheme }
 import ./commentary
 import ./festival { Attempt, Day }
 import ./lineup { Lineup }
@@ -13,6 +13,7 @@ import ./page { Page, Refusal }
 import ./plans { Plans }
 import ./poster { Poster }
 import ./roster
+import ./schemes
 import ./shape { Shape }
 import ./winter
 import ./wobble { Wobble }
@@ -22,6 +23,7 @@ pub data Game {
   club: Club,
   plans: Plans,
   album: List<Poster> = [],
+  sundays: Size = schemes.sundays_a_year,
   day: Day? = none,      // none between festivals
   climb: Climb? = none,  // the tower that's standing
 }
@@ -56,7 +58,7 @@ fn Game.obey(edit self, order: Command, edit out: Page) {
         else fail Refusal { why: "There's a space on the wall for that one." }
       kept.show(edit out)
     }
-    :towers => blackboard.show_towers(@club, @is_raining(), edit out)
+    :towers => blackboard.show_towers(@club, @plans, @is_raining(), edit out)
     :plan(wanted) => {
       if wanted is some(chosen) { @plans.choose(@club, chosen) }
       @show_plan(edit out)
@@ -74,6 +76,7 @@ fn Game.obey(edit self, order: Command, edit out: Page) {
       (tower, states) = @tower_in_view()
       blackboard.show_loads(@club, tower, states, edit out)
     }
+    :scheme(plot) => @scheme(plot, edit out)
     :festival => @start_festival(edit out)
     :build(wanted) => @build(wanted, edit out)
     :wait => @shelter(edit out)
@@ -88,6 +91,7 @@ fn Game.next_year(edit self, edit out: Page) {
   winter.pass(edit @club, edit @rng, edit out)
   winter.warn_of_restlessness(@club, edit out)
   @plans = Plans(@club, @plans.current.shape)
+  @sundays = schemes.sundays_a_year
 }
 
 fn Game.show_plan(self, edit out: Page) {
@@ -126,5 +130,5 @@ pub fn Game.prompt(self) -> Text {
     return "[Round {day.round}, {festival.score(day.attempts)} points] build WIDTH HEIGHT, plan, {wait}home or help?"
   }
 
-  "[Year {@club.year}] plan, festival or help?"
+  "[Year {@club.year}, {@sundays.with_noun("Sunday", "Sundays")} free, planning a {@plans.current.shape.name()}] plan, festival or help?"
 }

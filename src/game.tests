@@ -53,3 +53,13 @@ test "a success gets a poster, and the first of its kind is kept" {
   expect again.contains("PRESENT THE STUPENDOUS") and not again.contains("NEVER BEFORE")
   expect game.hear("poster 3 5") == first and game.hear("album").contains("the first 3 de 5")
 }
+
+test "there are four Sundays a year, and a refused scheme doesn't use one" {
+  var game = Game(1)
+  _ = game.hear_all("feast;lunch laia laia;rehearse;train")
+  expect game.prompt().starts_with("[Year 1, 1 Sunday free")
+  expect game.hear_all("feast;feast").contains("no Sundays left")
+  expect game.hear_all("festival;feast").contains("too late")
+  _ = game.hear("home")
+  expect game.prompt().starts_with("[Year 2, 4 Sundays free")
+}

@@ -7,7 +7,12 @@ import ./person { Frame }
 pub fn pass(edit club: Club, edit rng: Rng, edit out: Page) {
   children_join(edit club, edit out)
   births(edit club, edit rng, edit out)
-  if rng.chance(0.4) { wedding(edit club, edit rng, edit out) }
+  if club.courting.take() is some((one, other)) {
+    marry(edit club, one, other, edit out)
+  } else if rng.chance(0.35) {
+    wedding(edit club, edit rng, edit out)
+  }
+
   mend_feuds(edit club, edit rng, edit out)
   if rng.chance(0.5) and start_feud(edit club, edit rng) is some(feud) {
     out.bullet("{describe(club, feud)}.", :uneasy)
@@ -25,18 +30,23 @@ fn are_feuding(club: Club, one: Id, other: Id) -> Bool {
   club.feuds.any(feud => feud.enemy_of(one) == other)
 }
 
-// Love finds those who have stood on each other the longest.
-fn wedding(edit club: Club, edit rng: Rng, edit out: Page) {
-  single =
-    club.members().filter(id => 23 <= club.people[id].age <= 42 and club.people[id].spouse is none)
-  var matches = couples(single).filter(((a, b)) => {
-    club.people[a].family != club.people[b].family
-      and (club.people[a].age - club.people[b].age).abs() <= 7
-      and not are_feuding(club, a, b)
-  })
+pub fn could_marry(club: Club, one: Id, other: Id) -> Bool {
+  (a, b) = (club.people[one], club.people[other])
+  [a, b].all(each => each.standing == :member and 23 <= each.age <= 45 and each.spouse is none)
+    and a.family != b.family
+    and (a.age - b.age).abs() <= 7
+    and not are_feuding(club, one, other)
+}
 
+// Left to itself, love finds those who have stood on each other the longest.
+fn wedding(edit club: Club, edit rng: Rng, edit out: Page) {
+  var matches = couples(club.members()).filter(((a, b)) => could_marry(club, a, b))
   rng.shuffle(edit matches)
   (one, other) = matches.max_by(((a, b)) => club.trust.between(a, b)) else return
+  marry(edit club, one, other, edit out)
+}
+
+fn marry(edit club: Club, one: Id, other: Id, edit out: Page) {
   story = if club.trust.between(one, other) >= 30 {
     "after years of one treading on the other"
   } else {

@@ -6,13 +6,16 @@ import ./safety
 import ./shape { Place, Shape }
 import ./wobble { Stage }
 
-pub fn propose(club: Club, wanted: Shape) -> Lineup {
-  var best = first_draft(club, wanted)
+pub fn propose(club: Club, wanted: Shape) -> Lineup { improve(club, first_draft(club, wanted)) }
+
+// Tries moves until none of them helps.
+pub fn improve(club: Club, take draft: Lineup) -> Lineup {
+  var best = draft
   var best_cost = cost(club, best)
   members = club.members()
   loop {
     cost_before = best_cost
-    for at, place in wanted.places() {
+    for at, place in best.shape.places() {
       for id in members {
         if not can_move(club, best, id, place) { continue }
         var trial = copy best
@@ -27,14 +30,6 @@ pub fn propose(club: Club, wanted: Shape) -> Lineup {
 
     if best_cost == cost_before { return best }
   }
-}
-
-// A proposal that the club would agree to build, if there is one.
-pub fn safe_proposal(club: Club, wanted: Shape) -> Lineup? {
-  safety.check_crowd(club, wanted) catch Refusal(_) { return none }
-  tower = propose(club, wanted) catch Refusal(_) { return none }
-  safety.check(club, tower) catch Refusal(_) { return none }
-  tower
 }
 
 // The lightest go on top, and the strongest at the bottom.

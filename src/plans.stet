@@ -21,9 +21,24 @@ pub fn Plans.new(club: Club, wanted: Shape) -> Plans {
   Plans { current }
 }
 
-pub fn Plans.choose(edit self, club: Club, wanted: Shape) {
-  kept = @by_hand.first_where(tower => tower.shape == wanted)
-  @current = if kept is some(tower) { tower } else { planner.propose(club, wanted) }
+pub fn Plans.choose(edit self, club: Club, wanted: Shape) { @current = @lineup_for(club, wanted) }
+
+// The lineup that the player would get by asking for a tower.
+pub fn Plans.lineup_for(self, club: Club, wanted: Shape) -> Lineup {
+  if @by_hand.first_where(tower => tower.shape == wanted) is some(kept) { return kept }
+  if @current.shape == wanted {
+    planner.improve(club, @current)
+  } else {
+    planner.propose(club, wanted)
+  }
+}
+
+// That lineup, if the club would agree to build it.
+pub fn Plans.safe_lineup_for(self, club: Club, wanted: Shape) -> Lineup? {
+  safety.check_crowd(club, wanted) catch Refusal(_) { return none }
+  tower = @lineup_for(club, wanted) catch Refusal(_) { return none }
+  safety.check(club, tower) catch Refusal(_) { return none }
+  tower
 }
 
 pub fn Plans.replan(edit self, club: Club) {
@@ -32,10 +47,14 @@ pub fn Plans.replan(edit self, club: Club) {
   @by_hand.retain(tower => tower.shape != wanted)
 }
 
+// Takes account of a change in the club. The lineup only changes for the better, and never if the
+// player has had a hand in it.
+pub fn Plans.refresh(edit self, club: Club) {
+  if not @by_hand.has(@current) { @current = planner.improve(club, @current) }
+}
+
 pub fn Plans.swap(edit self, club: Club, one: Id, other: Id) {
-  if one == other { fail Refusal { why: "That takes two different people." } }
-  club.check_member(one)
-  club.check_member(other)
+  club.check_two_members(one, other)
   (placed, mover) = if @current.people.has(one) { (one, other) } else { (other, one) }
   at = @current.people.find(placed) else fail Refusal { why: "Neither of them is in this tower." }
 

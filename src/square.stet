@@ -14,7 +14,7 @@ fn Game.start_festival(edit self, edit out: Page) {
 
   day = Day(edit @rng)
   commentary.open_day(@club, day, edit out)
-  commentary.open_round(@club, day, edit out)
+  commentary.open_round(@club, @plans, day, edit out)
   @day = day
 }
 
@@ -131,7 +131,11 @@ fn Game.shelter(edit self, edit out: Page) {
 
 fn Game.move_on(edit self, day: Day, edit out: Page) {
   @day = day
-  if day.is_over() { @go_home(edit out) } else { commentary.open_round(@club, day, edit out) }
+  if day.is_over() {
+    @go_home(edit out)
+  } else {
+    commentary.open_round(@club, @plans, day, edit out)
+  }
 }
 
 fn Game.go_home(edit self, edit out: Page) {

@@ -1,4 +1,5 @@
 import ./planner
+import ./safety
 import ./shape { Shape }
 
 test "however it's neglected, the club can build a tower in each of its thirty years" (seed: u16) {
@@ -6,7 +7,7 @@ test "however it's neglected, the club can build a tower in each of its thirty y
   var neglected = club.found(edit rng)
   for _ in 1..club.last_year {
     pass(edit neglected, edit rng, edit out)
-    expect planner.safe_proposal(neglected, Shape { width: 3, height: 5 }) is not none
+    safety.check(neglected, planner.propose(neglected, Shape { width: 3, height: 5 }))
   }
 
   expect neglected.people[neglected.star()].standing == :member

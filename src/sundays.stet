@@ -1,0 +1,34 @@
+// The commands that spend the Sundays between festivals.
+part of game
+
+fn Game.scheme(edit self, plot: Scheme, edit out: Page) {
+  if @day is not none {
+    fail Refusal { why: "It's too late for that. The gralles are playing!" }
+  }
+
+  if @sundays < plot.cost() {
+    fail Refusal {
+      why: if @sundays == 0 {
+        "There are no Sundays left. It's time for the `festival`."
+      } else {
+        "That takes {plot.cost()} Sundays, and you have {@sundays}."
+      },
+    }
+  }
+
+  tower = @plans.current
+  before = wobble.odds(@club, tower, false)
+  match plot {
+    :rehearse => schemes.rehearse(edit @club, tower, edit out)
+    :train => schemes.train(edit @club, tower, edit out)
+    :feast => schemes.feast(edit @club, edit @rng, edit out)
+    :lunch(one, other) => schemes.lunch(edit @club, one, other, edit @rng, edit out)
+  }
+
+  @sundays -= plot.cost()
+  @plans.refresh(@club)
+  (was, now) = (percent(before), percent(wobble.odds(@club, @plans.current, false)))
+  if was != now {
+    out.say("The {tower.shape.name()} on the blackboard goes from {was} to {now}.", :good)
+  }
+}
