@@ -27,7 +27,7 @@ pub data Club {
 
 // The founding members, apart from those with stories of their own.
 const founders: [Age] = [
-  6, 8, 9, 11, 12, 13, 15, 16, 17, 19, 21, 23, 25, 28, 30, 33, 36, 39, 42, 45, 48, 51,
+  7, 8, 9, 11, 12, 13, 15, 16, 17, 19, 21, 23, 25, 28, 30, 33, 36, 39, 42, 45, 48, 51,
 ]
 
 // The child whose growing up the game follows.
@@ -40,8 +40,8 @@ pub fn found(edit rng: Rng) -> Club {
     family: "Roig",
     trade: "blacksmith",
     is_woman: true,
-    age: 7,
-    frame: 740,
+    age: 6,
+    frame: 770,
     sinew: 125,
     balance: 70,
     temper: :calm,
@@ -98,6 +98,8 @@ fn Club.unused_name(self, edit rng: Rng, is_woman: Bool) -> Text {
 const faithful = 45
 
 pub fn Club.lose_crowd(edit self, count: Int) { @crowd = max(@crowd - count, faithful) }
+
+pub fn Club.years_left(self) -> Int { last_year - @year }
 
 pub fn Club.ids(self) -> List<Id> { List.filled_by(@people.size, at => Id.at(@people, at)) }
 

@@ -7,6 +7,9 @@ import ./shape { Height, Shape, Width }
 pub type Command =
   | help
   | club
+  | who(Id)
+  | future(Int)
+  | pairs
   | album
   | poster(Shape)
   | towers
@@ -22,7 +25,7 @@ pub type Command =
   | home
   | call(Call)
 
-pub type Scheme = rehearse | train | feast | lunch(Id, Id)
+pub type Scheme = rehearse | train | feast | pair(Id, Id) | lunch(Id, Id)
 
 // In Sundays.
 pub fn Scheme.cost(self) -> Int { 1 }
@@ -31,7 +34,7 @@ pub fn Scheme.cost(self) -> Int { 1 }
 pub type Call = carry_on | up | go | top | down | steady(Id)
 
 pub fn Command.is_allowed_in_climb(self) -> Bool {
-  self is :help | :club | :why(_) | :loads | :call(_)
+  self is :help | :club | :who(_) | :why(_) | :loads | :call(_)
 }
 
 pub fn is_quit(line: Str) -> Bool { unicode.lower(line.trim()) is "quit" | "exit" }
@@ -45,6 +48,9 @@ pub fn parse(line: Str, club: Club) -> Command {
   match words {
     ["help"] | ["?"] => :help
     ["club"] => :club
+    ["who", name] => :who(club.find(name))
+    ["future", digits] if digits.to_int() is some(year) => :future(year)
+    ["pairs"] => :pairs
     ["album"] => :album
     ["poster", width, height] => :poster(parse_shape(width, height))
     ["towers"] => :towers
@@ -55,6 +61,7 @@ pub fn parse(line: Str, club: Club) -> Command {
     ["why", name] => :why(club.find(name))
     ["loads"] => :loads
     ["rehearse"] => :scheme(:rehearse)
+    ["pair", one, other] => :scheme(:pair(club.find(one), club.find(other)))
     ["train"] => :scheme(:train)
     ["feast"] => :scheme(:feast)
     ["lunch", one, other] => :scheme(:lunch(club.find(one), club.find(other)))
@@ -98,6 +105,9 @@ fn usage(section: Section, form: Str, meaning: Str) -> Usage { Usage { section, 
 
 const usages: List<Usage> = [
   usage(:looking, "club", "everyone who climbs"),
+  usage(:looking, "who NAME", "someone's past, their future, and who'd suit them"),
+  usage(:looking, "future 20", "who'll be built for which storey in year 20"),
+  usage(:looking, "pairs", "the standing pairs, and their trust"),
   usage(:looking, "album", "the towers that the club has managed"),
   usage(:looking, "poster 3 7", "take the first poster of that tower down from the wall"),
   usage(:planning, "towers", "every tower, with its points and your chances"),
@@ -107,6 +117,7 @@ const usages: List<Usage> = [
   usage(:planning, "why NAME", "all that makes someone wobble"),
   usage(:planning, "loads", "what everyone weighs and carries"),
   usage(:scheming, "rehearse", "the planned tower: trust at every joint, and balance"),
+  usage(:scheming, "pair NAME NAME", "two who'll practise together, and gain trust every year"),
   usage(:scheming, "train", "the planned tower's trunk: strength, which slowly fades"),
   usage(:scheming, "feast", "a bigger pinya, which props the base and allows more height"),
   usage(:scheming, "lunch NAME NAME", "seat two together, to end a feud or make a match"),

@@ -10,6 +10,7 @@ import ./commentary
 import ./festival { Attempt, Day }
 import ./lineup { Lineup }
 import ./page { Page, Refusal }
+import ./pairs
 import ./plans { Plans }
 import ./poster { Poster }
 import ./roster
@@ -51,7 +52,10 @@ fn Game.obey(edit self, order: Command, edit out: Page) {
 
   match order {
     :help => command.show_help(edit out)
-    :club => roster.show_members(@club, edit out)
+    :club => roster.show_members(@club, @plans.current, edit out)
+    :who(id) => roster.show_person(@club, id, edit out)
+    :future(year) => roster.show_future(@club, year, edit out)
+    :pairs => roster.show_pairs(@club, edit out)
     :album => poster.show_album(@album, edit out)
     :poster(wanted) => {
       kept = @album.first_where(each => each.shape == wanted)

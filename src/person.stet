@@ -42,6 +42,7 @@ pub data Person {
   is_shaken: Bool = false,  // by a fall, until the day is over
   last_placed: Int = 0,     // the last year that they had a place in a tower
   journey: List<Debut> = [],
+  practises_on: Id? = none,
   spouse: Id? = none,
   parents: List<Id> = [],
 }

@@ -20,7 +20,11 @@ pub fn improve(club: Club, take draft: Lineup) -> Lineup {
         if not can_move(club, best, id, place) { continue }
         var trial = copy best
         trial.put(at, id)
-        trial_cost = cost(club, trial)
+        var trial_cost = cost(club, trial)
+        if trial_cost >= best_cost and bring_partners(club, edit trial, place) {
+          trial_cost = cost(club, trial)
+        }
+
         if trial_cost < best_cost {
           best = trial
           best_cost = trial_cost
@@ -30,6 +34,21 @@ pub fn improve(club: Club, take draft: Lineup) -> Lineup {
 
     if best_cost == cost_before { return best }
   }
+}
+
+// Puts someone's standing partner under them, and that partner's under that, since a move that
+// splits a pair seldom pays by itself. Returns whether anyone moved.
+fn bring_partners(club: Club, edit tower: Lineup, from: Place) -> Bool {
+  var place = from
+  while place.storey > 0 {
+    partner = club.people[tower.at(place)].practises_on else break
+    below = Place { storey: place.storey - 1, column: tower.shape.footing(place).0 }
+    if not can_move(club, tower, partner, below) { break }
+    tower.put(tower.shape.index(below), partner)
+    place = below
+  }
+
+  place != from
 }
 
 // The lightest go on top, and the strongest at the bottom.

@@ -20,6 +20,7 @@ fn Game.scheme(edit self, plot: Scheme, edit out: Page) {
   before = wobble.odds(@club, tower, false)
   match plot {
     :rehearse => schemes.rehearse(edit @club, tower, edit out)
+    :pair(one, other) => pairs.form(edit @club, one, other, edit out)
     :train => schemes.train(edit @club, tower, edit out)
     :feast => schemes.feast(edit @club, edit @rng, edit out)
     :lunch(one, other) => schemes.lunch(edit @club, one, other, edit @rng, edit out)

@@ -3,6 +3,7 @@ import random { Rng }
 import ./club { Club, Id }
 import ./gossip
 import ./page { Page, listed }
+import ./pairs
 import ./person { Age, kilos }
 import ./shape { Role }
 
@@ -16,6 +17,7 @@ pub fn pass(edit club: Club, edit rng: Rng, edit out: Page) {
   outgrowing(club, edit out)
   departures(edit club, unplaced, edit rng, edit out)
   arrivals(edit club, edit rng, edit out)
+  pairs.pass(edit club, edit out)
   gossip.pass(edit club, edit rng, edit out)
 }
 

@@ -1,0 +1,93 @@
+// Standing pairs: two people who practise together every week, one on the other, for years.
+import ./club { Club, Id }
+import ./page { Page, Refusal, listed }
+
+pub const trust_a_year = 12
+
+// The lighter goes on top. Each person has at most one partner above, and one below.
+pub fn form(edit club: Club, one: Id, other: Id, edit out: Page) {
+  club.check_two_members(one, other)
+  is_lighter = club.people[one].weight() < club.people[other].weight()
+  (upper, lower) = if is_lighter { (one, other) } else { (other, one) }
+  if club.people[upper].practises_on == lower { fail Refusal { why: "They're a pair already." } }
+  if not fits(club, upper, lower, 0) {
+    fail Refusal { why: "Neither of them is light enough for the other to carry every week." }
+  }
+
+  if club.people[upper].practises_on is some(former) {
+    out.say("{club.name(upper)} gives up practising on {club.name(former)}.")
+  }
+
+  if rider(club, lower) is some(former) {
+    out.say("{club.name(former)} gives up practising on {club.name(lower)}.")
+    club.people[former].practises_on = none
+  }
+
+  club.people[upper].practises_on = lower
+  practise(edit club, upper, lower)
+  out.say(
+    "{club.name(upper)} will stand on {club.name(lower)}'s shoulders every Friday from now on. Their trust is {club.trust.between(upper, lower)}, and grows by {trust_a_year} a year. {outlook(club, upper, lower)}"
+  )
+}
+
+fn outlook(club: Club, upper: Id, lower: Id) -> Text {
+  for years in 1..=club.years_left() {
+    if not fits(club, upper, lower, years) {
+      return "At this rate {club.name(upper)} will be too heavy for it in year {club.year + years}."
+    }
+  }
+
+  "It could last as long as they both climb."
+}
+
+// Who practises on this person's shoulders.
+pub fn rider(club: Club, lower: Id) -> Id? {
+  club.members().first_where(id => club.people[id].practises_on == lower)
+}
+
+fn fits(club: Club, upper: Id, lower: Id, years: Int) -> Bool {
+  (top, bottom) = (club.people[upper], club.people[lower])
+  top.weight_in(years) < min(bottom.weight_in(years), bottom.strength_in(years))
+}
+
+fn practise(edit club: Club, upper: Id, lower: Id) {
+  club.trust.build(upper, lower, trust_a_year)
+  club.people[upper].practise(2)
+  for id in [upper, lower] { club.people[id].last_placed = club.year }
+}
+
+// Each winter, a pair either grows closer or is parted. What trust they have, they keep.
+pub fn pass(edit club: Club, edit out: Page) {
+  var parted = List<Text>()
+  for upper in club.ids() {
+    lower = club.people[upper].practises_on else continue
+    are_here = [upper, lower].all(id => club.people[id].standing == :member)
+    if are_here and fits(club, upper, lower, 0) {
+      practise(edit club, upper, lower)
+      continue
+    }
+
+    club.people[upper].practises_on = none
+    if are_here {
+      out.bullet(
+        "{club.name(upper)} has grown too heavy for Fridays on {club.name(lower)}. Their trust of {club.trust.between(upper, lower)} will keep, whichever way up they next meet."
+      )
+    } else {
+      parted.push("{club.name(upper)} on {club.name(lower)}")
+    }
+  }
+
+  if not parted.is_empty() { out.bullet("No more Fridays for {listed(parted)}.") }
+}
+
+// In how many of the years that are left `upper` will be the right weight for the storey above.
+pub fn good_years(club: Club, upper: Id, lower: Id) -> Int {
+  (top, bottom) = (club.people[upper], club.people[lower])
+  var count = 0
+  for years in 0..=club.years_left() {
+    gap = bottom.weight_in(years) - top.weight_in(years)
+    if 30 <= gap <= 160 and max(top.age, bottom.age) + years <= 52 { count += 1 }
+  }
+
+  count
+}

@@ -1,0 +1,27 @@
+import random
+import ./fixtures { small_club }
+
+test "the best climber works her way down from the top" {
+  var rng = random.new(1)
+  founded = club.found(edit rng)
+  laia = founded.people[founded.star()]
+  roles = List.filled_by(30, years => suited_role(laia, years))
+  expect roles[0] == :enxaneta and roles[29] == :baix
+  expect roles.map(role => -Int(role)).is_sorted()
+}
+
+test "a person's page looks ahead, and names the partners who'd last" {
+  var out = Page {}
+  small = small_club()
+  show_person(small, small.find("Biel"), edit out)
+  text = out.text().replace("\n", " ")
+  expect text.contains("to stand on: Pau 30, Quim 30, Roc 30 and Jordi 30.")
+  expect text.contains("    11   32  74      178  segons")
+}
+
+test "the future has today's children in the trunk" {
+  var out = Page {}
+  show_future(small_club(), 17, edit out)
+  expect out.text().contains("enxaneta   nobody yet") and out.text().contains("quarts     Lia:60")
+  expect show_future(small_club(), each(0, 31, Int.min_value()), edit out) fails Refusal { .. }
+}
