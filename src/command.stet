@@ -10,6 +10,7 @@ pub type Command =
   | who(Id)
   | future(Int)
   | pairs
+  | town
   | album
   | poster(Shape)
   | towers
@@ -25,10 +26,20 @@ pub type Command =
   | home
   | call(Call)
 
-pub type Scheme = rehearse | train | feast | pair(Id, Id) | lunch(Id, Id)
+pub type Scheme =
+  | rehearse
+  | train
+  | feast
+  | pair(Id, Id)
+  | lunch(Id, Id)
+  | invite(Id)
+  | flat(Id)
+  | peace
 
 // In Sundays.
-pub fn Scheme.cost(self) -> Int { 1 }
+pub fn Scheme.cost(self) -> Int {
+  if self is :flat(_) { 2 } else { 1 }
+}
 
 // What the player can call out while a tower is standing. An empty line carries on.
 pub type Call = carry_on | up | go | top | down | steady(Id)
@@ -51,6 +62,7 @@ pub fn parse(line: Str, club: Club) -> Command {
     ["who", name] => :who(club.find(name))
     ["future", digits] if digits.to_int() is some(year) => :future(year)
     ["pairs"] => :pairs
+    ["town"] => :town
     ["album"] => :album
     ["poster", width, height] => :poster(parse_shape(width, height))
     ["towers"] => :towers
@@ -65,6 +77,9 @@ pub fn parse(line: Str, club: Club) -> Command {
     ["train"] => :scheme(:train)
     ["feast"] => :scheme(:feast)
     ["lunch", one, other] => :scheme(:lunch(club.find(one), club.find(other)))
+    ["invite", name] => :scheme(:invite(club.find(name)))
+    ["flat", name] => :scheme(:flat(club.find(name)))
+    ["peace"] => :scheme(:peace)
     ["festival"] => :festival
     ["build"] => :build(none)
     ["build", width, height] => :build(parse_shape(width, height))
@@ -108,6 +123,7 @@ const usages: List<Usage> = [
   usage(:looking, "who NAME", "someone's past, their future, and who'd suit them"),
   usage(:looking, "future 20", "who'll be built for which storey in year 20"),
   usage(:looking, "pairs", "the standing pairs, and their trust"),
+  usage(:looking, "town", "possible recruits, the rival club, and who's feuding"),
   usage(:looking, "album", "the towers that the club has managed"),
   usage(:looking, "poster 3 7", "take the first poster of that tower down from the wall"),
   usage(:planning, "towers", "every tower, with its points and your chances"),
@@ -121,6 +137,9 @@ const usages: List<Usage> = [
   usage(:scheming, "train", "the planned tower's trunk: strength, which slowly fades"),
   usage(:scheming, "feast", "a bigger pinya, which props the base and allows more height"),
   usage(:scheming, "lunch NAME NAME", "seat two together, to end a feud or make a match"),
+  usage(:scheming, "invite NAME", "bring a neighbour into the club"),
+  usage(:scheming, "flat NAME", "lure a rival's climber to your street (two Sundays)"),
+  usage(:scheming, "peace", "lend the rival your pinya, before they take revenge"),
   usage(:square, "festival", "go to the square, for three rounds"),
   usage(:square, "build 3 7", "start a tower (`build` starts the one on the blackboard)"),
   usage(:square, "wait", "give up a round, to let the rain pass"),

@@ -3,9 +3,10 @@ import ./blackboard { percent }
 import ./climb { Climb, Slip }
 import ./club { Club }
 import ./drawing
-import ./festival { Day }
+import ./festival { Attempt, Day, Season }
 import ./page { Page }
 import ./plans { Plans }
+import ./rival
 import ./shape
 import ./wobble
 
@@ -28,11 +29,53 @@ pub fn open_day(club: Club, day: Day, edit out: Page) {
   )
 }
 
-// The best of the towers that are still open to the club today.
-pub fn open_round(club: Club, plans: Plans, day: Day, edit out: Page) {
+pub fn open_round(day: Day, edit out: Page) {
   out.heading(
     "Round {day.round} of {festival.rounds}{if day.is_raining { ", in the rain" } else { "" }}"
   )
+}
+
+pub fn report_rival(theirs: Attempt, edit out: Page) {
+  name = theirs.shape.name()
+  out.say(match theirs.outcome {
+    :safely_down =>
+      "{rival.name} go first, and bring down a {name}. {rival.captain} examines his fingernails."
+    :fell_after_crowning =>
+      "{rival.name} crown a {name}, and then it folds. Your own people run in to help catch it."
+    :fell | :called_down =>
+      "{rival.name} start a {name}, and think better of it. {rival.captain} blames the cobbles."
+  })
+}
+
+pub fn close_day(day: Day, season: Season, edit out: Page) {
+  out.heading("The day's tally")
+  var rows: List<List<Text>> = [[club.town, rival.name]]
+  for at in 0..max(day.attempts.size, day.rivals.size) {
+    rows.push([tally_line(day.attempts.get(at)), tally_line(day.rivals.get(at))])
+  }
+
+  rows.push(["{season.ours} points", "{season.theirs} points"])
+  out.columns(rows, "ll")
+  if season.is_won() {
+    out.say(
+      "The day is yours! The children are carried to lunch on everyone's shoulders, as if they hadn't had enough.",
+      :gold,
+    )
+  } else if season.ours == season.theirs {
+    out.say("A tie. Both clubs claim it, and sit down to lunch together.")
+  } else {
+    out.say(
+      "The day is {rival.name}'s. You stand them a vermouth, as is proper, and start thinking about next year."
+    )
+  }
+}
+
+fn tally_line(attempt: Attempt?) -> Text {
+  if attempt is some(made) { "{made.shape.name()}, {made.outcome.word}    " } else { "" }
+}
+
+// The best of the towers that are still open to the club today.
+pub fn show_choices(club: Club, plans: Plans, day: Day, edit out: Page) {
   var rows = List<List<Text>>()
   for each in shape.all().sorted_by(kind => kind.points()) {
     if day.has_completed(each) { continue }

@@ -16,7 +16,13 @@ pub data Day {
   round: Int = 1,
   may_retry: Bool = true,  // A tower that's called down may be followed by one more in its round.
   attempts: List<Attempt> = [],
+  rivals: List<Attempt> = [],  // They go first in each round.
 }
+
+// The points that the two clubs took from one festival.
+pub data Season { ours: Int, theirs: Int }
+
+pub fn Season.is_won(self) -> Bool { @ours > @theirs }
 
 pub fn Day.new(edit rng: Rng) -> Day { Day { is_raining: rng.chance(0.2) } }
 

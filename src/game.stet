@@ -7,15 +7,17 @@ import ./climb { Climb, Outcome }
 import ./club { Club, Id }
 import ./command { Call, Command, Scheme }
 import ./commentary
-import ./festival { Attempt, Day }
+import ./festival { Attempt, Day, Season }
 import ./lineup { Lineup }
 import ./page { Page, Refusal }
 import ./pairs
 import ./plans { Plans }
 import ./poster { Poster }
+import ./rival { Rival }
 import ./roster
 import ./schemes
 import ./shape { Shape }
+import ./town
 import ./winter
 import ./wobble { Wobble }
 
@@ -23,7 +25,9 @@ pub data Game {
   rng: Rng,
   club: Club,
   plans: Plans,
+  rival: Rival = Rival {},
   album: List<Poster> = [],
+  seasons: List<Season> = [],
   sundays: Size = schemes.sundays_a_year,
   day: Day? = none,      // none between festivals
   climb: Climb? = none,  // the tower that's standing
@@ -31,7 +35,8 @@ pub data Game {
 
 pub fn Game.new(seed: Int) -> Game {
   var rng = random.new(seed)
-  founded = club.found(edit rng)
+  var founded = club.found(edit rng)
+  town.meet_neighbours(edit founded, edit rng)
   Game { rng, plans: Plans(founded, Shape { width: 3, height: 6 }), club: founded }
 }
 
@@ -56,6 +61,7 @@ fn Game.obey(edit self, order: Command, edit out: Page) {
     :who(id) => roster.show_person(@club, id, edit out)
     :future(year) => roster.show_future(@club, year, edit out)
     :pairs => roster.show_pairs(@club, edit out)
+    :town => town.show(@club, @rival, edit out)
     :album => poster.show_album(@album, edit out)
     :poster(wanted) => {
       kept = @album.first_where(each => each.shape == wanted)
@@ -93,9 +99,14 @@ fn Game.obey(edit self, order: Command, edit out: Page) {
 fn Game.next_year(edit self, edit out: Page) {
   out.heading("Year {@club.year + 1} of {club.last_year}: the winter's news")
   winter.pass(edit @club, edit @rng, edit out)
+  @sundays = schemes.sundays_a_year
+  if @rival.plot(edit @rng) is some(revenge) {
+    rival.take_revenge(revenge, edit @club, edit @sundays, edit @rng, edit out)
+  }
+
+  town.meet_neighbours(edit @club, edit @rng)
   winter.warn_of_restlessness(@club, edit out)
   @plans = Plans(@club, @plans.current.shape)
-  @sundays = schemes.sundays_a_year
 }
 
 fn Game.show_plan(self, edit out: Page) {
@@ -131,7 +142,7 @@ pub fn Game.prompt(self) -> Text {
 
   if @day is some(day) {
     wait = if day.is_raining { "wait, " } else { "" }
-    return "[Round {day.round}, {festival.score(day.attempts)} points] build WIDTH HEIGHT, plan, {wait}home or help?"
+    return "[Round {day.round}, {festival.score(day.attempts)} to {festival.score(day.rivals)}] build W H, plan, {wait}home or help?"
   }
 
   "[Year {@club.year}, {@sundays.with_noun("Sunday", "Sundays")} free, planning a {@plans.current.shape.name()}] plan, festival or help?"

@@ -30,7 +30,7 @@ test "a tower goes up a storey at a time, and scores only when it's down" {
   expect game.hear("home").starts_with("Not with people in the air")
   expect game.hear("go").contains("aleta") and game.day?.attempts == []
   expect game.hear("down").contains("Descarregat")
-  expect game.prompt().starts_with("[Round 2, 40 points]")
+  expect game.prompt().starts_with("[Round 2, 40 to ")
   expect game.hear("build 3 5").starts_with("You've done the 3 de 5 today")
   expect game.hear_all("build 3 6;up;top").contains("You've done the 3 de 5 today")
 }
@@ -62,4 +62,21 @@ test "there are four Sundays a year, and a refused scheme doesn't use one" {
   expect game.hear_all("festival;feast").contains("too late")
   _ = game.hear("home")
   expect game.prompt().starts_with("[Year 2, 4 Sundays free")
+}
+
+test "a neighbour costs one Sunday, and a rival's climber two" {
+  var game = Game(1)
+  neighbour = game.club.name(game.club.with_standing(:neighbour)[0])
+  theirs = game.club.with_standing(:rival).map(id => game.club.name(id))
+  expect game.hear("town").contains(neighbour)
+  expect game.hear("invite {theirs[0]}").contains("isn't waiting to be asked")
+  _ = game.hear_all("invite {neighbour};flat {theirs[0]}")
+  expect game.hear("flat {theirs[1]}") == "That takes 2 Sundays, and you have 1.\n"
+  expect game.club.members().size == 25
+}
+
+test "the rival has all three rounds, even if you go home early" {
+  var game = Game(1)
+  expect game.hear_all("festival;home").contains("The day is Montaltiu's")
+  expect game.seasons[0].ours == 0 and game.seasons[0].theirs > 300
 }

@@ -14,8 +14,7 @@ fn Game.start_festival(edit self, edit out: Page) {
 
   day = Day(edit @rng)
   commentary.open_day(@club, day, edit out)
-  commentary.open_round(@club, @plans, day, edit out)
-  @day = day
+  @move_on(day, edit out)
 }
 
 fn Game.build(edit self, wanted: Shape?, edit out: Page) {
@@ -129,20 +128,33 @@ fn Game.shelter(edit self, edit out: Page) {
   @move_on(day, edit out)
 }
 
-fn Game.move_on(edit self, day: Day, edit out: Page) {
+fn Game.move_on(edit self, take day: Day, edit out: Page) {
   @day = day
-  if day.is_over() {
-    @go_home(edit out)
-  } else {
-    commentary.open_round(@club, @plans, day, edit out)
+  if day.is_over() { return @go_home(edit out) }
+
+  var today = day
+  commentary.open_round(today, edit out)
+  if today.rivals.size < today.round {
+    theirs = @rival.perform(today.round, today.is_raining, edit @rng)
+    commentary.report_rival(theirs, edit out)
+    today.rivals.push(theirs)
   }
+
+  commentary.show_choices(@club, @plans, today, edit out)
+  @day = today
 }
 
 fn Game.go_home(edit self, edit out: Page) {
-  day = @today()
-  out.heading("The day's tally")
-  for attempt in day.attempts { out.put("  {attempt.shape.name()}, {attempt.outcome.word}") }
-  out.say("{festival.score(day.attempts)} points.", :good)
+  var day = @today()
+  for round in day.rivals.size + 1..=festival.rounds {
+    day.rivals.push(@rival.perform(round, day.is_raining, edit @rng))
+  }
+
+  season = Season { ours: festival.score(day.attempts), theirs: festival.score(day.rivals) }
+  commentary.close_day(day, season, edit out)
+  if season.is_won() { @club.crowd += 4 }
+  @rival.take_result(season.is_won(), edit @rng)
+  @seasons.push(season)
   @day = none
   @next_year(edit out)
 }

@@ -21,6 +21,9 @@ fn Game.scheme(edit self, plot: Scheme, edit out: Page) {
   match plot {
     :rehearse => schemes.rehearse(edit @club, tower, edit out)
     :pair(one, other) => pairs.form(edit @club, one, other, edit out)
+    :invite(id) => town.invite(edit @club, id, edit out)
+    :flat(id) => @rival.poach(edit @club, id, edit out)
+    :peace => @rival.make_peace(edit out)
     :train => schemes.train(edit @club, tower, edit out)
     :feast => schemes.feast(edit @club, edit @rng, edit out)
     :lunch(one, other) => schemes.lunch(edit @club, one, other, edit @rng, edit out)
