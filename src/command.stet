@@ -48,6 +48,20 @@ pub fn Command.is_allowed_in_climb(self) -> Bool {
   self is :help | :club | :who(_) | :why(_) | :loads | :call(_)
 }
 
+pub fn Command.only_looks(self) -> Bool {
+  self is :help
+    | :club
+    | :who(_)
+    | :future(_)
+    | :pairs
+    | :town
+    | :album
+    | :poster(_)
+    | :towers
+    | :why(_)
+    | :loads
+}
+
 pub fn is_quit(line: Str) -> Bool { unicode.lower(line.trim()) is "quit" | "exit" }
 
 // Small words that read well and mean nothing, as in "plan 3 de 7" or "swap Pau and Ona".

@@ -8,6 +8,7 @@ import ./club { Club, Id }
 import ./command { Call, Command, Scheme }
 import ./commentary
 import ./festival { Attempt, Day, Season }
+import ./gossip
 import ./lineup { Lineup }
 import ./page { Page, Refusal }
 import ./pairs
@@ -17,6 +18,7 @@ import ./rival { Rival }
 import ./roster
 import ./schemes
 import ./shape { Shape }
+import ./story
 import ./town
 import ./winter
 import ./wobble { Wobble }
@@ -37,7 +39,22 @@ pub fn Game.new(seed: Int) -> Game {
   var rng = random.new(seed)
   var founded = club.found(edit rng)
   town.meet_neighbours(edit founded, edit rng)
-  Game { rng, plans: Plans(founded, Shape { width: 3, height: 6 }), club: founded }
+  _ = gossip.start_feud(edit founded, edit rng)
+
+  // The club has a past: this is the tower that it built last year.
+  usual = Shape { width: 3, height: 6 }
+  var last_built = Plans(founded, usual).current
+  last_built.put(last_built.people.size - 1, founded.star())
+  last_built.build_trust(edit founded, last_built.shape.height, 20)
+  Game { rng, plans: Plans(founded, usual), club: founded }
+}
+
+pub fn Game.is_over(self) -> Bool { @seasons.size == club.last_year }
+
+pub fn Game.opening(self) -> Page {
+  var out = Page {}
+  story.show_opening(@club, edit out)
+  out
 }
 
 // Answers one line from the player.
@@ -53,6 +70,10 @@ pub fn Game.respond(edit self, line: Str) -> Page {
 fn Game.obey(edit self, order: Command, edit out: Page) {
   if @climb is not none and not order.is_allowed_in_climb() {
     fail Refusal { why: "Not with people in the air! Go `up`, or come `down`." }
+  }
+
+  if @is_over() and not order.only_looks() {
+    fail Refusal { why: "Your thirty years are done. Someone else has the whistle now." }
   }
 
   match order {
@@ -128,6 +149,7 @@ fn Game.show_why(self, id: Id, edit out: Page) {
 
 // The line that says where things stand, and asks for the next command.
 pub fn Game.prompt(self) -> Text {
+  if @is_over() { return "[The end] album, who NAME or quit?" }
   if @climb is some(attempt) {
     top = if attempt.lower_tower() is none { "" } else { "top, " }
     steady = if attempt.has_steadied { "" } else { "steady NAME, " }

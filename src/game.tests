@@ -80,3 +80,15 @@ test "the rival has all three rounds, even if you go home early" {
   expect game.hear_all("festival;home").contains("The day is Montaltiu's")
   expect game.seasons[0].ours == 0 and game.seasons[0].theirs > 300
 }
+
+test "the game ends after the thirtieth festival, and the album stays open" {
+  var game = Game(1)
+  _ = game.hear_all("festival;build 3 5;go;down;home")
+  for _ in 2..30 { _ = game.hear_all("festival;home") }
+  expect game.club.year == 30 and not game.is_over()
+  ending = game.hear_all("festival;home")
+  expect ending.contains("You won 0 of 30 festivals, with 40 points")
+    and ending.contains("Laia is 35")
+  expect game.hear(each("festival", "feast")).starts_with("Your thirty years are done")
+  expect game.hear("album").contains("3 de 5")
+}

@@ -28,6 +28,7 @@ fn show(out: Page) {
 
 fn play(options: Options) {
   var current = Game(options.seed else Random.below(1_000_000)), input = io.stdin()
+  show(current.opening())
   loop {
     var prompt = Page {}
     prompt.gap()

@@ -7,6 +7,7 @@ test "a seed gives the same town each time" with scenarios {
   with_tool(() => {
     first = run_command("--seed 5", input: "club\n")
     expect first.exit_code == 0 and first.stdout.contains("Laia Roig")
+    expect first.stdout.contains("hands you the whistle")
     expect run_command("--seed 5", input: "club\n") == first
     expect run_command("--seed 6", input: "club\n") != first
   })

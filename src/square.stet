@@ -156,5 +156,9 @@ fn Game.go_home(edit self, edit out: Page) {
   @rival.take_result(season.is_won(), edit @rng)
   @seasons.push(season)
   @day = none
-  @next_year(edit out)
+  if @is_over() {
+    story.show_ending(@club, @album, @seasons, edit out)
+  } else {
+    @next_year(edit out)
+  }
 }
