@@ -6,6 +6,7 @@ import ./shape { Height, Shape, Width }
 
 pub type Command =
   | help
+  | advice
   | club
   | who(Id)
   | future(Int)
@@ -72,6 +73,7 @@ pub fn parse(line: Str, club: Club) -> Command {
   words = lowered.words().filter(word => not fillers.any(filler => filler == word))
   match words {
     ["help"] | ["?"] => :help
+    ["advice"] => :advice
     ["club"] => :club
     ["who", name] => :who(club.find(name))
     ["future", digits] if digits.to_int() is some(year) => :future(year)
@@ -133,6 +135,7 @@ data Usage { section: Section, form: Text, meaning: Text }
 fn usage(section: Section, form: Str, meaning: Str) -> Usage { Usage { section, form, meaning } }
 
 const usages: List<Usage> = [
+  usage(:looking, "advice", "ask Remei what to do with a Sunday"),
   usage(:looking, "club", "everyone who climbs"),
   usage(:looking, "who NAME", "someone's past, their future, and who'd suit them"),
   usage(:looking, "future 20", "who'll be built for which storey in year 20"),

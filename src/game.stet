@@ -2,6 +2,7 @@
 part square, sundays
 
 import random { Rng }
+import ./advice
 import ./blackboard { percent }
 import ./climb { Climb, Outcome }
 import ./club { Club, Id }
@@ -78,6 +79,10 @@ fn Game.obey(edit self, order: Command, edit out: Page) {
 
   match order {
     :help => command.show_help(edit out)
+    :advice if @day is not none => out.say(
+      "Remei is in the pinya, with her face in somebody's back. \"Mmf,\" she says. \"And if you don't like the look of it, bring it down.\""
+    )
+    :advice => advice.suggest(@club, @plans, @rival, @sundays).show(edit out)
     :club => roster.show_members(@club, @plans.current, edit out)
     :who(id) => roster.show_person(@club, id, edit out)
     :future(year) => roster.show_future(@club, year, edit out)
@@ -167,5 +172,5 @@ pub fn Game.prompt(self) -> Text {
     return "[Round {day.round}, {festival.score(day.attempts)} to {festival.score(day.rivals)}] build W H, plan, {wait}home or help?"
   }
 
-  "[Year {@club.year}, {@sundays.with_noun("Sunday", "Sundays")} free, planning a {@plans.current.shape.name()}] plan, festival or help?"
+  "[Year {@club.year}, {@sundays.with_noun("Sunday", "Sundays")} free, planning a {@plans.current.shape.name()}] advice, plan, festival or help?"
 }

@@ -45,7 +45,7 @@ pub fn rider(club: Club, lower: Id) -> Id? {
   club.members().first_where(id => club.people[id].practises_on == lower)
 }
 
-fn fits(club: Club, upper: Id, lower: Id, years: Int) -> Bool {
+pub fn fits(club: Club, upper: Id, lower: Id, years: Int) -> Bool {
   (top, bottom) = (club.people[upper], club.people[lower])
   top.weight_in(years) < min(bottom.weight_in(years), bottom.strength_in(years))
 }

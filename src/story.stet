@@ -26,7 +26,7 @@ pub fn show_opening(club: Club, edit out: Page) {
   out.gap()
   for feud in club.feuds { out.bullet("{gossip.describe(club, feud)}.", :uneasy) }
   out.bullet(
-    "Try `plan 3 7` to chalk up a tower 3 wide and 7 high, and `who laia` to see a life ahead. `help` has the rest.",
+    "Try `plan 3 7` to chalk up a tower 3 wide and 7 high, and `who laia` to see a life ahead. Remei is full of `advice`, and `help` has the rest.",
     :good,
   )
 }
