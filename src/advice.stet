@@ -5,6 +5,7 @@ import ./page { Page, Refusal }
 import ./pairs
 import ./plans { Plans }
 import ./rival { Rival }
+import ./safety
 import ./shape { Shape }
 import ./wobble { Stage }
 
@@ -34,7 +35,7 @@ pub fn suggest(club: Club, plans: Plans, them: Rival, sundays: Int) -> Tip {
   }
 
   chance = wobble.odds(club, goal, false)
-  if club.crowd < shape.crowd_needed(goal.shape.height) and chance > 0.15 {
+  if club.crowd < shape.crowd_needed(goal.shape.height) and chance > 0.2 {
     return Tip {
       words: "You've the climbers for a {goal.shape.name()}, but not the pinya. Feed people.",
       commands: ["feast"],
@@ -59,17 +60,19 @@ pub fn suggest(club: Club, plans: Plans, them: Rival, sundays: Int) -> Tip {
     }
   }
 
-  for height in reverse 5..goal.shape.height + 1 {
-    wanted = Shape { width: 3, height }
-    if plans.safe_lineup_for(club, wanted) is not none {
-      return Tip {
-        words: "There's no secret. You do it again, and then again.",
-        commands: [plan(wanted), "rehearse"],
-      }
+  if can_rehearse(club, goal) {
+    return Tip {
+      words: "There's no secret. You do it again, and then again.",
+      commands: [plan(goal.shape), "rehearse"],
     }
   }
 
   Tip { words: "When in doubt, feed people.", commands: ["feast"] }
+}
+
+fn can_rehearse(club: Club, tower: Lineup) -> Bool {
+  safety.check_people(club, tower) catch Refusal(_) { return false }
+  true
 }
 
 fn plan(wanted: Shape) -> Text { "plan {wanted.width} {wanted.height}" }

@@ -146,7 +146,7 @@ const usages: List<Usage> = [
   usage(:planning, "towers", "every tower, with its points and your chances"),
   usage(:planning, "plan 3 7", "chalk up a tower 3 wide and 7 high (`plan` shows it again)"),
   usage(:planning, "swap NAME NAME", "change two people's places, or bring someone in"),
-  usage(:planning, "replan", "rub out your swaps, and take the best lineup for today"),
+  usage(:planning, "replan", "rub out your swaps, and start from a fresh lineup"),
   usage(:planning, "why NAME", "all that makes someone wobble"),
   usage(:planning, "loads", "what everyone weighs and carries"),
   usage(:scheming, "rehearse", "the planned tower: trust at every joint, and balance"),

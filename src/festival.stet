@@ -67,7 +67,7 @@ pub fn Day.shelter(edit self, edit rng: Rng) {
 
 // What an attempt does to the club. `reached` is how many storeys went up.
 pub fn take_to_heart(edit club: Club, tower: Lineup, reached: Int, outcome: Outcome) {
-  tower.build_trust(edit club, reached, if outcome == :safely_down { 3 } else { 1 })
+  tower.build_trust(edit club, reached, if outcome == :safely_down { 2 } else { 1 })
   has_fallen = outcome is :fell | :fell_after_crowning
   was_crowned = outcome is :safely_down | :fell_after_crowning
   for storey in 0..reached {
@@ -84,6 +84,6 @@ pub fn take_to_heart(edit club: Club, tower: Lineup, reached: Int, outcome: Outc
     }
   }
 
-  if has_fallen { club.lose_crowd(club.crowd / 14) }
+  if has_fallen { club.lose_crowd(club.crowd / 20) }
   if outcome == :safely_down { club.crowd += tower.shape.height - 5 }
 }

@@ -30,7 +30,7 @@ test "a fall costs nerves and onlookers, and hurts nobody" {
   var after = copy before
   tower = three_of_six(before)
   take_to_heart(edit after, tower, 5, each(Outcome.fell, :fell_after_crowning))
-  expect after.crowd == 70 and after.members() == before.members()
+  expect after.crowd == 72 and after.members() == before.members()
   for at, one in after.people {
     expect one.is_shaken == (at < 12)
     expect one.strength() == before.people[at].strength()

@@ -1,3 +1,5 @@
+import unicode
+
 fn Game.hear(edit self, line: Str) -> Text { @respond(line).text() }
 
 test "a tower can be planned, changed and explained" {
@@ -91,4 +93,115 @@ test "the game ends after the thirtieth festival, and the album stays open" {
     and ending.contains("Laia is 35")
   expect game.hear(each("festival", "feast")).starts_with("Your thirty years are done")
   expect game.hear("album").contains("3 de 5")
+}
+
+// Plays one line, and checks the rules that must hold whatever it was.
+fn Game.play(edit self, line: Str) -> Page {
+  before = copy self
+  out = @respond(line)
+  expect out.lines.all(each => unicode.display_width(each.text) <= 80)
+  for (one, other) in before.club.trust.strongest() {
+    expect @club.trust.between(one, other) >= before.club.trust.between(one, other)
+  }
+
+  if @climb is some(attempt) {
+    for at, state in attempt.states(@club) {
+      id = attempt.tower.people[at]
+      expect @club.people[id].standing == :member and state.load * 2 <= state.capacity * 3
+      expect attempt.tower.role_of(id)?.suits(@club.people[id].age) == true
+    }
+  }
+
+  out
+}
+
+fn Game.follow_advice(edit self) {
+  while @sundays > 0 {
+    before = @sundays
+    for line in advice.suggest(@club, @plans, @rival, @sundays).commands { _ = @play(line) }
+    expect @sundays < before
+  }
+}
+
+// Always tries the tower that's worth the most on average, and never calls one down.
+fn Game.play_festival(edit self) {
+  _ = @play("festival")
+  while @day is some(day) {
+    if @climb is some(attempt) {
+      _ = @play(if attempt.is_crowned { "down" } else { "go" })
+      continue
+    }
+
+    open = shape.all().filter(each => each.height >= 6 and not day.has_completed(each))
+    towers = open.filter_map(each => @plans.safe_lineup_for(@club, each))
+    best = towers.find_max_by(
+      tower => wobble.odds(@club, tower, day.is_raining) * F64(tower.shape.points())
+    )
+    _ = @play(if best is some(at) { "build {towers[at].shape.name()}" } else { "home" })
+  }
+}
+
+fn Game.first_year_of(self, height: Int) -> Int? {
+  @album.first_where(each => each.shape.height == height)?.year
+}
+
+test "a club that takes advice reaches nine storeys, but not for many years" {
+  set_time_limit(300s)
+  var game = Game(4)
+  while not game.is_over() {
+    game.follow_advice()
+    game.play_festival()
+  }
+
+  expect game.first_year_of(9) is some(year) and year >= 12
+  expect game.club.people[game.club.star()].journey.size >= 5
+}
+
+test "a club that never schemes doesn't" {
+  set_time_limit(300s)
+  var game = Game(4)
+  while not game.is_over() { game.play_festival() }
+  expect game.first_year_of(7) is not none and game.first_year_of(9) is none
+}
+
+fn Game.is_same_as(self, other: Game) -> Bool {
+  (@club, @plans, @rival, @sundays) == (other.club, other.plans, other.rival, other.sundays)
+    and (@day, @climb, @album, @seasons) == (other.day, other.climb, other.album, other.seasons)
+    and @rng.stand_in() == other.rng.stand_in()
+}
+
+// @ stands for somebody's name, and # for a tower.
+const anything: List<Text> = [
+  "club", "who @", "future 9", "pairs", "town", "album", "poster #", "advice", "help", "plan #",
+  "replan", "swap @ @", "why @", "loads", "rehearse", "train", "feast", "pair @ @", "lunch @ @",
+  "invite @", "flat @", "peace", "festival", "festival", "build #", "build #", "build", "wait",
+  "home", "", "", "up", "go", "go", "top", "down", "steady @",
+]
+
+fn Game.random_line(self, edit rng: Rng) -> Text {
+  club.pick(edit rng, anything)
+    .words()
+    .map(word => match word {
+      "@" => @club.people[rng.below(@club.people.size)].name
+      "#" => "{rng.between(2, 4)} {rng.between(5, 8)}"
+      else => Text(word)
+    })
+    .join(" ")
+}
+
+test "a monkey can't break the rules, and a refused command changes nothing" {
+  set_time_limit(300s)
+  seed = each(0..4)
+  var game = Game(seed), rng = random.new(seed)
+  for _ in 0..1200 {
+    line = game.random_line(edit rng)
+    var trial = copy game, out = Page {}
+    trial.obey(command.parse(line, trial.club), edit out) catch Refusal(_) {
+      expect trial.is_same_as(game) and out.lines.is_empty()
+    }
+
+    _ = game.play(line)
+  }
+
+  expect game.club.year > 3
 }

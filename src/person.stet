@@ -96,11 +96,11 @@ pub fn Person.strength_in(self, years: Age) -> Int {
   @weight_in(years) * 2 * vigour_at(@age + years) * (@sinew + @fitness) / 10_000
 }
 
-// Children learn twice as fast, and everyone learns less as they near perfection.
+// Children learn four times as fast, and everyone learns less as they near perfection.
 pub fn Person.practise(edit self, lessons: Int) {
   require 0 <= lessons <= 25
 
-  pace = if @age < 15 { 4 } else { 2 }
+  pace = if @age < 15 { 4 } else { 1 }
   @balance += ((100 - @balance) * lessons * pace + 50) / 100
 }
 

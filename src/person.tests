@@ -30,5 +30,5 @@ test "children learn faster" {
   var child = laia(8), adult = laia(30)
   child.practise(3)
   adult.practise(3)
-  expect child.balance == 56 and adult.balance == 53
+  expect child.balance == 56 and adult.balance == 52
 }

@@ -30,9 +30,14 @@ pub fn check_age(club: Club, id: Id, role: Role) {
   }
 }
 
-// Every tower is checked before it's rehearsed or built.
+// Every tower is checked before it's built in the square.
 pub fn check(club: Club, tower: Lineup) {
   check_crowd(club, tower.shape)
+  check_people(club, tower)
+}
+
+// This is enough for a rehearsal, where there's a net to do the catching.
+pub fn check_people(club: Club, tower: Lineup) {
   at_the_top = wobble.wobbles(club, tower, Stage { standing: tower.shape.height }, false)
   for at, place in tower.shape.places() {
     id = tower.people[at]

@@ -9,8 +9,8 @@ import ./safety
 pub const sundays_a_year = 4
 
 pub fn rehearse(edit club: Club, tower: Lineup, edit out: Page) {
-  safety.check(club, tower)
-  tower.build_trust(edit club, tower.shape.height, 4)
+  safety.check_people(club, tower)
+  tower.build_trust(edit club, tower.shape.height, 2)
   for id in tower.people {
     club.people[id].practise(2)
     club.people[id].last_placed = club.year
@@ -47,7 +47,7 @@ const menus: List<Text> = [
 ]
 
 pub fn feast(edit club: Club, edit rng: Rng, edit out: Page) {
-  recruits = rng.between(12, 20)
+  recruits = rng.between(10, 16)
   club.crowd += recruits
   out.say(
     "You feed the town {pick(edit rng, menus)}. By dessert, {recruits} more people have promised to join the pinya, which makes {club.crowd}."

@@ -43,3 +43,10 @@ test "lunch makes a match between grown-ups, and they marry that winter" {
   gossip.pass(edit club, edit rng, edit out)
   expect club.people[ona].spouse == pol and club.courting is none
 }
+
+test "under the net, a tower can be rehearsed before the pinya is big enough" {
+  var club = Club { ..small_club(), crowd: 30 }, out = Page {}
+  tower = three_of_six(club)
+  rehearse(edit club, tower, edit out)
+  expect club.trust.between(club.find("Pau"), club.find("Biel")) == 2
+}

@@ -29,8 +29,8 @@ pub table crowd_needed(height: Height) -> Int {
   5 => 30
   6 => 40
   7 => 70
-  8 => 130
-  9 => 220
+  8 => 150
+  9 => 210
 }
 
 // A slender tower is worth the most, and a broad one takes the most people.

@@ -11,7 +11,7 @@ pub fn pass(edit club: Club, edit rng: Rng, edit out: Page) {
   unplaced = club.members().filter(id => is_restless(club, id))
   club.year += 1
   for edit one in club.people { one.grow_older() }
-  club.lose_crowd(club.crowd / 12)
+  club.lose_crowd(club.crowd / 16)
 
   growth_spurts(edit club, edit rng, edit out)
   outgrowing(club, edit out)

@@ -2,7 +2,7 @@
 import ./club { Club, Id }
 import ./lineup { Lineup }
 import ./person { Percent, Person }
-import ./shape { Place }
+import ./shape { Place, Shape }
 
 pub type Cause = strain | sway | strangers | top_heavy | feud | nerves | rain | tiredness
 
@@ -87,19 +87,33 @@ fn capacity(one: Person, storey: Int, crowd: Int) -> Int {
 
 // The higher the tower and the place, the more balance it takes.
 pub fn balance_needed(width: Int, standing: Int, storey: Int) -> Int {
-  max(10 * (standing - 4) + 3 * storey + (if width == 2 { 20 } else { 0 }), 0)
+  max(10 * (standing - 4) + 3 * storey + (if width == 2 { 26 } else { 0 }), 0)
 }
 
-// The wobble at a joint between two people with so much trust.
-pub fn joint(standing: Int, trust: Percent) -> Int {
-  max(7 * (standing - 4), 0) * (100 - trust) / 100
+// The wobble at a joint between strangers, by how many storeys are up.
+const looseness = [0, 0, 0, 0, 0, 5, 12, 22, 37, 46]
+
+// The wobble at a joint. The children weigh too little to shake theirs as much, and a slender
+// trunk has no third column to lean on.
+pub fn joint(built: Shape, standing: Int, storey: Int, trust: Percent) -> Int {
+  tenths = if storey >= built.trunk() { 6 } else if built.width == 2 { 13 } else { 10 }
+  looseness[standing] * tenths * (100 - trust) / 1000
 }
 
-pub proof fn trust_only_steadies(standing: Int, less: Percent, more: Percent) {
+pub proof fn trust_only_steadies(
+  built: Shape,
+  standing: Int,
+  storey: Int,
+  less: Percent,
+  more: Percent,
+) {
   require 1 <= standing <= 9, less <= more
 
-  claim joint(standing, more) <= joint(standing, less) by { cases standing }
-  claim joint(standing, 100) == 0
+  claim joint(built, standing, storey, more) <= joint(built, standing, storey, less) by {
+    cases standing
+  }
+
+  claim joint(built, standing, storey, 100) == 0
 }
 
 // Those whom someone is feuding with, among the people who are up.
@@ -131,11 +145,13 @@ pub fn wobbles(club: Club, tower: Lineup, stage: Stage, is_raining: Bool) -> Lis
       standing: stage.standing,
       load,
       capacity: can_carry,
-      strain: max(load * 100 / can_carry - 70, 0) * 3 / 5,
+      strain: max(load * 100 / can_carry - 75, 0) * 4 / 5,
       sway: max(balance_needed(tower.shape.width, stage.standing, place.storey) - one.balance, 0)
         * 3 / 5,
-      strangers: below.sum(other => joint(stage.standing, club.trust.between(id, other))) / feet,
-      top_heavy: below.sum(other => max(one.weight() - club.people[other].weight(), 0)) / feet / 8,
+      strangers: below.sum(
+        other => joint(tower.shape, stage.standing, place.storey, club.trust.between(id, other))
+      ) / feet,
+      top_heavy: below.sum(other => max(one.weight() - club.people[other].weight(), 0)) / feet / 6,
       feud: bad_blood(club, tower, place, stage.standing),
       nerves: if one.is_shaken { 6 } else { 0 },
       rain: if is_raining { 3 + place.storey } else { 0 },

@@ -17,9 +17,9 @@ test "a person carries the people above, and only those who are up" {
 
 test "trust steadies its own joint, and no other" {
   var club = small_club()
-  expect at_the_top(club, "Biel").causes() == [(:strangers, 14)]
+  expect at_the_top(club, "Biel").causes() == [(:strangers, 12)]
   club.trust.build(club.find("Pau"), club.find("Biel"), 100)
-  expect at_the_top(club, "Biel").total() == 0 and at_the_top(club, "Pol").total() == 14
+  expect at_the_top(club, "Biel").total() == 0 and at_the_top(club, "Pol").total() == 12
 }
 
 test "a feud is worst within earshot, and harmless if one of the two sits out" {
@@ -41,7 +41,7 @@ test "weakness, poor balance, a heavy climber and rain each show as themselves" 
   club.people[ona].frame = 780
   expect at_the_top(club, "Biel").causes()[0].0 == :strain
   expect at_the_top(club, "Ona", true).causes()
-    == [(:strangers, 14), (:sway, 12), (:top_heavy, 10), (:rain, 5)]
+    == [(:top_heavy, 13), (:sway, 12), (:strangers, 12), (:rain, 5)]
 }
 
 test "the odds fall in the rain, and with bad nerves" {
