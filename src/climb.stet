@@ -1,4 +1,5 @@
 // One attempt at a tower, from its first storey until everyone is back on the ground.
+import bytes { Bytes }
 import random { Rng }
 import ./club { Club, Id }
 import ./lineup { Lineup }
@@ -11,6 +12,8 @@ import ./wobble { Stage, Wobble }
 pub type Slip { pub readonly at: Int, pub readonly state: Wobble }
   // A tower only falls through someone who was trembling.
   claim @state.total() > wobble.solid
+
+pub Slip is Bytes
 
 pub table Outcome     | word: Str {
   safely_down         | "safely down"
@@ -48,6 +51,8 @@ pub type Climb {
   claim every method {
     if old @is_crowned { @is_crowned }
   }
+
+pub Climb is Bytes
 
 // Sets the baixos on the ground, where they can't fall.
 pub fn Climb.new(club: Club, tower: Lineup, is_raining: Bool, edit rng: Rng) -> Climb {

@@ -1,4 +1,5 @@
 // The club and everyone around it.
+import bytes { Bytes }
 import random { Rng }
 import ./names
 import ./page { Refusal, listed }
@@ -9,6 +10,7 @@ pub const town = "Vilamenuda"
 pub const last_year = 30
 
 pub type Id = index of Club.people
+pub Id is Bytes
 
 pub data Feud { one: Id, other: Id, over: Text }
 

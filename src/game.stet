@@ -1,6 +1,7 @@
 // The whole state of a game, and what each command does to it. Nothing here uses a port.
 part square, sundays
 
+import bytes { Bytes }
 import random { Rng }
 import ./advice
 import ./blackboard { percent }
@@ -36,6 +37,8 @@ pub data Game {
   climb: Climb? = none,  // the tower that's standing
 }
 
+pub Game is Bytes { is_saved = true }
+
 pub fn Game.new(seed: Int) -> Game {
   var rng = random.new(seed)
   var founded = club.found(edit rng)
@@ -55,6 +58,20 @@ pub fn Game.is_over(self) -> Bool { @seasons.size == club.last_year }
 pub fn Game.opening(self) -> Page {
   var out = Page {}
   story.show_opening(@club, edit out)
+  out
+}
+
+// Reminds a returning player where they were.
+pub fn Game.resumption(self) -> Page {
+  var out = Page {}
+  out.say("Welcome back to {club.town}.")
+  if @climb is some(attempt) {
+    out.say("They've been holding it all this time.")
+    commentary.show(@club, attempt, edit out)
+  } else if @day is some(day) {
+    commentary.show_choices(@club, @plans, day, edit out)
+  }
+
   out
 }
 

@@ -1,4 +1,5 @@
 // Who stands where in a tower.
+import bytes { Bytes }
 import ./club { Club, Id }
 import ./loads { Row }
 import ./person { Percent }
@@ -8,9 +9,12 @@ import ./shape { Place, Role, Shape }
 pub type Lineup { pub readonly shape: Shape, pub readonly people: List<Id> }
   // Every place is filled, and nobody is in two.
   claim @people.size == @shape.headcount()
+  // allow(slow-guard): a tower has at most 28 people.
   claim every i in 0..@people.size {
     every j in 0..i { @people[i] != @people[j] }
   }
+
+pub Lineup is Bytes
 
 pub fn Lineup.of(shape: Shape, take people: List<Id>) -> Lineup? {
   if people.size != shape.headcount() { return none }

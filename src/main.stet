@@ -5,13 +5,15 @@ import tasks
 import ./command
 import ./game { Game }
 import ./page { Page }
+import ./saving { SaveFile }
 
 // Room on Your Shoulders: run a Catalan human tower club for thirty years.
 data Options {
-  seed: Int?,  // the same number gives the same town, and the same luck
+  file: cli.File?,  // where the game is kept. It's resumed if the file exists
+  seed: Int?,       // for a new game, the same number gives the same town and luck
 }
 
-Options is cli.Cli
+Options is cli.Cli { file as "FILE" }
 
 fn show(out: Page) {
   is_terminal = Terminal.is_terminal(:output)
@@ -27,18 +29,35 @@ fn show(out: Page) {
 }
 
 fn play(options: Options) {
-  var current = Game(options.seed else Random.below(1_000_000)), input = io.stdin()
-  show(current.opening())
+  var file: SaveFile? = none, saved: Game? = none
+  if options.file is some(named) {
+    opened = SaveFile.open(named.path())
+    saved = opened.game()
+    file = opened
+  }
+
+  is_new = saved is none
+  var current = saved else Game(options.seed else Random.below(1_000_000))
+  var answer = if is_new { current.opening() } else { current.resumption() }
+  if file is none {
+    answer.bullet(
+      "This game won't be saved. To keep one, start the program with the name of a file.",
+      :quiet,
+    )
+  }
+
+  var input = io.stdin()
   loop {
-    var prompt = Page {}
-    prompt.gap()
-    prompt.say(current.prompt(), :heading)
-    show(prompt)
+    // Saving comes first, so that nothing the player has seen can be lost.
+    if edit file is some(kept) { kept.keep(current) }
+    answer.gap()
+    answer.say(current.prompt(), :heading)
+    show(answer)
 
     bytes = input.read_line() else return
     line = bytes.utf8_lossy()
     if command.is_quit(line) { return }
-    show(current.respond(line))
+    answer = current.respond(line)
   }
 }
 

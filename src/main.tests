@@ -1,5 +1,7 @@
 // These tests run the real main on a simulated machine.
-import server/scenarios { run_command }
+import server/scenarios {
+  CommandResult, check_all_or_nothing, read_file_bytes, run_command, start_command, write_file,
+}
 
 fn with_tool(scene: fn()) { scenarios.run(main, autostart: false, scene) }
 
@@ -18,5 +20,53 @@ test "nonsense is answered, and nothing is read after quit" with scenarios {
     played = run_command("--seed 5", input: concat([[0xff, 0x1b], "\nQuit\nclub\n"]))
     expect played.exit_code == 0 and played.stdout.contains("I didn't follow that.")
     expect not played.stdout.contains("The club:")
+  })
+}
+
+test "a game that's put down in mid-air goes on just as it would have" with scenarios {
+  with_tool(() => {
+    first = "pair laia bilal\nfeast\nfestival\nbuild 3 7\nup\nup\n"
+    second = "go\ngo\ndown\nhome\nrehearse\ntown\n"
+    whole = run_command("whole --seed 1", input: first + second)
+    _ = run_command("parts --seed 1", input: first)
+    resumed = run_command("parts", input: second)
+    expect resumed.stdout.contains("holding it all this time")
+    expect resumed.stdout.cut_text("[3 of 7").1 == whole.stdout.cut_text("[3 of 7").1
+    expect read_file_bytes("parts") == read_file_bytes("whole")
+  })
+}
+
+test "a file that isn't a sound game is refused, and left alone" (position: u16) with scenarios {
+  with_tool(() => {
+    _ = run_command("game --seed 1")
+    var damaged = read_file_bytes("game") else panic("it was saved")
+    at = Int(position) % damaged.size
+    if position % 3 == 0 { damaged.truncate(at) } else { damaged[at] ^= 1 }
+    write_file("game", damaged)
+    expect run_command("game", input: "feast\n") == CommandResult {
+      exit_code: 1,
+      stderr: "shoulders: that file isn't a saved game, or it's damaged\n",
+    }
+
+    expect read_file_bytes("game") == damaged
+  })
+}
+
+test "whatever fails, the saved game is the old one or the new one" with scenarios {
+  with_tool(() => {
+    _ = run_command("game --seed 1")
+    check_all_or_nothing("game", input: "festival\n")
+  })
+}
+
+test "of two games on one file, the second to save is stopped" with scenarios {
+  with_tool(() => {
+    _ = run_command("game --seed 1")
+    slow = start_command("game", has_terminal: true)
+    expect scenarios.becomes_true(1s, () => slow.terminal_output().contains("[Year 1"))
+    _ = run_command("game", input: "feast\n")
+    kept = read_file_bytes("game")
+    slow.type_text("train\n")
+    expect slow.wait_for_exit(5s) == 1 and read_file_bytes("game") == kept
   })
 }

@@ -1,4 +1,5 @@
 // The tower that's chalked on the blackboard, and the lineups that the player has changed by hand.
+import bytes { Bytes }
 import ./club { Club, Id }
 import ./lineup { Lineup }
 import ./page { Refusal }
@@ -7,6 +8,8 @@ import ./safety
 import ./shape { Shape }
 
 pub type Plans { pub readonly current: Lineup, by_hand: List<Lineup> = [] }
+
+pub Plans is Bytes
 
 const simplest = Shape { width: 3, height: 5 }
 

@@ -1,4 +1,5 @@
 // The trust between two people who have stood one on the other. It doesn't matter who was on top.
+import bytes { Bytes }
 import ./club { Id }
 import ./person { Percent }
 
@@ -9,6 +10,8 @@ pub type Trust { levels: Map<(Id, Id), Percent> = Map() }
       every b: Id { @between(a, b) >= (old self).between(a, b) }
     }
   }
+
+pub Trust is Bytes
 
 fn pair(a: Id, b: Id) -> (Id, Id) {
   if a < b { (a, b) } else { (b, a) }
