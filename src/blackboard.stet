@@ -35,7 +35,7 @@ pub fn show_plan(club: Club, tower: Lineup, is_raining: Bool, edit out: Page) {
   drawing.draw(club, tower, states, edit out)
   out.gap()
   show_weakest(club, tower, states, 3, edit out)
-  safety.check(club, tower) catch Refusal(refusal) {
+  safety.check_people(club, tower) catch Refusal(refusal) {
     out.say("It can't be built yet. {refusal.why}", :uneasy)
     return
   }
@@ -44,6 +44,9 @@ pub fn show_plan(club: Club, tower: Lineup, is_raining: Bool, edit out: Page) {
     "Chance of getting it up and safely down: {percent(wobble.odds(club, tower, is_raining))}.",
     :good,
   )
+  safety.check_crowd(club, tower.shape) catch Refusal(refusal) {
+    out.say("For now it can only be rehearsed. {refusal.why}", :uneasy)
+  }
 }
 
 pub fn show_weakest(club: Club, tower: Lineup, states: [Wobble], count: Size, edit out: Page) {
@@ -63,9 +66,8 @@ pub fn show_weakest(club: Club, tower: Lineup, states: [Wobble], count: Size, ed
 pub fn show_why(club: Club, tower: Lineup, at: Int, state: Wobble, edit out: Page) {
   one = club.people[tower.people[at]]
   role = tower.shape.role(tower.shape.places()[at].storey)
-  out.say(
-    "{one.name}, {role.one}, carries {exact_kilos(state.load)} kg and is {drawing.tremor(state.total()).word}."
-  )
+  load = if state.load == 0 { "nobody" } else { "{exact_kilos(state.load)} kg" }
+  out.say("{one.name}, {role.one}, carries {load} and is {drawing.tremor(state.total()).word}.")
   for (cause, amount) in state.causes() {
     out.put("{"{amount}".pad_start(5)}  {reason(club, tower, at, state, cause)}")
   }

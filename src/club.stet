@@ -84,9 +84,11 @@ pub fn Club.enrol(edit self, id: Id) {
   @people[id].last_placed = @year - 1
 }
 
-// The player calls people by their first names, so no two who are about may share one.
+// The player calls people by their first names, so no two who are about may share one. Nor does
+// anyone take the name of an old hand, who may yet turn up in a story.
 fn Club.unused_name(self, edit rng: Rng, is_woman: Bool) -> Text {
-  taken = Set.of(@people.filter(each => each.standing != :gone).map(each => each.name))
+  remembered = @people.filter(each => each.standing != :gone or not each.journey.is_empty())
+  taken = Set.of(remembered.map(each => each.name))
   choices = if is_woman { names.women } else { names.men }
   free = choices.filter(name => not taken.has(name))
   if free.is_empty() {

@@ -182,6 +182,13 @@ pub fn show_help(edit out: Page) {
     }
   }
 
+  out.heading("Reading a tower")
+  out.say(
+    "The pinya is the crowd that packs in around the base. On the ground are the baixos, and on them the segons, terços, quarts, quints and sisens. The top three storeys are children: two dosos, the acotxador, and the enxaneta, who crowns the tower with a wave."
+  )
+  out.say(
+    "~Pau~ is quivering, ~~Pau~~ is trembling and !!Pau!! is shaking badly. The kilos at the side are what each person carries. A tower that's crowned and then falls counts for half."
+  )
   out.gap()
   out.say(
     "Names need no capitals or accents, and their first letters will do. `quit` leaves.",

@@ -171,12 +171,16 @@ pub fn show_fall(club: Club, attempt: Climb, slip: Slip, edit out: Page) {
   states = attempt.states(club, attempt.is_crowned)
   out.gap()
   drawing.draw(club, attempt.tower, states, edit out)
-  name = club.name(attempt.tower.people[slip.at])
+  one = club.people[attempt.tower.people[slip.at]]
+  name = one.name
+  cause = if one.age < 16 {
+    "A wobble starts at {name}, and runs all the way down."
+  } else {
+    "{name} can't hold it."
+  }
+
   out.pause()
-  out.say(
-    "{name} can't hold it. The tower sighs, leans, and folds softly into the arms of the pinya.",
-    :alarming,
-  )
+  out.say("{cause} The tower sighs, leans, and folds softly into the arms of the pinya.", :alarming)
   blackboard.show_why(club, attempt.tower, slip.at, slip.state, edit out)
   out.say("{comforts[(club.year + slip.at) % comforts.size]} {name} gets the first hug.")
 }

@@ -6,6 +6,7 @@ test "a tower can be planned, changed and explained" {
   var game = Game(1)
   expect game.hear("towers").contains("needs a bigger pinya")
   expect game.hear("plan 3 de 7").contains("3 de 7, for 250 points")
+  expect game.hear("plan 3 8").contains("it can only be rehearsed")
   tower = game.plans.current
   (first, second) = (game.club.name(tower.people[0]), game.club.name(tower.people[1]))
   _ = game.hear("swap {first} and {second}")

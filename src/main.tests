@@ -70,3 +70,15 @@ test "of two games on one file, the second to save is stopped" with scenarios {
     expect slow.wait_for_exit(5s) == 1 and read_file_bytes("game") == kept
   })
 }
+
+test "posters blaze on a terminal, and a pipe gets plain lines" with scenarios {
+  with_tool(() => {
+    input = "festival\nbuild 3 5\ngo\ndown\nquit\n"
+    piped = run_command("--seed 1", input: input).stdout
+    expect piped.contains("STUPENDOUS") and not piped.has(0x1b)
+
+    player = start_command("--seed 1", has_terminal: true)
+    player.type_text(input)
+    expect player.wait_for_exit(1m) == 0 and player.terminal_output().contains("[1;38;5;226m║")
+  })
+}

@@ -121,6 +121,7 @@ pub fn Person.introduction(self) -> Text { "{@name} ({@age}, {kilos(@weight())} 
 pub fn Person.full_name(self) -> Text { "{@name} {@family}" }
 
 pub fn Person.occupation(self) -> Text {
+  if @age < joining_age { return "small child" }
   if @age >= adult_age { @trade } else if @is_woman { "schoolgirl" } else { "schoolboy" }
 }
 

@@ -4,7 +4,7 @@ import ./club { Club, Id, last_year }
 import ./lineup { Lineup }
 import ./page { Page, Refusal, listed }
 import ./pairs
-import ./person { Person, kilos }
+import ./person { Debut, Person, kilos }
 import ./shape { Role }
 
 pub fn show_members(club: Club, tower: Lineup, edit out: Page) {
@@ -64,9 +64,19 @@ pub fn suited_role(one: Person, years: Int) -> Role {
   allowed.last_where(role => kilos(one.weight_in(years)) <= usual_kilos(role)) else allowed[0]
 }
 
+// Each time that someone stood lower than they ever had before.
+pub fn steps_down(one: Person) -> List<Debut> {
+  var steps = List<Debut>()
+  for debut in one.journey {
+    if steps.all(earlier => Int(debut.role) < Int(earlier.role)) { steps.push(debut) }
+  }
+
+  steps
+}
+
 // As in "enxaneta (1) → dosos (5)".
 pub fn journey(one: Person) -> Text {
-  one.journey.map(debut => "{debut.role.label} ({debut.year})").join(" → ")
+  steps_down(one).map(debut => "{debut.role.label} ({debut.year})").join(" → ")
 }
 
 pub fn show_person(club: Club, id: Id, edit out: Page) {
@@ -75,7 +85,9 @@ pub fn show_person(club: Club, id: Id, edit out: Page) {
   out.say("{whereabouts(one)} Balance {one.balance}, and {one.temper.word} on the day.")
   if not one.parents.is_empty() { out.say("Child of {club.names(one.parents)}.") }
   if one.spouse is some(spouse) { out.say("Married to {club.name(spouse)}.") }
-  if not one.journey.is_empty() { out.say("Storeys, and the year of each: {journey(one)}.") }
+  if not one.journey.is_empty() {
+    out.say("The way down, and the year of each step: {journey(one)}.")
+  }
 
   var rows: List<List<Text>> = [["year", "age", "kg", "carries", "built for"]]
   for years in [0, 2, 5, 10, 15, 20, 25].filter(
@@ -86,7 +98,7 @@ pub fn show_person(club: Club, id: Id, edit out: Page) {
       "{one.age + years}",
       "{kilos(one.weight_in(years))}",
       "{kilos(one.strength_in(years))}",
-      suited_role(one, years).label,
+      if one.age + years < person.joining_age { "naps" } else { suited_role(one, years).label },
     ])
   }
 

@@ -25,3 +25,12 @@ test "the future has today's children in the trunk" {
   expect out.text().contains("enxaneta   nobody yet") and out.text().contains("quarts     Lia:60")
   expect show_future(small_club(), each(0, 31, Int.min_value()), edit out) fails Refusal { .. }
 }
+
+test "a journey leaves out the steps back up" {
+  var one = copy small_club().people[0]
+  for year, role in [Role.dos, :quart, :quint, :segon] {
+    one.journey.push(Debut { role, year: year + 1 })
+  }
+
+  expect journey(one) == "dosos (1) → quarts (2) → segons (4)"
+}

@@ -63,8 +63,11 @@ pub fn show_ending(club: Club, album: [Poster], seasons: [Season], edit out: Pag
     )
   }
 
-  travellers = club.ids().filter(id => club.people[id].journey.size >= 3 and id != club.star())
-  for id in travellers.sorted_by(each => -club.people[each].journey.size).first_items(3) {
+  travellers =
+    club.ids().filter(id => roster.steps_down(club.people[id]).size >= 3 and id != club.star())
+  for id in travellers
+      .sorted_by(each => -roster.steps_down(club.people[each]).size)
+      .first_items(3) {
     show_journey(club, id, edit out)
   }
 
