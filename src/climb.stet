@@ -10,8 +10,17 @@ import ./wobble { Stage, Wobble }
 
 // Who gave way, by position in the lineup, and the state that they were in.
 pub type Slip { pub readonly at: Int, pub readonly state: Wobble }
-  // A tower only falls through someone who was trembling.
-  claim @state.total() > wobble.solid
+  // A tower only falls through someone who was trembling. The sum is written out because a saved
+  // Slip is tested against it as it's read, where `total` could overflow.
+  claim @state.strain
+      + @state.sway
+      + @state.strangers
+      + @state.top_heavy
+      + @state.feud
+      + @state.nerves
+      + @state.rain
+      + @state.tiredness
+    > wobble.solid
 
 pub Slip is Bytes
 
@@ -69,6 +78,7 @@ fn throw_nerves(club: Club, ids: [Id], edit rng: Rng) -> List<Int> {
 // How it ended, or none while it still stands.
 pub fn Climb.outcome(self) -> Outcome? {
   claim (result == :safely_down) == (@is_crowned and @standing == 0 and @slip is none)
+  claim (result == :fell_after_crowning) == (@is_crowned and @slip is not none)
 
   if @slip is not none {
     return if @is_crowned { :fell_after_crowning } else { :fell }

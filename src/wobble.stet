@@ -53,10 +53,6 @@ pub fn Wobble.causes(self) -> List<(Cause, Int)> {
   parts
 }
 
-pub fn Wobble.with_nerves(self, nerves: Int) -> Wobble {
-  Wobble { ..self, nerves: @nerves + nerves }
-}
-
 // The chance, in a million, that someone slips during one stage.
 pub fn slip_chance(wobble: Int) -> Int {
   claim 0 <= result < 1_000_000
