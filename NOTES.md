@@ -4,13 +4,41 @@
 - The brief doesn't say whether a game can be put down and picked up. Thirty years is a long
   sitting, so it's saved if the player names a file, and otherwise no file is touched.
 - The brief doesn't say what a tower is worth if it's crowned and then falls. Here it's half.
+- Every success gets a poster, which can be three a year. The first of each tower gets a bigger one.
 
 ## What must always hold
 1. Every kilo is carried. Each storey bears exactly the weight of the people above it.
-2. Every wobble is somebody's. A tower only falls through a named person who was trembling.
+2. Every wobble is somebody's. A tower only falls through a named person who is seen to wobble.
 3. A tower counts fully only once it's safely down, and calling it down before the top is safe.
 4. Trust is for life. Nothing that happens takes it away from two people.
 5. Nobody comes to harm. No one is put in two places, in a place that's wrong for their age, or
    under far more than they can bear, and a fall costs only nerves and onlookers.
 6. Children keep growing, and yet the club can always build something, for all thirty years.
 7. A poster leaves nobody out.
+
+## Other rules that a player would notice
+- Towers are 2 to 4 wide and 5 to 9 high. The top three storeys are always children.
+- The top two are 6 to 12 years old, and dosos 7 to 15. Baixos are at least 18, segons 16, terços 13,
+  and the rest of the trunk 11.
+- In a tower of three, one dos stands on a single column, and the other straddles two.
+- Five to nine storeys need a pinya of 30, 40, 70, 150 and 210. The pinya raises what the lowest
+  storeys can bear, but takes no weight off them.
+- The pinya grows with feasts, invitations, weddings and successes. It shrinks each winter and after
+  a fall, but never below 45.
+- Trust runs from 0 to 100, whoever is on top. A joint gains 2 from a rehearsal or a tower that's
+  safely down, and 1 from any other attempt. A standing pair gains 12 at once, and 12 a year.
+- Each person has at most one standing partner above, and one below. A new one replaces the old.
+- Nerves are thrown afresh for each attempt, and are revealed as each person takes their place.
+  `steady` removes one person's, once a tower. A fall adds to them for the rest of the day.
+- Each kind of tower scores once a day. One that's called down earns one more try in that round.
+- Swaps are remembered for each tower until the winter. Unused Sundays are lost.
+- Someone of 11 or more who has had no place for two years is named as restless, and may leave after
+  a third. A rehearsal or a standing pair counts as a place. People retire from 53. Laia never leaves.
+- Some go away to study at 18, for three years. Babies join at 6, trusting their parents.
+- Lunch ends a feud. For two single grown-ups of a similar age and different families, it makes a
+  match, one a year at most.
+- Poaching angers the rival, and so may beating them. Their revenge is a feud, a smaller pinya, a
+  lost Sunday, or the theft of someone who has no spouse or standing partner.
+- The game ends after the thirtieth festival, whether or not nine storeys were reached.
+- `--seed` is ignored when a saved game is resumed. If two runs share a file, the one that finds it
+  changed stops with exit code 1, as does a run that can't read or write its file.

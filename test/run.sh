@@ -2,5 +2,35 @@
 # Plays the built program, $PROGRAM, in an empty folder.
 set -e
 
-echo club | "$PROGRAM" --seed 1 > out
-grep -q 'Laia Roig' out
+expect_text() {
+  grep -qF -- "$2" "$1" || { echo "expected '$2' in $1, which ends:"; tail -20 "$1"; exit 1; }
+}
+
+# The example in README.md. With no file named, nothing is written.
+printf '%s\n' 'who laia' 'plan 3 7' rehearse feast festival 'build 3 6' up up go down |
+  "$PROGRAM" --seed 1 > out
+expect_text out 'Laia Roig, 6, schoolgirl'
+expect_text out 'NEVER BEFORE SEEN IN THIS TOWN!'
+[ "$(ls)" = out ]
+
+# All thirty years, in one sitting a year.
+for year in $(seq 30); do
+  printf '%s\n' feast rehearse towers festival 'build 3 6' go go go go go down home |
+    "$PROGRAM" club.save --seed 1 > out
+  expect_text out "Festa major, year $year "
+done
+expect_text out 'room on her'
+echo album | "$PROGRAM" club.save > out
+expect_text out 'the first 3 de 6'
+
+# A very long line is only another name that nobody has.
+{ printf 'who '; head -c 5000000 /dev/zero | tr '\0' x; echo; } | "$PROGRAM" > out
+expect_text out 'Nobody here goes by that name'
+
+# Someone else's file is left alone.
+echo 'shopping list' > notes
+code=0
+"$PROGRAM" notes < /dev/null > out 2> err || code=$?
+[ "$code" = 1 ]
+expect_text err "isn't a saved game"
+[ "$(cat notes)" = 'shopping list' ]
