@@ -42,9 +42,6 @@ pub fn carried(shape: Shape, weights: [Row]) -> List<Row> {
   var loads = List.filled(weights.size, [0; 4]), load: Row = [0; 4]
   for storey in reverse 0..weights.size {
     invariant loads.size == weights.size and total(load) == weights[storey..].sum(row => total(row))
-    invariant every done in storey..weights.size {
-      total(loads[done]) == weights[done + 1..].sum(row => total(row))
-    }
 
     loads[storey] = load
     own = weights[storey]

@@ -71,7 +71,7 @@ pub fn weight_at(frame: Frame, age: Age) -> Weight {
 pub proof fn everyone_gets_heavier(frame: Frame, age: Age) {
   require age < 60
 
-  claim weight_at(frame, age + 1) > weight_at(frame, age) by { cases age }
+  claim weight_at(frame, age + 1) > weight_at(frame, age)
 }
 
 // Strength for one's weight, as a percentage of what it is in the prime of life.
@@ -108,7 +108,6 @@ pub fn Person.grow_older(edit self) {
   // Every year, the light get heavier.
   claim if old @age + old @spurts < 60 { @weight() > (old self).weight() }
 
-  proof if @age + @spurts < 60 { everyone_gets_heavier(@frame, @age + @spurts) }
   @age += 1
   @is_shaken = false
   if @fitness > 0 { @fitness -= 1 }

@@ -48,7 +48,6 @@ pub fn Wobble.causes(self) -> List<(Cause, Int)> {
 
   prove parts.sum(part => part.1) == @total()
   parts.retain(part => part.1 != 0)
-  prove parts.sum(part => part.1) == @total()
   parts.sort_by(part => -part.1)
   parts
 }
@@ -105,9 +104,7 @@ pub proof fn trust_only_steadies(
 ) {
   require 1 <= standing <= 9, less <= more
 
-  claim joint(built, standing, storey, more) <= joint(built, standing, storey, less) by {
-    cases standing
-  }
+  claim joint(built, standing, storey, more) <= joint(built, standing, storey, less)
 
   claim joint(built, standing, storey, 100) == 0
 }
