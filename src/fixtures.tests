@@ -1,5 +1,6 @@
 // A club and a tower that are the same every time, for other tests to start from.
 import ./club { Club, Id }
+import ./game { Game }
 import ./lineup { Lineup }
 import ./person { Person }
 import ./shape { Shape }
@@ -41,4 +42,24 @@ pub fn small_club() -> Club {
 
 pub fn three_of_six(club: Club) -> Lineup {
   Lineup.of(Shape { width: 3, height: 6 }, club.ids().first_items(13)) else panic("13 are enough")
+}
+
+// A new game whose club is large and strong enough to start any tower, though the tall ones
+// usually fall.
+pub fn big_game(seed: Int) -> Game {
+  var game = Game(seed)
+  for age in [8, 10, 18, 20, 24, 26, 28, 30, 32, 34] {
+    _ = game.club.add_stranger(edit game.rng, age, :member)
+  }
+
+  members = game.club.members()
+  for one in members {
+    game.club.people[one].sinew += 50
+    for other in members.filter(each => each < one) {
+      game.club.trust.build(one, other, game.rng.below(60))
+    }
+  }
+
+  game.club.crowd = 210
+  game
 }

@@ -1,0 +1,159 @@
+// What the player is shown of a tower, held against a model that shares no code with the game's.
+import ./blackboard
+import ./club { Club, Feud }
+import ./fixtures { big_game }
+import ./game { Game }
+import ./page { Page }
+import ./reading { Figure, LoadsRow }
+import ./shape { Shape }
+import ./wobble
+
+// The columns of the storey below that someone has a foot on.
+fn feet(wanted: Shape, storey: Int, column: Int) -> List<Int> {
+  if storey == 0 { return [] }
+  if storey == wanted.height - 2 { return [0, 1] }
+  if storey != wanted.height - 3 { return [column] }
+  match (wanted.width, column) {
+    (3, 1) => [1, 2]
+    (4, 0) => [0, 1]
+    (4, 1) => [2, 3]
+    else => [column]
+  }
+}
+
+// In tenths of a kilo, with no rounding.
+fn true_load(club: Club, wanted: Shape, tower: [List<Figure>], storey: Int, column: Int) -> F64 {
+  var load = 0.0
+  for place, above in tower.get(storey + 1) else return 0.0 {
+    under = feet(wanted, storey + 1, place)
+    if not under.has(column) { continue }
+    weight = F64(club.people[club.find(above.name)].weight())
+    load += (weight + true_load(club, wanted, tower, storey + 1, place)) / F64(under.size)
+  }
+
+  load
+}
+
+// How much wobble is drawn with which mark, and called what.
+table look(wobble: Int) -> (Str, Str) {
+  0..=20  => ("", "solid")
+  21..=34 => ("~", "quivering")
+  35..=49 => ("~~", "trembling")
+  else    => ("!!", "shaking badly")
+}
+
+// Checks that `why`, `loads` and the drawing tell one story about a person's wobble.
+fn check_why(edit game: Game, figure: Figure, row: LoadsRow) {
+  why = reading.account(game.respond("why {figure.name}"))
+  expect (why.name, why.carries, why.total) == (figure.name, row.carries, row.wobble)
+  expect why.causes.sum(cause => cause.0) == why.total
+  expect why.causes.all(cause => cause.0 > 0) and why.causes.map(cause => -cause.0).is_sorted()
+  expect (figure.mark[..], why.looks[..]) == look(why.total)
+  for (_, reason) in why.causes {
+    if reason.starts_with("under ") {
+      expect reason == "under {figure.kilos} kg, and good for {row.good_for_kilos}"
+    }
+
+    if reason.starts_with("unsure of ") {
+      expect row.stands_on.all(((name, trust)) => reason.contains(" {name} (trust {trust})"))
+    }
+  }
+}
+
+// Checks a page with a drawing, and all that `loads` and `why` then say about that tower.
+fn check_tower(edit game: Game, wanted: Shape, standing: Int, drawn: Page) {
+  tower = reading.drawn_tower(drawn)
+  rows = reading.loads_table(game.respond("loads"))
+  expect tower.size == standing
+  expect rows.map(row => row.name) == tower.flat_map(storey => storey.map(figure => figure.name))
+
+  var at = 0
+  for storey, figures in tower {
+    for column, figure in figures {
+      row = rows[at]
+      id = game.club.find(figure.name)
+      load = true_load(game.club, wanted, tower, storey, column)
+      expect row.weighs == game.club.people[id].weight()
+      expect (F64(row.carries) - load).abs() < 1.0
+      expect (figure.kilos * 10 - row.carries).abs() <= 5
+      expect row.stands_on == feet(wanted, storey, column).map(under => {
+        name = tower[storey - 1][under].name
+        (name, Int(game.club.trust.between(id, game.club.find(name))))
+      })
+
+      check_why(edit game, figure, row)
+      at += 1
+    }
+
+    // Whatever was rounded, the storey carries every last tenth of a kilo.
+    expect rows[at - figures.size..at].sum(row => row.carries) == rows[at..].sum(row => row.weighs)
+  }
+}
+
+test "the blackboard shows everyone's true load, and all of their wobble" {
+  wanted = each(shape.all())
+  var game = big_game(wanted.height)
+  plan = game.respond("plan {wanted.name()}")
+  check_tower(edit game, wanted, wanted.height, plan)
+}
+
+// Throws the dice again until the next storey holds.
+fn go_up_with_luck(edit game: Game) -> Page {
+  loop {
+    var trial = copy game
+    page = trial.respond("up")
+    if trial.climb is not none {
+      game = trial
+      return page
+    }
+
+    _ = game.rng.next()
+  }
+}
+
+test "so does a tower in the square, at every storey, with the weight of only those who are up" {
+  set_time_limit(120s)
+  wanted = each([(2, 8), (3, 5), (3, 9), (4, 7)].map(((width, height)) => Shape { width, height }))
+  var game = big_game(wanted.width)
+  _ = game.respond("festival")
+  var drawn = game.respond("build {wanted.name()}")
+  for standing in 1..=wanted.height {
+    if standing > 1 { drawn = go_up_with_luck(edit game) }
+    check_tower(edit game, wanted, standing, drawn)
+  }
+}
+
+test "why lists all eight causes, for someone who has them all" {
+  state = wobble.Wobble {
+    standing: 6,
+    load: 1005,
+    capacity: 994,
+    strain: 3,
+    sway: 8,
+    strangers: 5,
+    top_heavy: 1,
+    feud: 7,
+    nerves: 2,
+    rain: 6,
+    tiredness: 4,
+  }
+
+  var club = fixtures.small_club(), out = Page {}
+  (pau, biel) = (club.find("Pau"), club.find("Biel"))
+  club.people[biel].frame = 900
+  club.feuds.push(Feud { one: biel, other: club.find("Ona"), over: "a goat" })
+  club.trust.build(pau, biel, 9)
+  blackboard.show_why(club, fixtures.three_of_six(club), 3, state, edit out)
+  expect out.lines.map(line => line.text) == [
+    "Biel, a segon, carries 100.5 kg and is trembling.",
+    "    8  balance of 60 is too little for this height",
+    "    7  not speaking to Ona",
+    "    6  wet shirts to stand on",
+    "    5  unsure of Pau (trust 9)",
+    "    4  tiring on the way down",
+    "    3  under 101 kg, and good for 99",
+    "    2  nerves",
+    "    1  heavier than Pau below",
+    "   36  wobble in all. Nobody slips at 20 or less.",
+  ]
+}
