@@ -63,3 +63,16 @@ pub fn big_game(seed: Int) -> Game {
   game.club.crowd = 210
   game
 }
+
+// The columns of the storey below that someone has a foot on, written apart from the game's own.
+pub fn feet(width: Int, height: Int, storey: Int, column: Int) -> List<Int> {
+  if storey == 0 { return [] }
+  if storey == height - 2 { return [0, 1] }
+  if storey != height - 3 { return [column] }
+  match (width, column) {
+    (3, 1) => [1, 2]
+    (4, 0) => [0, 1]
+    (4, 1) => [2, 3]
+    else => [column]
+  }
+}

@@ -95,3 +95,26 @@ pub fn account(page: Page) -> Account {
     total: amounts[amounts.size - 1].0,
   }
 }
+
+// The names on a poster: those in the tower from the ground up, and then the helpers.
+pub data Billing { storeys: List<List<Text>>, helpers: List<Text> }
+
+const lamps = ascii_set("*o")
+
+pub fn poster(page: Page) -> Billing? {
+  rows = page.lines.filter(line => line.text.starts_with("║")).map(line => {
+    Text(line.text.trim_prefix("║").trim_suffix("║").trim_chars(lamps).trim())
+  })
+
+  if rows.is_empty() { return none }
+  var storeys = List<List<Text>>()
+  for at, row in reverse rows {
+    if row.starts_with("~ ") {
+      storeys.push(rows[at + 1].split_text(" ★ ").map(name => Text(name)))
+    }
+  }
+
+  supporters = between(rows.join(" "), "borne aloft by ", " magnificent neighbours")
+  names = supporters.replace(" and ", ", ").split_text(", ").map(name => Text(name))
+  Billing { storeys, helpers: names[..names.size - 1] }
+}

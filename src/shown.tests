@@ -1,31 +1,18 @@
 // What the player is shown of a tower, held against a model that shares no code with the game's.
 import ./blackboard
 import ./club { Club, Feud }
-import ./fixtures { big_game }
+import ./fixtures { big_game, feet }
 import ./game { Game }
 import ./page { Page }
 import ./reading { Figure, LoadsRow }
 import ./shape { Shape }
 import ./wobble
 
-// The columns of the storey below that someone has a foot on.
-fn feet(wanted: Shape, storey: Int, column: Int) -> List<Int> {
-  if storey == 0 { return [] }
-  if storey == wanted.height - 2 { return [0, 1] }
-  if storey != wanted.height - 3 { return [column] }
-  match (wanted.width, column) {
-    (3, 1) => [1, 2]
-    (4, 0) => [0, 1]
-    (4, 1) => [2, 3]
-    else => [column]
-  }
-}
-
 // In tenths of a kilo, with no rounding.
 fn true_load(club: Club, wanted: Shape, tower: [List<Figure>], storey: Int, column: Int) -> F64 {
   var load = 0.0
   for place, above in tower.get(storey + 1) else return 0.0 {
-    under = feet(wanted, storey + 1, place)
+    under = feet(wanted.width, wanted.height, storey + 1, place)
     if not under.has(column) { continue }
     weight = F64(club.people[club.find(above.name)].weight())
     load += (weight + true_load(club, wanted, tower, storey + 1, place)) / F64(under.size)
@@ -76,7 +63,7 @@ fn check_tower(edit game: Game, wanted: Shape, standing: Int, drawn: Page) {
       expect row.weighs == game.club.people[id].weight()
       expect (F64(row.carries) - load).abs() < 1.0
       expect (figure.kilos * 10 - row.carries).abs() <= 5
-      expect row.stands_on == feet(wanted, storey, column).map(under => {
+      expect row.stands_on == feet(wanted.width, wanted.height, storey, column).map(under => {
         name = tower[storey - 1][under].name
         (name, Int(game.club.trust.between(id, game.club.find(name))))
       })
