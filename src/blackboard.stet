@@ -24,6 +24,8 @@ expect [1.0, 0.999, 0.5, 0.001].map(chance => percent(chance)) == ["100%", "99%"
 
 // How a tower would stand at its full height, on everyone's ordinary day.
 pub fn expected(club: Club, tower: Lineup, is_raining: Bool) -> List<Wobble> {
+  claim wobble.have_true_loads(result, tower.shape, tower.weights(club, tower.shape.height))
+
   var states = wobble.wobbles(club, tower, Stage { standing: tower.shape.height }, is_raining)
   for at, id in tower.people { states[at].nerves += wobble.usual_nerves(club.people[id]) }
   states

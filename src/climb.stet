@@ -90,6 +90,8 @@ pub fn Climb.outcome(self) -> Outcome? {
 
 // The wobble of everyone who's up, as it is now.
 pub fn Climb.states(self, club: Club, is_descending: Bool = false) -> List<Wobble> {
+  claim wobble.have_true_loads(result, @tower.shape, @tower.weights(club, @standing))
+
   var states =
     wobble.wobbles(club, @tower, Stage { standing: @standing, is_descending }, @is_raining)
   for at, edit state in states { state.nerves += @nerves[at] }

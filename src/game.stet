@@ -158,6 +158,14 @@ fn Game.show_plan(self, edit out: Page) {
 
 // The tower that's standing, or else the one on the blackboard.
 fn Game.tower_in_view(self) -> (Lineup, List<Wobble>) {
+  // `loads` and `why` are answered from true loads, counting only the storeys that are up.
+  claim result.0 == (@climb?.tower else @plans.current)
+  claim wobble.have_true_loads(
+    result.1,
+    result.0.shape,
+    result.0.weights(@club, @climb?.standing else result.0.shape.height),
+  )
+
   if @climb is some(attempt) { return (attempt.tower, attempt.states(@club)) }
   (@plans.current, blackboard.expected(@club, @plans.current, @is_raining()))
 }

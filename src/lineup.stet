@@ -61,19 +61,34 @@ pub fn Lineup.shortened(self, trunk: Int) -> Lineup {
     else panic("a part of a lineup is one too")
 }
 
-// What everyone carries while only the lowest storeys are up.
-pub fn Lineup.loads(self, club: Club, standing: Int) -> List<Row> {
-  var weights = List.filled(standing, [0; 4])
-  for storey in 0..standing {
-    for column, id in @storey(storey) { weights[storey][column] = club.people[id].weight() }
+// What everyone in the lowest storeys weighs.
+pub fn Lineup.weights(self, club: Club, standing: Int) -> List<Row> {
+  require 0 <= standing <= @shape.height
+
+  claim result.size == standing and loads.fits(@shape, result)
+  claim every storey in 0..standing {
+    every column in 0..@shape.people_on(storey) {
+      result[storey][column] == club.people.get(Int(@at(Place { storey, column })))?.weight()
+    }
   }
 
-  loads.carried(@shape, weights)
+  List.filled_by(standing, storey => @weights_on(club, storey))
+}
+
+fn Lineup.weights_on(self, club: Club, storey: Int) -> Row {
+  require 0 <= storey < @shape.height
+
+  var row = [0; 4]
+  for column in 0..@shape.people_on(storey) {
+    row[column] = club.people[@at(Place { storey, column })].weight()
+  }
+
+  row
 }
 
 // Adds to the trust of every joint in the lowest storeys.
 pub fn Lineup.build_trust(self, edit club: Club, standing: Int, amount: Percent) {
-  for place in @shape.places().filter(each => each.storey < standing) {
+  for place in @shape.places_below(standing) {
     for below in @beneath(place) { club.trust.build(@at(place), below, amount) }
   }
 }

@@ -1,5 +1,5 @@
 // Who carries how much.
-import ./shape { Shape }
+import ./shape { Place, Shape }
 
 // A weight for each column of a storey, and 0 where nobody stands.
 pub type Row = [Int; 4]
@@ -8,6 +8,34 @@ spec fn total(row: Row) -> Int { row[0] + row[1] + row[2] + row[3] }
 
 spec fn is_empty_from(row: Row, count: Int) -> Bool {
   (count > 1 or row[1] == 0) and (count > 2 or row[2] == 0) and (count > 3 or row[3] == 0)
+}
+
+// What comes down through one person's feet on a column of the storey below: half through each
+// foot, and any odd tenth of a kilo through the left. It's nothing if nobody stands there.
+spec fn through_feet(shape: Shape, storey: Int, from: Int, pressing: Int, onto: Int) -> Int {
+  if not 1 <= storey < shape.height or not 0 <= from < shape.people_on(storey) { return 0 }
+  (left, right) = shape.footing(Place { storey, column: from })
+  (if onto == left { pressing - pressing / 2 } else { 0 })
+    + (if onto == right { pressing / 2 } else { 0 })
+}
+
+// A person's true share: from each of those who stand on them, what they weigh and what they carry.
+pub spec fn true_load(shape: Shape, weights: [Row], storey: Int, column: Int) -> Int {
+  decreases weights.size - storey
+
+  above = storey + 1
+  if not 0 < above < weights.size { return 0 }
+  [a, b, c, d] = weights[above]
+  through_feet(shape, above, 0, a + true_load(shape, weights, above, 0), column)
+    + through_feet(shape, above, 1, b + true_load(shape, weights, above, 1), column)
+    + through_feet(shape, above, 2, c + true_load(shape, weights, above, 2), column)
+    + through_feet(shape, above, 3, d + true_load(shape, weights, above, 3), column)
+}
+
+// These are the lowest storeys of the tower, with weight only where somebody stands.
+pub spec fn fits(shape: Shape, weights: [Row]) -> Bool {
+  weights.size <= shape.height
+    and every storey, row in weights { is_empty_from(row, shape.people_on(storey)) }
 }
 
 // Shares out what presses down from a storey among the people just below it.
@@ -20,6 +48,17 @@ fn share_out(shape: Shape, storey: Int, pressing: Row) -> Row {
 
   // In the trunk, it all goes to the person underfoot.
   claim if storey < shape.trunk() { result == pressing }
+
+  // Everyone's weight goes where their feet are.
+  claim if 1 <= storey < shape.height and is_empty_from(pressing, shape.people_on(storey)) {
+    every column in 0..4 {
+      result[column]
+        == through_feet(shape, storey, 0, pressing[0], column)
+          + through_feet(shape, storey, 1, pressing[1], column)
+          + through_feet(shape, storey, 2, pressing[2], column)
+          + through_feet(shape, storey, 3, pressing[3], column)
+    }
+  }
 
   [a, b, c, d] = pressing
   if storey == shape.trunk() + 1 { return [a - a / 2, a / 2 + b, c, d] }
@@ -39,9 +78,23 @@ pub fn carried(shape: Shape, weights: [Row]) -> List<Row> {
     total(result[storey]) == weights[storey + 1..].sum(row => total(row))
   }
 
+  // And each person carries their own true share of it.
+  claim if fits(shape, weights) {
+    every storey in 0..weights.size {
+      every column in 0..4 {
+        result[storey][column] == true_load(shape, weights, storey, column)
+      }
+    }
+  }
+
   var loads = List.filled(weights.size, [0; 4]), load: Row = [0; 4]
   for storey in reverse 0..weights.size {
     invariant loads.size == weights.size and total(load) == weights[storey..].sum(row => total(row))
+    invariant if fits(shape, weights) and storey > 0 {
+      is_empty_from(load, shape.people_on(storey - 1)) and every column in 0..4 {
+        load[column] == true_load(shape, weights, storey - 1, column)
+      }
+    }
 
     loads[storey] = load
     own = weights[storey]

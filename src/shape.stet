@@ -64,15 +64,40 @@ pub fn Shape.role(self, storey: Int) -> Role {
   Role.all[if storey < @trunk() { storey } else { storey + 9 - @height }]
 }
 
-// Every place, from the ground up.
-pub fn Shape.places(self) -> List<Place> {
-  var places = List<Place>()
-  for storey in 0..@height {
-    for column in 0..@people_on(storey) { places.push(Place { storey, column }) }
+// How many people are up while only the lowest storeys are.
+pub fn Shape.people_below(self, standing: Int) -> Int {
+  require 0 <= standing <= @height
+
+  if standing <= @trunk() { standing * @width } else { @headcount() - (@height - standing) }
+}
+
+// Places are numbered from the ground up.
+pub fn Shape.place(self, index: Int) -> Place {
+  require 0 <= index < @headcount()
+
+  claim 0 <= result.storey < @height and 0 <= result.column < @people_on(result.storey)
+  claim @index(result) == index
+
+  if index < @trunk() * @width + 2 {
+    Place { storey: index / @width, column: index % @width }
+  } else {
+    Place { storey: @height - (@headcount() - index), column: 0 }
+  }
+}
+
+// Every place in the lowest storeys, from the ground up.
+pub fn Shape.places_below(self, standing: Int) -> List<Place> {
+  claim every place in result { place.storey < standing }
+  claim every storey in 0..standing {
+    every column in 0..@people_on(storey) {
+      result.get(@index(Place { storey, column })) == Place { storey, column }
+    }
   }
 
-  places
+  List.filled_by(@people_below(standing), index => @place(index))
 }
+
+pub fn Shape.places(self) -> List<Place> { @places_below(@height) }
 
 // The position of a place in `places`.
 pub fn Shape.index(self, place: Place) -> Int {

@@ -1,6 +1,7 @@
 // How much each person in a tower wobbles, and why. A tower has no wobble but its people's.
 import ./club { Club, Id }
 import ./lineup { Lineup }
+import ./loads { Row }
 import ./person { Percent, Person }
 import ./shape { Place, Shape }
 
@@ -124,13 +125,24 @@ fn bad_blood(club: Club, tower: Lineup, place: Place, standing: Int) -> Int {
   })
 }
 
+// There's a state for everyone who's up, and each is under their true share of these weights.
+pub spec fn have_true_loads(states: [Wobble], built: Shape, weights: [Row]) -> Bool {
+  weights.size <= built.height
+    and states.size == built.people_below(weights.size)
+    and every at, state in states {
+      state.load == loads.true_load(built, weights, built.place(at).storey, built.place(at).column)
+    }
+}
+
 // The wobble of everyone who's up, in the lineup's order, before the nerve die is thrown.
 pub fn wobbles(club: Club, tower: Lineup, stage: Stage, is_raining: Bool) -> List<Wobble> {
-  loads = tower.loads(club, stage.standing)
-  tower.shape.places().filter(place => place.storey < stage.standing).map(place => {
+  claim have_true_loads(result, tower.shape, tower.weights(club, stage.standing))
+
+  carried = loads.carried(tower.shape, tower.weights(club, stage.standing))
+  tower.shape.places_below(stage.standing).map(place => {
     id = tower.at(place)
     one = club.people[id]
-    load = loads[place.storey][place.column]
+    load = carried[place.storey][place.column]
     can_carry = capacity(one, place.storey, club.crowd)
     below = tower.beneath(place)
     feet = max(below.size, 1)
