@@ -40,15 +40,34 @@ pub fn Day.check_is_new(self, wanted: Shape) {
   }
 }
 
+// What one kind of tower has earned: it all if one came safely down, half if one was only crowned.
+pub spec fn earned(attempts: [Attempt], kind: Shape) -> Int {
+  if attempts.has(Attempt { shape: kind, outcome: :safely_down }) {
+    kind.points()
+  } else if attempts.has(Attempt { shape: kind, outcome: :fell_after_crowning }) {
+    kind.points() / 2
+  } else {
+    0
+  }
+}
+
 // Each kind of tower counts once, for its best attempt.
 pub fn score(attempts: [Attempt]) -> Int {
-  shape.all().sum(kind => {
-    attempts.filter(each => each.shape == kind).map(each => climb.worth(kind, each.outcome)).max()
-      else 0
-  })
+  claim result == shape.all().sum(kind => earned(attempts, kind))
+
+  shape.all().sum(kind => best_worth(attempts, kind))
+}
+
+fn best_worth(attempts: [Attempt], kind: Shape) -> Int {
+  claim result == earned(attempts, kind)
+
+  attempts.filter(each => each.shape == kind).map(each => climb.worth(kind, each.outcome)).max()
+    else 0
 }
 
 pub fn Day.record(edit self, attempt: Attempt) {
+  claim @attempts == old @attempts + [attempt]
+
   @attempts.push(attempt)
   if attempt.outcome == :called_down and @may_retry { @may_retry = false } else { @next_round() }
 }

@@ -75,8 +75,23 @@ pub fn Game.resumption(self) -> Page {
   out
 }
 
+// There are no new posters, and no new attempts on the day's score.
+spec fn Game.has_won_nothing_since(self, before: Game) -> Bool {
+  @album == before.album
+    and if before.day is some(day) {
+      @has_scored(day.attempts)
+    } else {
+      @seasons == before.seasons and (@day is none or @has_scored([]))
+    }
+}
+
 // Answers one line from the player.
 pub fn Game.respond(edit self, line: Str) -> Page {
+  // Whatever is typed, points and posters only come from a tower that has just ended.
+  claim Game.finish_attempt.calls.size <= if old @climb is none { 0 } else { 1 }
+  claim if Game.finish_attempt never called { @has_won_nothing_since(old self) }
+  claim never uses Poster.new except [Game.finish_attempt]
+
   var out = Page {}
   @obey(command.parse(line, @club), edit out) catch Refusal(refusal) {
     out.say(refusal.why, :uneasy)
@@ -86,6 +101,9 @@ pub fn Game.respond(edit self, line: Str) -> Page {
 }
 
 fn Game.obey(edit self, order: Command, edit out: Page) {
+  claim Game.finish_attempt.calls.size <= if old @climb is none { 0 } else { 1 }
+  claim if Game.finish_attempt never called { @has_won_nothing_since(old self) }
+
   if @climb is not none and not order.is_allowed_in_climb() {
     fail Refusal { why: "Not with people in the air! Go `up`, or come `down`." }
   }

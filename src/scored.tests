@@ -9,6 +9,7 @@ import ./game { Game }
 import ./page { Page }
 import ./person { Person }
 import ./reading { between, prose }
+import ./shape
 
 table full_points(width: Int, height: Int) -> Int {
   2 | 5 => 64
@@ -28,6 +29,8 @@ table full_points(width: Int, height: Int) -> Int {
   4 | 9 => 1800
   _ | _ => panic("there's no such tower")
 }
+
+expect shape.all().all(kind => kind.points() == full_points(kind.width, kind.height))
 
 // What was seen of one attempt.
 data Sighting {

@@ -42,6 +42,8 @@ pub fn Shape.points(self) -> Int {
 }
 
 pub fn all() -> List<Shape> {
+  claim every kind: Shape { result.count_of(kind) == 1 }
+
   var shapes = List<Shape>()
   for height in 5..=9 {
     for width in [3, 4, 2] { shapes.push(Shape { width, height }) }

@@ -1,6 +1,15 @@
 // The commands of festival day.
 part of game
 
+// These are the attempts that count for the day: so far, or in its tally if it has just ended.
+spec fn Game.has_scored(self, attempts: [Attempt]) -> Bool {
+  if @day is some(day) {
+    day.attempts == attempts
+  } else {
+    @seasons.last()?.ours == shape.all().sum(kind => festival.earned(attempts, kind))
+  }
+}
+
 fn Game.today(self) -> Day {
   @day else fail Refusal { why: "That's for the day itself. `festival` starts it." }
 }
@@ -8,6 +17,8 @@ fn Game.today(self) -> Day {
 fn Game.is_raining(self) -> Bool { @day?.is_raining else false }
 
 fn Game.start_festival(edit self, edit out: Page) {
+  claim @has_won_nothing_since(old self)
+
   if @day is not none {
     fail Refusal { why: "You're in the square already. Try `build`." }
   }
@@ -32,6 +43,17 @@ fn Game.build(edit self, wanted: Shape?, edit out: Page) {
 
 // Answers a command that's given while a tower is standing.
 fn Game.direct(edit self, call: Call, edit out: Page) {
+  claim Game.finish_attempt.calls.size <= if old @climb is none { 0 } else { 1 }
+  claim if Game.finish_attempt never called { @has_won_nothing_since(old self) }
+
+  // Calling a tower down before the top is always safe.
+  claim if call == :down
+      and old @climb is some(standing)
+      and not standing.is_crowned
+      and standing.outcome() is none {
+    Game.finish_attempt(outcome: :called_down) called and Climb.rise never called
+  }
+
   var attempt = @climb
     else fail Refusal { why: "No tower is standing. On festival day, `build` starts one." }
   reached_before = attempt.standing
@@ -90,6 +112,25 @@ fn Game.descend(edit self, edit attempt: Climb, edit out: Page) {
 }
 
 fn Game.finish_attempt(edit self, attempt: Climb, outcome: Outcome, reached: Int, edit out: Page) {
+  proved require attempt.outcome() == outcome
+
+  // The attempt is scored just as it ended, and the earlier ones stand.
+  claim if old @day is some(day) {
+    succeeds and @has_scored(day.attempts + [Attempt { shape: attempt.tower.shape, outcome }])
+  }
+
+  // There's a poster if it's safely down, and otherwise nothing is printed or kept.
+  claim if succeeds {
+    Poster.show.calls.size == if outcome == :safely_down { 1 } else { 0 }
+  }
+
+  claim if outcome != :safely_down { @album == old @album }
+  claim if succeeds and outcome == :safely_down {
+    @album.any(kept => kept.shape == attempt.tower.shape)
+  }
+
+  claim (old @album).is_prefix_of(@album)
+
   var day = @today()
   tower = attempt.tower
   if attempt.slip is some(slip) { commentary.show_fall(@club, attempt, slip, edit out) }
@@ -129,6 +170,9 @@ fn Game.shelter(edit self, edit out: Page) {
 }
 
 fn Game.move_on(edit self, take day: Day, edit out: Page) {
+  claim succeeds and @has_scored((old day).attempts) and @album == old @album
+  claim if not (old day).is_over() { @day is not none and @seasons == old @seasons }
+
   @day = day
   if day.is_over() { return @go_home(edit out) }
 
@@ -145,6 +189,9 @@ fn Game.move_on(edit self, take day: Day, edit out: Page) {
 }
 
 fn Game.go_home(edit self, edit out: Page) {
+  claim if old @day is some(day) { succeeds and @day is none and @has_scored(day.attempts) }
+  claim @album == old @album
+
   var day = @today()
   for round in day.rivals.size + 1..=festival.rounds {
     day.rivals.push(@rival.perform(round, day.is_raining, edit @rng))
