@@ -114,6 +114,9 @@ pub fn Climb.rise(edit self, club: Club, edit rng: Rng) {
 
   claim @standing == old @standing + 1
   claim @is_crowned == (@standing == @tower.shape.height and @slip is none)
+  claim if @slip is some(slip) {
+    last Climb.states returned states and states.get(slip.at) == slip.state
+  }
 
   @nerves.append(throw_nerves(club, @tower.storey(@standing), edit rng))
   @standing += 1
@@ -126,6 +129,9 @@ pub fn Climb.lower(edit self, club: Club, edit rng: Rng) {
   require @outcome() is none, @is_crowned
 
   claim @standing == if @slip is none { old @standing - 1 } else { old @standing }
+  claim if @slip is some(slip) {
+    last Climb.states returned states and states.get(slip.at) == slip.state
+  }
 
   if @standing > 1 { @slip = who_slips(@states(club, true), edit rng) }
   if @slip is none { @standing -= 1 }

@@ -5,6 +5,7 @@ import ./club { Club }
 import ./drawing
 import ./festival { Attempt, Day, Season }
 import ./page { Page }
+import ./person { Person }
 import ./plans { Plans }
 import ./rival
 import ./shape
@@ -168,21 +169,33 @@ const comforts: List<Text> = [
 ]
 
 pub fn show_fall(club: Club, attempt: Climb, slip: Slip, edit out: Page) {
+  // The one who's named, and whose wobble is accounted for, is the one who slipped.
+  claim blame.calls.size == 1
+  claim before blame(one) { one == club.people[attempt.tower.people[slip.at]] }
+  claim blackboard.show_why(club, attempt.tower, slip.at, slip.state) called
+
   states = attempt.states(club, attempt.is_crowned)
   out.gap()
   drawing.draw(club, attempt.tower, states, edit out)
   one = club.people[attempt.tower.people[slip.at]]
-  name = one.name
-  cause = if one.age < 16 {
-    "A wobble starts at {name}, and runs all the way down."
-  } else {
-    "{name} can't hold it."
-  }
-
   out.pause()
-  out.say("{cause} The tower sighs, leans, and folds softly into the arms of the pinya.", :alarming)
+  out.say(
+    "{blame(one)} The tower sighs, leans, and folds softly into the arms of the pinya.",
+    :alarming,
+  )
   blackboard.show_why(club, attempt.tower, slip.at, slip.state, edit out)
-  out.say("{comforts[(club.year + slip.at) % comforts.size]} {name} gets the first hug.")
+  out.say("{comforts[(club.year + slip.at) % comforts.size]} {one.name} gets the first hug.")
+}
+
+// A child is never said to have let go.
+fn blame(one: Person) -> Text {
+  claim result.contains(one.name)
+
+  if one.age < 16 {
+    "A wobble starts at {one.name}, and runs all the way down."
+  } else {
+    "{one.name} can't hold it."
+  }
 }
 
 pub fn show_call_down(may_retry: Bool, edit out: Page) {

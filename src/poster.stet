@@ -1,6 +1,6 @@
 // The poster for a tower that's safely down, and the album that keeps the first of each kind.
 import unicode
-import ./club { Club }
+import ./club { Club, Id }
 import ./letters
 import ./lineup { Lineup }
 import ./page { Page, Refusal, Tone, listed }
@@ -18,6 +18,17 @@ pub data Poster {
 }
 
 pub fn Poster.new(club: Club, tower: Lineup, is_first: Bool) -> Poster {
+  // Nobody is left out: those who climbed are in their storeys, and every other member is a helper.
+  claim every storey in 0..tower.shape.height {
+    every column, id in tower.storey(storey) {
+      result.storeys[storey][column] == club.people[id].full_name()
+    }
+  }
+
+  claim every id: Id, one in club.people {
+    if one.standing == :member and not tower.people.has(id) { result.helpers.has(one.name) }
+  }
+
   top = tower.storey(tower.shape.height - 1)[0]
   Poster {
     shape: tower.shape,

@@ -119,6 +119,11 @@ fn Game.finish_attempt(edit self, attempt: Climb, outcome: Outcome, reached: Int
     succeeds and @has_scored(day.attempts + [Attempt { shape: attempt.tower.shape, outcome }])
   }
 
+  // A fall is always explained, by the slip that caused it.
+  claim if succeeds and attempt.slip is some(slip) {
+    commentary.show_fall(old @club, attempt, slip) called
+  }
+
   // There's a poster if it's safely down, and otherwise nothing is printed or kept.
   claim if succeeds {
     Poster.show.calls.size == if outcome == :safely_down { 1 } else { 0 }
@@ -127,6 +132,10 @@ fn Game.finish_attempt(edit self, attempt: Climb, outcome: Outcome, reached: Int
   claim if outcome != :safely_down { @album == old @album }
   claim if succeeds and outcome == :safely_down {
     @album.any(kept => kept.shape == attempt.tower.shape)
+  }
+
+  claim before Poster.new(members, tower, _) {
+    tower == attempt.tower and members.people == old @club.people
   }
 
   claim (old @album).is_prefix_of(@album)
