@@ -86,6 +86,16 @@ pub fn Day.shelter(edit self, edit rng: Rng) {
 
 // What an attempt does to the club. `reached` is how many storeys went up.
 pub fn take_to_heart(edit club: Club, tower: Lineup, reached: Int, outcome: Outcome) {
+  claim club.trust.keeps(old club.trust)
+
+  // Standing on someone at a festival always counts, and most of all if it ends well.
+  claim tower.has_gained(
+    old club.trust,
+    club.trust,
+    reached,
+    if outcome == :safely_down { 2 } else { 1 },
+  )
+
   tower.build_trust(edit club, reached, if outcome == :safely_down { 2 } else { 1 })
   has_fallen = outcome is :fell | :fell_after_crowning
   was_crowned = outcome is :safely_down | :fell_after_crowning

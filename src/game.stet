@@ -87,6 +87,9 @@ spec fn Game.has_won_nothing_since(self, before: Game) -> Bool {
 
 // Answers one line from the player.
 pub fn Game.respond(edit self, line: Str) -> Page {
+  // Trust is for life.
+  claim @club.trust.keeps(old @club.trust)
+
   // Whatever is typed, points and posters only come from a tower that has just ended.
   claim Game.finish_attempt.calls.size <= if old @climb is none { 0 } else { 1 }
   claim if Game.finish_attempt never called { @has_won_nothing_since(old self) }
@@ -101,6 +104,7 @@ pub fn Game.respond(edit self, line: Str) -> Page {
 }
 
 fn Game.obey(edit self, order: Command, edit out: Page) {
+  claim @club.trust.keeps(old @club.trust)
   claim Game.finish_attempt.calls.size <= if old @climb is none { 0 } else { 1 }
   claim if Game.finish_attempt never called { @has_won_nothing_since(old self) }
 
@@ -158,6 +162,8 @@ fn Game.obey(edit self, order: Command, edit out: Page) {
 }
 
 fn Game.next_year(edit self, edit out: Page) {
+  claim @club.trust.keeps(old @club.trust)
+
   out.heading("Year {@club.year + 1} of {club.last_year}: the winter's news")
   winter.pass(edit @club, edit @rng, edit out)
   @sundays = schemes.sundays_a_year

@@ -5,6 +5,8 @@ import ./page { Page }
 import ./person { Frame }
 
 pub fn pass(edit club: Club, edit rng: Rng, edit out: Page) {
+  claim club.trust.keeps(old club.trust)
+
   children_join(edit club, edit out)
   births(edit club, edit rng, edit out)
   if club.courting.take() is some((one, other)) {
@@ -64,6 +66,8 @@ fn marry(edit club: Club, one: Id, other: Id, edit out: Page) {
 }
 
 fn births(edit club: Club, edit rng: Rng, edit out: Page) {
+  claim club.trust.keeps(old club.trust)
+
   for id in club.members() {
     spouse = club.people[id].spouse else continue
     has_room = club.people.count(each => each.parents.has(id)) < 2

@@ -4,6 +4,7 @@ import ./club { Club, Id }
 import ./loads { Row }
 import ./person { Percent }
 import ./shape { Place, Role, Shape }
+import ./trust { Trust }
 
 // `people` is in the order of `shape.places()`.
 pub type Lineup { pub readonly shape: Shape, pub readonly people: List<Id> }
@@ -86,8 +87,21 @@ fn Lineup.weights_on(self, club: Club, storey: Int) -> Row {
   row
 }
 
+// Every two who stood one on the other in the lowest storeys have gained this much trust, up
+// to 100.
+pub spec fn Lineup.has_gained(self, before: Trust, now: Trust, standing: Int, amount: Int) -> Bool {
+  every place in @shape.places_below(standing) {
+    every below in @beneath(place) {
+      now.between(@at(place), below) >= min(before.between(@at(place), below) + amount, 100)
+    }
+  }
+}
+
 // Adds to the trust of every joint in the lowest storeys.
 pub fn Lineup.build_trust(self, edit club: Club, standing: Int, amount: Percent) {
+  claim club.trust.keeps(old club.trust)
+  claim @has_gained(old club.trust, club.trust, standing, amount)
+
   for place in @shape.places_below(standing) {
     for below in @beneath(place) { club.trust.build(@at(place), below, amount) }
   }

@@ -58,6 +58,8 @@ fn practise(edit club: Club, upper: Id, lower: Id) {
 
 // Each winter, a pair either grows closer or is parted. What trust they have, they keep.
 pub fn pass(edit club: Club, edit out: Page) {
+  claim club.trust.keeps(old club.trust)
+
   var parted = List<Text>()
   for upper in club.ids() {
     lower = club.people[upper].practises_on else continue

@@ -9,6 +9,11 @@ import ./safety
 pub const sundays_a_year = 4
 
 pub fn rehearse(edit club: Club, tower: Lineup, edit out: Page) {
+  claim club.trust.keeps(old club.trust)
+  claim if succeeds {
+    tower.has_gained(old club.trust, club.trust, tower.shape.height, 2)
+  }
+
   safety.check_people(club, tower)
   tower.build_trust(edit club, tower.shape.height, 2)
   for id in tower.people {

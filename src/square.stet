@@ -17,6 +17,7 @@ fn Game.today(self) -> Day {
 fn Game.is_raining(self) -> Bool { @day?.is_raining else false }
 
 fn Game.start_festival(edit self, edit out: Page) {
+  claim @club.trust.keeps(old @club.trust)
   claim @has_won_nothing_since(old self)
 
   if @day is not none {
@@ -43,6 +44,7 @@ fn Game.build(edit self, wanted: Shape?, edit out: Page) {
 
 // Answers a command that's given while a tower is standing.
 fn Game.direct(edit self, call: Call, edit out: Page) {
+  claim @club.trust.keeps(old @club.trust)
   claim Game.finish_attempt.calls.size <= if old @climb is none { 0 } else { 1 }
   claim if Game.finish_attempt never called { @has_won_nothing_since(old self) }
 
@@ -112,11 +114,18 @@ fn Game.descend(edit self, edit attempt: Climb, edit out: Page) {
 }
 
 fn Game.finish_attempt(edit self, attempt: Climb, outcome: Outcome, reached: Int, edit out: Page) {
+  claim @club.trust.keeps(old @club.trust)
+
   proved require attempt.outcome() == outcome
 
   // The attempt is scored just as it ended, and the earlier ones stand.
   claim if old @day is some(day) {
     succeeds and @has_scored(day.attempts + [Attempt { shape: attempt.tower.shape, outcome }])
+  }
+
+  // Everyone who stood on someone has gained trust in them.
+  claim if succeeds {
+    attempt.tower.has_gained(old @club.trust, @club.trust, reached, 1)
   }
 
   // A fall is always explained, by the slip that caused it.
@@ -179,6 +188,7 @@ fn Game.shelter(edit self, edit out: Page) {
 }
 
 fn Game.move_on(edit self, take day: Day, edit out: Page) {
+  claim @club.trust.keeps(old @club.trust)
   claim succeeds and @has_scored((old day).attempts) and @album == old @album
   claim if not (old day).is_over() { @day is not none and @seasons == old @seasons }
 
@@ -198,6 +208,7 @@ fn Game.move_on(edit self, take day: Day, edit out: Page) {
 }
 
 fn Game.go_home(edit self, edit out: Page) {
+  claim @club.trust.keeps(old @club.trust)
   claim if old @day is some(day) { succeeds and @day is none and @has_scored(day.attempts) }
   claim @album == old @album
 

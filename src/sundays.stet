@@ -2,6 +2,8 @@
 part of game
 
 fn Game.scheme(edit self, plot: Scheme, edit out: Page) {
+  claim @club.trust.keeps(old @club.trust)
+
   if @day is not none {
     fail Refusal { why: "It's too late for that. The gralles are playing!" }
   }

@@ -21,6 +21,13 @@ pub fn Trust.new() -> Trust { Trust {} }
 
 pub fn Trust.between(self, a: Id, b: Id) -> Percent { @levels.get(pair(a, b)) else 0 }
 
+// No two people trust each other less than they did.
+pub spec fn Trust.keeps(self, before: Trust) -> Bool {
+  every a: Id {
+    every b: Id { @between(a, b) >= before.between(a, b) }
+  }
+}
+
 pub fn Trust.build(edit self, a: Id, b: Id, amount: Percent) {
   claim @between(a, b) == min((old self).between(a, b) + amount, 100)
 

@@ -8,6 +8,8 @@ import ./person { Age, kilos }
 import ./shape { Role }
 
 pub fn pass(edit club: Club, edit rng: Rng, edit out: Page) {
+  claim club.trust.keeps(old club.trust)
+
   unplaced = club.members().filter(id => is_restless(club, id))
   club.year += 1
   for edit one in club.people { one.grow_older() }
