@@ -65,7 +65,12 @@ pub Climb is Bytes
 
 // Sets the baixos on the ground, where they can't fall.
 pub fn Climb.new(club: Club, tower: Lineup, is_raining: Bool, edit rng: Rng) -> Climb {
-  claim if succeeds { safety.check returned _ }
+  claim if succeeds {
+    safety.check(club, tower) returned _ and result.tower == tower
+  }
+
+  claim if fails { safety.check failed _ }
+  claim if succeeds { result.outcome() is none and not result.is_crowned }
 
   safety.check(club, tower)
   Climb { tower, is_raining, standing: 1, nerves: throw_nerves(club, tower.storey(0), edit rng) }

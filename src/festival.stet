@@ -4,7 +4,7 @@ import ./climb { Climb, Outcome }
 import ./club { Club }
 import ./lineup { Lineup }
 import ./page { Refusal }
-import ./person { Debut }
+import ./person { Debut, Person }
 import ./shape { Shape }
 
 pub const rounds = 3
@@ -84,6 +84,20 @@ pub fn Day.shelter(edit self, edit rng: Rng) {
   @next_round()
 }
 
+// They may be shaken, and more experienced. Their bodies and their lives are as they were.
+spec fn are_unharmed(before: [Person], after: [Person]) -> Bool {
+  after.size == before.size and every at, now in after {
+    now.balance >= before[at].balance
+      and now == Person {
+        ..before[at],
+        balance: now.balance,
+        is_shaken: now.is_shaken,
+        last_placed: now.last_placed,
+        journey: now.journey,
+      }
+  }
+}
+
 // What an attempt does to the club. `reached` is how many storeys went up.
 pub fn take_to_heart(edit club: Club, tower: Lineup, reached: Int, outcome: Outcome) {
   claim club.trust.keeps(old club.trust)
@@ -96,12 +110,19 @@ pub fn take_to_heart(edit club: Club, tower: Lineup, reached: Int, outcome: Outc
     if outcome == :safely_down { 2 } else { 1 },
   )
 
+  // Nobody comes to harm or falls out, whatever happened.
+  claim are_unharmed(old club.people, club.people) and club.feuds == old club.feuds
+
   tower.build_trust(edit club, reached, if outcome == :safely_down { 2 } else { 1 })
   has_fallen = outcome is :fell | :fell_after_crowning
   was_crowned = outcome is :safely_down | :fell_after_crowning
   for storey in 0..reached {
+    invariant are_unharmed(old club.people, club.people)
+
     role = tower.shape.role(storey)
     for id in tower.storey(storey) {
+      invariant are_unharmed(old club.people, club.people)
+
       edit one = club.people[id]
       one.practise(1)
       one.last_placed = club.year

@@ -6,9 +6,20 @@ import ./person { kilos }
 import ./shape { Role, Shape }
 import ./wobble { Stage, Wobble }
 
+// Everyone is the right age for their place, and under at most half as much again as they can bear.
+pub spec fn suits_everyone(club: Club, tower: Lineup, states: [Wobble]) -> Bool {
+  every at, state in states {
+    role = tower.shape.role(tower.shape.place(at).storey)
+    role.youngest <= club.people[tower.people[at]].age <= role.oldest
+      and 2 * state.load <= 3 * state.capacity
+  }
+}
+
 pub fn is_overloaded(state: Wobble) -> Bool { state.load * 2 > state.capacity * 3 }
 
 pub fn check_crowd(club: Club, wanted: Shape) {
+  claim succeeds == (club.crowd >= shape.crowd_needed(wanted.height))
+
   needed = shape.crowd_needed(wanted.height)
   if club.crowd < needed {
     fail Refusal {
@@ -30,19 +41,42 @@ pub fn check_age(club: Club, id: Id, role: Role) {
   }
 }
 
+fn at_the_top(club: Club, tower: Lineup) -> List<Wobble> {
+  claim wobble.have_true_loads(result, tower.shape, tower.weights(club, tower.shape.height))
+
+  wobble.wobbles(club, tower, Stage { standing: tower.shape.height }, false)
+}
+
 // Every tower is checked before it's built in the square.
 pub fn check(club: Club, tower: Lineup) {
+  // It refuses the unsafe, and nothing else.
+  claim succeeds
+    == (club.crowd >= shape.crowd_needed(tower.shape.height)
+      and suits_everyone(club, tower, at_the_top(club, tower)))
+
   check_crowd(club, tower.shape)
   check_people(club, tower)
 }
 
 // This is enough for a rehearsal, where there's a net to do the catching.
 pub fn check_people(club: Club, tower: Lineup) {
-  at_the_top = wobble.wobbles(club, tower, Stage { standing: tower.shape.height }, false)
+  claim succeeds == suits_everyone(club, tower, at_the_top(club, tower))
+
+  // No child is ever at the bottom, no small one is in the trunk, and only children are on top.
+  claim if succeeds {
+    every at, id in tower.people {
+      storey = tower.shape.place(at).storey
+      age = club.people[id].age
+      (storey > 0 or age >= 18)
+        and if storey < tower.shape.height - 3 { age >= 11 } else { 6 <= age <= 15 }
+    }
+  }
+
+  states = at_the_top(club, tower)
   for at, place in tower.shape.places() {
     id = tower.people[at]
     check_age(club, id, tower.shape.role(place.storey))
-    state = at_the_top[at]
+    state = states[at]
     if is_overloaded(state) {
       fail Refusal {
         why: "{club.name(id)} would be under {kilos(state.load)} kg, and is good for {kilos(state.capacity)}. The club won't ask that of anyone.",

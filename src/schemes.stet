@@ -9,6 +9,7 @@ import ./safety
 pub const sundays_a_year = 4
 
 pub fn rehearse(edit club: Club, tower: Lineup, edit out: Page) {
+  claim if succeeds { safety.check_people(old club, tower) returned _ }
   claim club.trust.keeps(old club.trust)
   claim if succeeds {
     tower.has_gained(old club.trust, club.trust, tower.shape.height, 2)
