@@ -1,4 +1,5 @@
 import unicode
+import ./reading { between }
 
 fn Game.hear(edit self, line: Str) -> Text { @respond(line).text() }
 
@@ -55,6 +56,73 @@ test "a success gets a poster, and the first of its kind is kept" {
   again = game.hear_all("home;festival;build 3 5;go;down")
   expect again.contains("PRESENT THE STUPENDOUS") and not again.contains("NEVER BEFORE")
   expect game.hear("poster 3 5") == first and game.hear("album").contains("the first 3 de 5")
+}
+
+// A game in its first round.
+fn festival_day(is_raining: Bool) -> Game {
+  for seed in 0..100 {
+    var game = Game(seed)
+    _ = game.hear("festival")
+    if game.is_raining() == is_raining { return game }
+  }
+
+  panic("both kinds of weather are common")
+}
+
+test "every page gives the odds for today's weather, and that's what the tower is built in" {
+  is_raining = each(true, false)
+  var game = festival_day(is_raining)
+  plan = game.hear("plan 3 7")
+  odds = percent(wobble.odds(game.club, game.plans.current, is_raining))
+  expect odds != percent(wobble.odds(game.club, game.plans.current, not is_raining))
+  expect between(plan, "safely down: ", ".") == odds
+  expect between(game.hear("towers"), "3 de 7", "\n").ends_with(" {odds}")
+  expect between(game.resumption().text(), "build 3 7", "\n").ends_with(" {odds}")
+
+  _ = game.hear("build")
+  baix = game.club.name(game.plans.current.people[0])
+  expect game.hear("why {baix}").contains("wet shirts") == is_raining
+}
+
+test "waiting costs a round, and is only for rain" {
+  is_raining = each(true, false)
+  var game = festival_day(is_raining)
+  _ = game.hear("wait")
+  expect game.prompt().starts_with(if is_raining { "[Round 2, 0 to" } else { "[Round 1, 0 to" })
+}
+
+// What `why` puts down to someone's nerves.
+fn Game.nerves_of(edit self, name: Str) -> Int {
+  why = reading.account(@respond("why {name}"))
+  why.causes.filter(cause => cause.1.starts_with("nerves")).sum(cause => cause.0)
+}
+
+test "a quiet word takes away one person's nerves, once a tower" {
+  var game = festival_day(false)
+  _ = game.hear_all("build 3 6;up;up")
+  names = game.plans.current.people[..9].map(id => game.club.name(id))
+  var nervous = List<Text>()
+  for name in names {
+    if game.nerves_of(name) > 0 { nervous.push(name) }
+  }
+
+  _ = game.hear("steady {nervous[0]}")
+  expect game.hear("steady {nervous[1]}").starts_with("One quiet word")
+  expect game.nerves_of(nervous[0]) == 0 and game.nerves_of(nervous[1]) > 0
+}
+
+test "a fall adds to people's nerves for the rest of the day, and no longer" {
+  var game = festival_day(false)
+  _ = game.hear("plan 2 7")
+  baix = game.plans.current.people[0]
+  name = game.club.name(baix)
+  usual = game.nerves_of(name)
+  for edit one in game.club.people { one.balance = 0 }
+  _ = game.hear("build")
+  while game.climb is not none { _ = game.hear("") }
+  expect game.nerves_of(name) == usual + 6
+  _ = game.hear("home")
+  expect game.club.people.all(one => not one.is_shaken)
 }
 
 test "there are four Sundays a year, and a refused scheme doesn't use one" {

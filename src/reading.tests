@@ -52,6 +52,14 @@ pub fn drawn_tower(page: Page) -> List<List<Figure>> {
   })
 }
 
+// How much wobble is drawn with which mark, and called what.
+pub table look(wobble: Int) -> (Str, Str) {
+  0..=20  => ("", "solid")
+  21..=34 => ("~", "quivering")
+  35..=49 => ("~~", "trembling")
+  else    => ("!!", "shaking badly")
+}
+
 // One row of the answer to `loads`. Weights are in tenths of a kilo.
 pub data LoadsRow {
   name: Text,

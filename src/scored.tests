@@ -118,7 +118,9 @@ fn check_fall(page: Page) {
   expect text.contains(" {why.name} gets the first hug.")
   expect why.total > 20 and why.causes.sum(cause => cause.0) == why.total
   figure = reading.drawn_tower(page).join([]).first_where(each => each.name == why.name)
-  expect figure is some(drawn) and drawn.mark != "" and (drawn.kilos * 10 - why.carries).abs() <= 5
+  expect figure is some(drawn)
+    and (drawn.kilos * 10 - why.carries).abs() <= 5
+    and (drawn.mark[..], why.looks[..]) == reading.look(why.total)
 }
 
 fn check_poster(page: Page, seen: Sighting, club: Club) {
@@ -207,6 +209,19 @@ fn watch_festival(edit game: Game, edit wall: List<Text>, edit rng: Rng) -> List
   day
 }
 
+// What the attempt at the end of a row of the tally is worth. The rival never tries a tower twice.
+fn rival_points(row: Str) -> Int {
+  theirs = (row.split_text("  ").last() else panic("a row has a last column")).trim()
+  full = full_points(reading.number(theirs[..1]), reading.number(theirs[5..6]))
+  if theirs.ends_with("safely down") {
+    full
+  } else if theirs.ends_with("then fell") {
+    full / 2
+  } else {
+    0
+  }
+}
+
 fn check_tally(page: Page, day: [Sighting], score: Int) {
   heading =
     page.lines.find_where(line => line.text.contains("The day's tally")) else panic("it's over")
@@ -217,6 +232,7 @@ fn check_tally(page: Page, day: [Sighting], score: Int) {
 
   totals = rows[max(day.size, 3)].words().list()
   expect totals[0] == "{score}"
+  expect totals[2] == "{rows.first_items(3).sum(row => rival_points(row))}"
   expect prose(page).contains("The day is yours!") == (score > reading.number(totals[2]))
 }
 

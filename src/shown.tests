@@ -21,21 +21,13 @@ fn true_load(club: Club, wanted: Shape, tower: [List<Figure>], storey: Int, colu
   load
 }
 
-// How much wobble is drawn with which mark, and called what.
-table look(wobble: Int) -> (Str, Str) {
-  0..=20  => ("", "solid")
-  21..=34 => ("~", "quivering")
-  35..=49 => ("~~", "trembling")
-  else    => ("!!", "shaking badly")
-}
-
 // Checks that `why`, `loads` and the drawing tell one story about a person's wobble.
 fn check_why(edit game: Game, figure: Figure, row: LoadsRow) {
   why = reading.account(game.respond("why {figure.name}"))
   expect (why.name, why.carries, why.total) == (figure.name, row.carries, row.wobble)
   expect why.causes.sum(cause => cause.0) == why.total
   expect why.causes.all(cause => cause.0 > 0) and why.causes.map(cause => -cause.0).is_sorted()
-  expect (figure.mark[..], why.looks[..]) == look(why.total)
+  expect (figure.mark[..], why.looks[..]) == reading.look(why.total)
   for (_, reason) in why.causes {
     if reason.starts_with("under ") {
       expect reason == "under {figure.kilos} kg, and good for {row.good_for_kilos}"
@@ -53,6 +45,12 @@ fn check_tower(edit game: Game, wanted: Shape, standing: Int, drawn: Page) {
   rows = reading.loads_table(game.respond("loads"))
   expect tower.size == standing
   expect rows.map(row => row.name) == tower.flat_map(storey => storey.map(figure => figure.name))
+
+  // The weak points that are called out are the worst, and each has its owner's name on it.
+  wobbling = rows.filter(row => row.wobble > 20).sorted_by(row => -row.wobble)
+  called_out = drawn.lines.filter_map(line => Text((try line.text.strip_prefix("  • ")).cut(':').0))
+  expect called_out == wobbling.first_items(if game.climb is none { 3 } else { 2 })
+    .map(row => "{row.name} ({row.wobble})")
 
   var at = 0
   for storey, figures in tower {
