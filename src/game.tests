@@ -143,7 +143,7 @@ test "a neighbour costs one Sunday, and a rival's climber two" {
   expect game.hear("invite {theirs[0]}").contains("isn't waiting to be asked")
   _ = game.hear_all("invite {neighbour};flat {theirs[0]}")
   expect game.hear("flat {theirs[1]}") == "That takes 2 Sundays, and you have 1.\n"
-  expect game.club.members().size == 25
+  expect game.club.members().size == 25 and game.club.crowd == 78
 }
 
 test "the rival has all three rounds, even if you go home early" {

@@ -32,3 +32,20 @@ test "they always have a tower to try, however their form goes" {
   rival.change_form(each(-1000, 1000))
   expect rival.perform(each(1, 2, 3), false, edit rng).shape.height >= 6
 }
+
+test "they can't steal Laia, however strong and unattached she is" {
+  var club = small_club()
+  club.people[club.star()].sinew = 200
+  _ = steal(edit club)
+  expect club.with_standing(:rival) == [club.find("Quim")]
+}
+
+test "each revenge does its own damage, and no other" {
+  revenge = each(Revenge.all)
+  var club = small_club(), sundays: Size = 4, rng = random.new(1), out = Page {}
+  take_revenge(revenge, edit club, edit sundays, edit rng, edit out)
+  expect club.members().size == if revenge == :theft { 14 } else { 15 }
+  expect club.feuds.size == if revenge == :whispers { 1 } else { 0 }
+  expect club.crowd == if revenge == :paella { 66 } else { 75 }
+  expect sundays == if revenge == :hall { 3 } else { 4 }
+}

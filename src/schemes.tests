@@ -1,5 +1,6 @@
 import ./club { Feud }
 import ./fixtures { small_club, three_of_six }
+import ./reading
 import ./wobble
 
 test "rehearsing and training both improve the odds" {
@@ -49,4 +50,23 @@ test "under the net, a tower can be rehearsed before the pinya is big enough" {
   tower = three_of_six(club)
   rehearse(edit club, tower, edit out)
   expect club.trust.between(club.find("Pau"), club.find("Biel")) == 2
+}
+
+test "there's one match a year at most" {
+  var club = small_club(), rng = random.new(1), out = Page {}
+  for edit one in club.people {
+    one.age += 2
+    one.family = one.name
+  }
+
+  lunch(edit club, club.find("Ona"), club.find("Pol"), edit rng, edit out)
+  expect lunch(edit club, club.find("Aina"), club.find("Nil"), edit rng, edit out) fails Refusal {
+    ..,
+  }
+}
+
+test "a feast adds as many to the pinya as it says" (seed: u8) {
+  var club = small_club(), rng = random.new(seed), out = Page {}
+  feast(edit club, edit rng, edit out)
+  expect club.crowd > 75 and reading.prose(out).contains(" {club.crowd - 75} more people")
 }

@@ -7,9 +7,9 @@ import ./club { Club, Id }
 import ./fixtures { big_game }
 import ./game { Game }
 import ./page { Page }
-import ./person { Person }
+import ./person { Debut, Person }
 import ./reading { between, prose }
-import ./shape
+import ./shape { Shape }
 
 table full_points(width: Int, height: Int) -> Int {
   2 | 5 => 64
@@ -149,6 +149,13 @@ fn check_club(seen: Sighting, before: Club, after: Club) {
       continue
     }
 
+    // A storey goes on someone's journey the first time that they help to crown a tower from it.
+    role = Shape { width: seen.width, height: seen.height }.role(
+      seen.storeys.find_where(ids => ids.has(id)) else panic("they climbed")
+    )
+    is_debut = seen.outcome is :safely_down | :fell_after_crowning and not was.has_been(role)
+    expect now.journey
+      == if is_debut { was.journey + [Debut { role, year: before.year }] } else { was.journey }
     expect now.balance >= was.balance
     expect now == Person {
       ..was,

@@ -1,3 +1,4 @@
+import ./fixtures
 import ./planner
 import ./safety
 import ./shape { Shape }
@@ -29,4 +30,11 @@ test "nobody drifts away without a year's warning" {
   }
 
   expect drifters > 0
+}
+
+test "the pinya thins out each winter, but never below 45" {
+  (before, after) = each((160, 150), (48, 45), (45, 45))
+  var club = Club { ..fixtures.small_club(), crowd: before }, rng = random.new(1), out = Page {}
+  pass(edit club, edit rng, edit out)
+  expect club.crowd == after
 }
