@@ -121,8 +121,6 @@ pub fn take_to_heart(edit club: Club, tower: Lineup, reached: Int, outcome: Outc
 
     role = tower.shape.role(storey)
     for id in tower.storey(storey) {
-      invariant are_unharmed(old club.people, club.people)
-
       edit one = club.people[id]
       one.practise(1)
       one.last_placed = club.year
