@@ -48,6 +48,13 @@ fn Game.direct(edit self, call: Call, edit out: Page) {
   claim Game.finish_attempt.calls.size <= if old @climb is none { 0 } else { 1 }
   claim if Game.finish_attempt never called { @has_won_nothing_since(old self) }
 
+  // Full points only ever go to the very tower that the player had already seen crowned.
+  claim before Game.finish_attempt(_, ended, outcome) {
+    if outcome == :safely_down {
+      old @climb is some(standing) and standing.is_crowned and ended.tower == standing.tower
+    }
+  }
+
   // Calling a tower down before the top is always safe.
   claim if call == :down
       and old @climb is some(standing)
@@ -114,9 +121,9 @@ fn Game.descend(edit self, edit attempt: Climb, edit out: Page) {
 }
 
 fn Game.finish_attempt(edit self, attempt: Climb, outcome: Outcome, reached: Int, edit out: Page) {
-  claim @club.trust.keeps(old @club.trust)
-
   proved require attempt.outcome() == outcome
+
+  claim @club.trust.keeps(old @club.trust)
 
   // The attempt is scored just as it ended, and the earlier ones stand.
   claim if old @day is some(day) {
