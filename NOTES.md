@@ -7,7 +7,8 @@
 - Every success gets a poster, which can be three a year. The first of each tower gets a bigger one.
 
 ## What must always hold
-1. Every kilo is carried. Each storey bears exactly the weight of the people above it.
+1. Every kilo is carried. Each storey bears exactly the weight of the people above it, and each
+   person their true share: what comes down through the feet that are on them.
 2. Every wobble is somebody's. A tower only falls through a named person who is seen to wobble.
 3. A tower counts fully only once it's safely down, and calling it down before the top is safe.
 4. Trust is for life. Nothing that happens takes it away from two people.
@@ -20,7 +21,8 @@
 - Towers are 2 to 4 wide and 5 to 9 high. The top three storeys are always children.
 - The top two are 6 to 12 years old, and dosos 7 to 15. Baixos are at least 18, segons 16, terços 13,
   and the rest of the trunk 11.
-- In a tower of three, one dos stands on a single column, and the other straddles two.
+- In a tower of three, one dos stands on a single column, and the other straddles two. Someone who
+  straddles puts half through each foot, and any odd tenth of a kilo through the left.
 - Five to nine storeys need a pinya of 30, 40, 70, 150 and 210. The pinya raises what the lowest
   storeys can bear, but takes no weight off them.
 - The pinya grows with feasts, invitations, weddings and successes. It shrinks each winter and after
@@ -30,7 +32,8 @@
 - Each person has at most one standing partner above, and one below. A new one replaces the old.
 - Nerves are thrown afresh for each attempt, and are revealed as each person takes their place.
   `steady` removes one person's, once a tower. A fall adds to them for the rest of the day.
-- Each kind of tower scores once a day. One that's called down earns one more try in that round.
+- Each kind of tower scores once a day, for its best attempt, though each attempt is announced at
+  its own worth. One that's called down earns one more try in that round.
 - Swaps are remembered for each tower until the winter. Unused Sundays are lost.
 - Someone of 11 or more who has had no place for two years is named as restless, and may leave after
   a third. A rehearsal or a standing pair counts as a place. People retire from 53. Laia never leaves.
