@@ -84,6 +84,21 @@ test "every page gives the odds for today's weather, and that's what the tower i
   expect game.hear("why {baix}").contains("wet shirts") == is_raining
 }
 
+test "a rehearsed tower is no worse for warming up with another" {
+  var game = Game(2)
+  _ = game.hear_all("plan 2 7;rehearse;rehearse;rehearse;rehearse")
+  expect between(game.hear("festival"), "build 2 7", "%").ends_with(" 74")
+  warmed_up = game.hear_all("build 3 5;go;down")
+  expect warmed_up.contains("Descarregat")
+  expect reading.number(between(warmed_up, "build 2 7", "%").last_bytes(2)) >= 74
+}
+
+test "a recruit doesn't make the planned tower less likely" {
+  var game = Game(2)
+  expect game.hear("plan 3 7").contains("safely down: 91%")
+  expect reading.number(between(game.hear_all("invite Andreu;plan"), "safely down: ", "%")) >= 91
+}
+
 test "waiting costs a round, and is only for rain" {
   is_raining = each(true, false)
   var game = festival_day(is_raining)
