@@ -34,7 +34,10 @@
   `steady` removes one person's, once a tower. A fall adds to them for the rest of the day.
 - Each kind of tower scores once a day, for its best attempt, though each attempt is announced at
   its own worth. One that's called down earns one more try in that round.
-- Swaps are remembered for each tower until the winter. Unused Sundays are lost.
+- Each tower's lineup is remembered until the winter, once it's been chalked up or listed. The game
+  only changes it to make it safe, or likelier on a dry day, and never once it has a swap in it.
+  `replan` starts it afresh, for better or worse.
+- Unused Sundays are lost.
 - Someone of 11 or more who has had no place for two years is named as restless, and may leave after
   a third. A rehearsal or a standing pair counts as a place. People retire from 53. Laia never leaves.
 - Some go away to study at 18, for three years. Babies join at 6, trusting their parents.

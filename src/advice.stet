@@ -60,7 +60,7 @@ pub fn suggest(club: Club, plans: Plans, them: Rival, sundays: Int) -> Tip {
     }
   }
 
-  if can_rehearse(club, goal) {
+  if safety.can_rehearse(club, goal) {
     return Tip {
       words: "There's no secret. You do it again, and then again.",
       commands: [plan(goal.shape), "rehearse"],
@@ -68,11 +68,6 @@ pub fn suggest(club: Club, plans: Plans, them: Rival, sundays: Int) -> Tip {
   }
 
   Tip { words: "When in doubt, feed people.", commands: ["feast"] }
-}
-
-fn can_rehearse(club: Club, tower: Lineup) -> Bool {
-  safety.check_people(club, tower) catch Refusal(_) { return false }
-  true
 }
 
 fn plan(wanted: Shape) -> Text { "plan {wanted.width} {wanted.height}" }

@@ -4,7 +4,6 @@ import ./drawing
 import ./lineup { Lineup }
 import ./page { Page, Refusal, listed }
 import ./person { exact_kilos, kilos }
-import ./plans { Plans }
 import ./safety
 import ./shape
 import ./wobble { Cause, Stage, Wobble }
@@ -121,14 +120,14 @@ pub fn show_loads(club: Club, tower: Lineup, states: [Wobble], edit out: Page) {
   out.columns(rows, "llrrrlr")
 }
 
-pub fn show_towers(club: Club, plans: Plans, is_raining: Bool, edit out: Page) {
+pub fn show_towers(club: Club, offers: [Lineup], is_raining: Bool, edit out: Page) {
   out.heading("What you could build")
   var rows: List<List<Text>> = [["tower", "points", "climbers", "pinya", "chance"]]
   for each in shape.all() {
     needed = shape.crowd_needed(each.height)
     outlook = if club.crowd < needed {
       "needs a bigger pinya"
-    } else if plans.safe_lineup_for(club, each) is some(tower) {
+    } else if offers.first_where(offer => offer.shape == each) is some(tower) {
       percent(wobble.odds(club, tower, is_raining))
     } else {
       "needs more or stronger people"

@@ -4,11 +4,10 @@ import ./climb { Climb, Slip }
 import ./club { Club }
 import ./drawing
 import ./festival { Attempt, Day, Season }
+import ./lineup { Lineup }
 import ./page { Page }
 import ./person { Person }
-import ./plans { Plans }
 import ./rival
-import ./shape
 import ./wobble
 
 const fine_days: List<Text> = [
@@ -76,14 +75,14 @@ fn tally_line(attempt: Attempt?) -> Text {
 }
 
 // The best of the towers that are still open to the club today.
-pub fn show_choices(club: Club, plans: Plans, day: Day, edit out: Page) {
+pub fn show_choices(club: Club, offers: [Lineup], day: Day, edit out: Page) {
   var rows = List<List<Text>>()
-  for each in shape.all().sorted_by(kind => kind.points()) {
-    if day.has_completed(each) { continue }
-    tower = plans.safe_lineup_for(club, each) else continue
+  for tower in offers.sorted_by(offer => offer.shape.points()) {
+    kind = tower.shape
+    if day.has_completed(kind) { continue }
     chance = wobble.odds(club, tower, day.is_raining)
     if chance >= 0.02 {
-      rows.push(["build {each.width} {each.height}", "{each.points()}", percent(chance)])
+      rows.push(["build {kind.width} {kind.height}", "{kind.points()}", percent(chance)])
     }
   }
 

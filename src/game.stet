@@ -69,7 +69,7 @@ pub fn Game.resumption(self) -> Page {
     out.say("They've been holding it all this time.")
     commentary.show(@club, attempt, edit out)
   } else if @day is some(day) {
-    commentary.show_choices(@club, @plans, day, edit out)
+    commentary.show_choices(@club, @plans.offers(@club), day, edit out)
   }
 
   out
@@ -133,7 +133,11 @@ fn Game.obey(edit self, order: Command, edit out: Page) {
         else fail Refusal { why: "There's a space on the wall for that one." }
       kept.show(edit out)
     }
-    :towers => blackboard.show_towers(@club, @plans, @is_raining(), edit out)
+    :towers => {
+      offers = @plans.offers(@club)
+      @plans.remember(offers)
+      blackboard.show_towers(@club, offers, @is_raining(), edit out)
+    }
     :plan(wanted) => {
       if wanted is some(chosen) { @plans.choose(@club, chosen) }
       @show_plan(edit out)

@@ -1,4 +1,5 @@
-// The tower that's chalked on the blackboard, and the lineups that the player has changed by hand.
+// The tower that's chalked on the blackboard, and the other lineups that the player has seen this
+// year. They're kept because the planner, starting afresh, may well not find them again.
 import bytes { Bytes }
 import ./club { Club, Id }
 import ./lineup { Lineup }
@@ -6,8 +7,13 @@ import ./page { Refusal }
 import ./planner
 import ./safety
 import ./shape { Shape }
+import ./wobble
 
-pub type Plans { pub readonly current: Lineup, by_hand: List<Lineup> = [] }
+pub type Plans {
+  pub readonly current: Lineup,
+  by_hand: List<Lineup> = [],
+  set_aside: List<Lineup> = [],  // at most one of each shape, apart from the current one's
+}
 
 pub Plans is Bytes
 
@@ -24,16 +30,39 @@ pub fn Plans.new(club: Club, wanted: Shape) -> Plans {
   Plans { current }
 }
 
-pub fn Plans.choose(edit self, club: Club, wanted: Shape) { @current = @lineup_for(club, wanted) }
+pub fn Plans.choose(edit self, club: Club, wanted: Shape) {
+  chosen = @lineup_for(club, wanted)
+  @set_aside.push(@current)
+  @set_aside.retain(tower => tower.shape != wanted)
+  @current = chosen
+}
 
 // The lineup that the player would get by asking for a tower.
 pub fn Plans.lineup_for(self, club: Club, wanted: Shape) -> Lineup {
   if @by_hand.first_where(tower => tower.shape == wanted) is some(kept) { return kept }
-  if @current.shape == wanted {
-    planner.improve(club, @current)
+  if @current.shape == wanted { return touch_up(club, @current) }
+  fresh = planner.propose(club, wanted)
+  seen = @set_aside.first_where(tower => tower.shape == wanted) else return fresh
+  better(club, touch_up(club, seen), fresh)
+}
+
+// The planner goes by a rough measure, so its changes are only taken if they really help.
+fn touch_up(club: Club, take tower: Lineup) -> Lineup {
+  changed = planner.improve(club, tower)
+  better(club, tower, changed)
+}
+
+// The safe one, or else the likelier on a dry day. In a tie, nobody is moved.
+fn better(club: Club, take kept: Lineup, take other: Lineup) -> Lineup {
+  if kept == other { return kept }
+  is_safe = safety.can_rehearse(club, kept)
+  is_kept = if is_safe == safety.can_rehearse(club, other) {
+    wobble.odds(club, kept, false) >= wobble.odds(club, other, false)
   } else {
-    planner.propose(club, wanted)
+    is_safe
   }
+
+  if is_kept { kept } else { other }
 }
 
 // That lineup, if the club would agree to build it.
@@ -42,6 +71,19 @@ pub fn Plans.safe_lineup_for(self, club: Club, wanted: Shape) -> Lineup? {
   tower = @lineup_for(club, wanted) catch Refusal(_) { return none }
   safety.check(club, tower) catch Refusal(_) { return none }
   tower
+}
+
+// Every tower that the club would agree to build.
+pub fn Plans.offers(self, club: Club) -> List<Lineup> {
+  shape.all().filter_map(each => @safe_lineup_for(club, each))
+}
+
+// Holds on to lineups whose odds the player has been shown.
+pub fn Plans.remember(edit self, offers: [Lineup]) {
+  for offer in offers {
+    @set_aside.retain(tower => tower.shape != offer.shape)
+    if offer.shape == @current.shape { @current = offer } else { @set_aside.push(offer) }
+  }
 }
 
 pub fn Plans.replan(edit self, club: Club) {
@@ -53,7 +95,7 @@ pub fn Plans.replan(edit self, club: Club) {
 // Takes account of a change in the club. The lineup only changes for the better, and never if the
 // player has had a hand in it.
 pub fn Plans.refresh(edit self, club: Club) {
-  if not @by_hand.has(@current) { @current = planner.improve(club, @current) }
+  if not @by_hand.has(@current) { @current = touch_up(club, @current) }
 }
 
 pub fn Plans.swap(edit self, club: Club, one: Id, other: Id) {

@@ -84,3 +84,8 @@ pub fn check_people(club: Club, tower: Lineup) {
     }
   }
 }
+
+pub fn can_rehearse(club: Club, tower: Lineup) -> Bool {
+  check_people(club, tower) catch Refusal(_) { return false }
+  true
+}

@@ -246,7 +246,7 @@ fn check_tally(page: Page, day: [Sighting], score: Int) {
 test "the score, the posters, the album and the trust all follow from what was seen" {
   set_time_limit(300s)
   var rng = random.new(1), seen = List<Sighting>()
-  for seed in 0..12 {
+  for seed in 0..14 {
     var game = big_game(seed), wall = List<Text>()
     for _ in 0..3 { seen.append(watch_festival(edit game, edit wall, edit rng)) }
   }

@@ -210,7 +210,9 @@ fn Game.move_on(edit self, take day: Day, edit out: Page) {
     today.rivals.push(theirs)
   }
 
-  commentary.show_choices(@club, @plans, today, edit out)
+  offers = @plans.offers(@club)
+  @plans.remember(offers)
+  commentary.show_choices(@club, offers, today, edit out)
   @day = today
 }
 
