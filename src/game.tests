@@ -16,6 +16,14 @@ test "a tower can be planned, changed and explained" {
   expect game.hear("loads").contains(second)
 }
 
+test "a club with just enough people for a tower can plan it" {
+  var game = Game(105)
+  _ = game.hear_all("festival;home")
+  ages = game.club.members().map(id => game.club.people[id].age).sorted()
+  expect ages.size == 25 and ages[..6] == [6, 7, 8, 9, 10, 12]
+  expect game.hear("plan 4 8").contains("On the blackboard: 4 de 8")
+}
+
 test "a command with the wrong words gets a hint" {
   var game = Game(1)
   expect game.hear("swap").starts_with("Try `swap NAME NAME`")
