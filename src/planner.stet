@@ -2,6 +2,7 @@
 import ./club { Club, Id }
 import ./lineup { Lineup }
 import ./page { Refusal }
+import ./person { Person }
 import ./safety
 import ./shape { Place, Shape }
 import ./wobble { Stage }
@@ -51,8 +52,14 @@ fn bring_partners(club: Club, edit tower: Lineup, from: Place) -> Bool {
   place != from
 }
 
-// The lightest go on top, and the strongest at the bottom.
+// The lightest go on top. But a light child may be the only one old enough for a place further
+// down, and then the youngest go on top, which fills the tower if anything does.
 fn first_draft(club: Club, wanted: Shape) -> Lineup {
+  fill(club, wanted, one => one.weight()) catch Refusal(_) { fill(club, wanted, one => one.age) }
+}
+
+// The smallest by `size` go on top, and the strongest at the bottom.
+fn fill(club: Club, wanted: Shape, size: fn(Person) -> Int) -> Lineup {
   var free = club.members(), chosen = List<Id?>.filled(wanted.headcount(), none)
   base = min(wanted.trunk(), 3)
 
@@ -70,7 +77,7 @@ fn first_draft(club: Club, wanted: Shape) -> Lineup {
   for place in in_order {
     role = wanted.role(place.storey)
     id = free.filter(each => role.suits(club.people[each].age)).min_by(each => {
-      if place.storey < base { -club.people[each].strength() } else { club.people[each].weight() }
+      if place.storey < base { -club.people[each].strength() } else { size(club.people[each]) }
     })
       else fail Refusal {
         why: "There aren't enough people for a {wanted.name()}: nobody is left to be {role.one}.",
