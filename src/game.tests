@@ -47,6 +47,15 @@ test "a tower goes up a storey at a time, and scores only when it's down" {
   expect game.hear_all("build 3 6;up;top").contains("You've done the 3 de 5 today")
 }
 
+test "a tower that's been done today isn't offered again" {
+  var game = Game(1)
+  _ = game.hear_all("festival;build 3 5;go;down")
+  towers = game.hear("towers")
+  expect not game.hear_all("build 3 6;up").contains("top:")
+  expect not game.prompt().contains("top")
+  expect between(towers, "3 de 5", "\n").ends_with(" done today")
+}
+
 test "three rounds make a day, and then it's next year" {
   var game = Game(1)
   _ = game.hear("festival")
