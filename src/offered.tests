@@ -2,6 +2,7 @@
 import random
 import ./club
 import ./fixtures { big_game }
+import ./game { Game }
 import ./page { Page }
 import ./reading { between, prose }
 
@@ -48,4 +49,30 @@ test "on a dry day, no tower's chance drops without a swap, a fall or a winter" 
   }
 
   expect promised.size >= 2
+}
+
+// Whether a line would send anyone up.
+fn would_climb(game: Game, line: Str) -> Bool {
+  var trial = copy game
+  not reading.drawn_tower(trial.respond(line)).is_empty()
+}
+
+test "every tower that's listed can be started, and top is offered just when it can be called" {
+  set_time_limit(300s)
+  var game = Game(each(0..4)), rng = random.new(each(0..2))
+  var page = game.respond("festival")
+  while game.day is not none {
+    if game.climb is none {
+      for (name, _) in Set.of(chances(page) + chances(game.respond("towers"))) {
+        expect would_climb(game, "build {name}")
+      }
+
+      page = game.respond("build 3 {rng.between(5, 7)}")
+    } else {
+      can_top = would_climb(game, "top")
+      expect game.prompt().contains("top") == can_top
+      for shown in [page, game.resumption()] { expect prose(shown).contains(" top: ") == can_top }
+      page = game.respond("")
+    }
+  }
 }
