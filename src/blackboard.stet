@@ -1,6 +1,7 @@
 // Pages about a tower that's planned or standing: its odds, its loads and its weak points.
 import ./club { Club }
 import ./drawing
+import ./festival { Day }
 import ./lineup { Lineup }
 import ./page { Page, Refusal, listed }
 import ./person { exact_kilos, kilos }
@@ -120,15 +121,17 @@ pub fn show_loads(club: Club, tower: Lineup, states: [Wobble], edit out: Page) {
   out.columns(rows, "llrrrlr")
 }
 
-pub fn show_towers(club: Club, offers: [Lineup], is_raining: Bool, edit out: Page) {
+pub fn show_towers(club: Club, offers: [Lineup], day: Day?, edit out: Page) {
   out.heading("What you could build")
   var rows: List<List<Text>> = [["tower", "points", "climbers", "pinya", "chance"]]
   for each in shape.all() {
     needed = shape.crowd_needed(each.height)
-    outlook = if club.crowd < needed {
+    outlook = if day is some(today) and today.has_completed(each) {
+      "done today"
+    } else if club.crowd < needed {
       "needs a bigger pinya"
     } else if offers.first_where(offer => offer.shape == each) is some(tower) {
-      percent(wobble.odds(club, tower, is_raining))
+      percent(wobble.odds(club, tower, day?.is_raining else false))
     } else {
       "needs more or stronger people"
     }

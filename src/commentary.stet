@@ -110,7 +110,7 @@ pub fn announce(club: Club, attempt: Climb, edit out: Page) {
 }
 
 // The tower as it stands, and what the player can do about it.
-pub fn show(club: Club, attempt: Climb, edit out: Page) {
+pub fn show(club: Club, day: Day, attempt: Climb, edit out: Page) {
   states = attempt.states(club)
   out.gap()
   drawing.draw(club, attempt.tower, states, edit out)
@@ -128,7 +128,7 @@ pub fn show(club: Club, attempt: Climb, edit out: Page) {
     "  up: {chance} to finish the {attempt.tower.shape.name()}, for {attempt.tower.shape.points()}",
     :good,
   )
-  if attempt.lower_tower() is some(lower) {
+  if day.lower_tower(attempt) is some(lower) {
     out.put(
       "  top: {percent(attempt.odds(club, lower))} to finish it as a {lower.shape.name()}, for {lower.shape.points()}",
       :good,

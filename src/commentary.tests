@@ -78,7 +78,7 @@ test "the odds for going up and for topping out are those that are played, nerve
     attempt.rise(club, edit rng)
   }
 
-  show(club, attempt, edit out)
+  show(club, Day { is_raining: true }, attempt, edit out)
   up = reading.number(between(prose(out), "up: ", "%"))
   top = reading.number(between(prose(out), "top: ", "%"))
   expect top > up + 10

@@ -40,6 +40,12 @@ pub fn Day.check_is_new(self, wanted: Shape) {
   }
 }
 
+// The tower that `top` would make of this one, if it's a choice that's still open today.
+pub fn Day.lower_tower(self, attempt: Climb) -> Lineup? {
+  lower = try attempt.lower_tower()
+  if @has_completed(lower.shape) { none } else { lower }
+}
+
 // What one kind of tower has earned: it all if one came safely down, half if one was only crowned.
 pub spec fn earned(attempts: [Attempt], kind: Shape) -> Int {
   if attempts.has(Attempt { shape: kind, outcome: :safely_down }) {

@@ -65,10 +65,11 @@ pub fn Game.opening(self) -> Page {
 pub fn Game.resumption(self) -> Page {
   var out = Page {}
   out.say("Welcome back to {club.town}.")
+  day = @day else return out
   if @climb is some(attempt) {
     out.say("They've been holding it all this time.")
-    commentary.show(@club, attempt, edit out)
-  } else if @day is some(day) {
+    commentary.show(@club, day, attempt, edit out)
+  } else {
     commentary.show_choices(@club, @plans.offers(@club), day, edit out)
   }
 
@@ -136,7 +137,7 @@ fn Game.obey(edit self, order: Command, edit out: Page) {
     :towers => {
       offers = @plans.offers(@club)
       @plans.remember(offers)
-      blackboard.show_towers(@club, offers, @is_raining(), edit out)
+      blackboard.show_towers(@club, offers, @day, edit out)
     }
     :plan(wanted) => {
       if wanted is some(chosen) { @plans.choose(@club, chosen) }
@@ -208,8 +209,8 @@ fn Game.show_why(self, id: Id, edit out: Page) {
 // The line that says where things stand, and asks for the next command.
 pub fn Game.prompt(self) -> Text {
   if @is_over() { return "[The end] album, who NAME or quit?" }
-  if @climb is some(attempt) {
-    top = if attempt.lower_tower() is none { "" } else { "top, " }
+  if @day is some(day) and @climb is some(attempt) {
+    top = if day.lower_tower(attempt) is none { "" } else { "top, " }
     steady = if attempt.has_steadied { "" } else { "steady NAME, " }
     choices = if attempt.is_crowned {
       "{steady}why NAME or down"

@@ -38,7 +38,7 @@ fn Game.build(edit self, wanted: Shape?, edit out: Page) {
   @plans = chalked
   out.heading("{attempt.tower.shape.name()}")
   commentary.announce(@club, attempt, edit out)
-  commentary.show(@club, attempt, edit out)
+  commentary.show(@club, day, attempt, edit out)
   @climb = attempt
 }
 
@@ -90,7 +90,7 @@ fn Game.direct(edit self, call: Call, edit out: Page) {
     @climb = none
     @finish_attempt(attempt, outcome, max(reached_before, attempt.standing), edit out)
   } else {
-    commentary.show(@club, attempt, edit out)
+    commentary.show(@club, @today(), attempt, edit out)
     @climb = attempt
   }
 }
