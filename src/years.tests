@@ -103,6 +103,17 @@ test "thirty winters keep their rules, even with the rival out for revenge every
   }
 }
 
+test "a newcomer doesn't take the name of a member's wife" {
+  var game = Game(58)
+  for _ in 0..5 {
+    for line in ["festival", "home"] { _ = game.respond(line) }
+  }
+
+  // She has left for the pinya.
+  expect prose(game.respond("who Pol")).contains("Married to Teresa.")
+  expect not prose(game.respond("club")).contains("Teresa")
+}
+
 test "swaps are forgotten in the winter" {
   var game = Game(1), untouched = Game(1)
   baixos = game.plans.current.storey(0).map(id => game.club.name(id))
