@@ -42,6 +42,21 @@ fn check_pairs(club: Club) {
   }
 }
 
+// Pages call people by their first names, even those who have left, so none of these may have a
+// later namesake: a relative, someone with a journey to tell, or one of the ending's closest pair.
+fn check_names(club: Club) {
+  (one, other) = club.trust.strongest()[0]
+  var mentioned: List<Id> = [one, other]
+  for id in club.ids() {
+    mentioned.extend(club.people[id].parents)
+    if club.people[id].spouse is some(spouse) { mentioned.push(spouse) }
+    if not club.people[id].journey.is_empty() { mentioned.push(id) }
+  }
+
+  latest = Map.of(club.ids(), id => (club.name(id), id))
+  for id in mentioned { expect latest.get(club.name(id)) == id }
+}
+
 // Those who have no place this year so far, and had none in the last two, by the test's own record.
 fn idle(club: Club, last_place: Map<Id, Int>) -> List<Id> {
   club.members().filter(id => {
@@ -86,6 +101,7 @@ test "thirty winters keep their rules, even with the rival out for revenge every
     check_growth(before, after, news)
     check_comings_and_goings(before, after, warned)
     check_pairs(after)
+    check_names(after)
     expect after.crowd >= 45
     expect news.contains("Revenge!")
     expect game.sundays == if news.contains("You lose a Sunday") { 3 } else { 4 }
