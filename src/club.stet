@@ -85,10 +85,12 @@ pub fn Club.enrol(edit self, id: Id) {
 }
 
 // The player calls people by their first names, so no two who are about may share one. Nor does
-// anyone take the name of an old hand, who may yet turn up in a story.
+// anyone take the name of someone who's trusted or courted, and so may yet turn up in a story.
 fn Club.unused_name(self, edit rng: Rng, is_woman: Bool) -> Text {
-  remembered = @people.filter(each => each.standing != :gone or not each.journey.is_empty())
-  taken = Set.of(remembered.map(each => each.name))
+  var remembered = @trust.people()
+  if @courting is some((one, other)) { remembered.extend([one, other]) }
+  remembered.extend(@ids().filter(id => @people[id].standing != :gone))
+  taken = Set.of(remembered.map(id => @name(id)))
   choices = if is_woman { names.women } else { names.men }
   free = choices.filter(name => not taken.has(name))
   if free.is_empty() {

@@ -20,3 +20,13 @@ test "no two people share a name, even when the names run out" {
   for _ in 0..250 { _ = club.add_stranger(edit rng, 20, :member) }
   expect Set.of(club.people.map(each => names.key(each.name))).size == club.people.size
 }
+
+test "someone who leaves just before their wedding keeps their name" {
+  var rng = random.new(2)
+  var club = found(edit rng)
+  (one, other) = (club.members()[12], club.members()[13])
+  club.courting = each((one, other), (other, one))
+  club.people[one].standing = :gone
+  for _ in 0..250 { _ = club.add_stranger(edit rng, 20, :member) }
+  expect club.people.count(each => each.name == club.name(one)) == 1
+}

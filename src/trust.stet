@@ -34,6 +34,13 @@ pub fn Trust.build(edit self, a: Id, b: Id, amount: Percent) {
   @levels[pair(a, b)] = min(@between(a, b) + amount, 100)
 }
 
+// Everyone who has any trust with anyone.
+pub fn Trust.people(self) -> Set<Id> {
+  var people = Set<Id>()
+  for (a, b), _ in @levels { people.extend([a, b]) }
+  people
+}
+
 // Every pair who have any trust, the strongest first.
 pub fn Trust.strongest(self) -> List<(Id, Id)> {
   @levels.keys().sorted_by(((a, b)) => -@between(a, b))
