@@ -56,6 +56,13 @@ test "a tower that's been done today isn't offered again" {
   expect between(towers, "3 de 5", "\n").ends_with(" done today")
 }
 
+test "a slip of the fingers for down doesn't send a storey up" {
+  var game = Game(1)
+  _ = game.hear_all("festival;build 3 6")
+  expect game.hear("de").starts_with("I didn't follow that")
+  expect game.prompt().starts_with("[1 of 6 storeys]")
+}
+
 test "three rounds make a day, and then it's next year" {
   var game = Game(1)
   _ = game.hear("festival")
