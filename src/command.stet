@@ -101,7 +101,7 @@ pub fn parse(line: Str, club: Club) -> Command {
     ["build", width, height] => :build(parse_shape(width, height))
     ["wait"] => :wait
     ["home"] => :home
-    [] => :call(:carry_on)
+    [] if line.is_blank() => :call(:carry_on)
     ["up"] | ["higher"] => :call(:up)
     ["go"] => :call(:go)
     ["top"] => :call(:top)
