@@ -28,6 +28,12 @@ test "the odds that are shown are the odds that are played" {
   expect tally.has(:fell) and tally.has(:fell_after_crowning)
 }
 
+test "the odds on the blackboard don't count a fall before anyone has left the ground" {
+  club = small_club()
+  tower = three_of_six(club)
+  expect wobble.odds(club, tower, true) == wobble.odds(club, tower, true, standing: 1)
+}
+
 test "a crowned tower isn't over until its last storey is down" {
   club = small_club()
   var rng = random.new(1)
