@@ -179,7 +179,7 @@ pub fn odds(
   club: Club,
   tower: Lineup,
   is_raining: Bool,
-  standing: Int = 0,
+  standing: Int = 1,  // The baixos can't fall until someone is on them.
   nerves: [Int] = [],
 ) -> F64 {
   ahead =
