@@ -91,7 +91,7 @@ pub fn Day.shelter(edit self, edit rng: Rng) {
 }
 
 // They may be shaken, and more experienced. Their bodies and their lives are as they were.
-spec fn are_unharmed(before: [Person], after: [Person]) -> Bool {
+pub spec fn are_unharmed(before: [Person], after: [Person]) -> Bool {
   after.size == before.size and every at, now in after {
     now.balance >= before[at].balance
       and now == Person {

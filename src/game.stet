@@ -96,6 +96,9 @@ pub fn Game.respond(edit self, line: Str) -> Page {
   claim if Game.finish_attempt never called { @has_won_nothing_since(old self) }
   claim never uses Poster.new except [Game.finish_attempt]
 
+  // A standing tower never leaves the square without being scored.
+  claim if old @climb is not none and @climb is none { Game.finish_attempt called }
+
   var out = Page {}
   @obey(command.parse(line, @club), edit out) catch Refusal(refusal) {
     out.say(refusal.why, :uneasy)
@@ -108,6 +111,7 @@ fn Game.obey(edit self, order: Command, edit out: Page) {
   claim @club.trust.keeps(old @club.trust)
   claim Game.finish_attempt.calls.size <= if old @climb is none { 0 } else { 1 }
   claim if Game.finish_attempt never called { @has_won_nothing_since(old self) }
+  claim if old @climb is not none and @climb is none { Game.finish_attempt called }
 
   if @climb is not none and not order.is_allowed_in_climb() {
     fail Refusal { why: "Not with people in the air! Go `up`, or come `down`." }

@@ -47,6 +47,7 @@ fn Game.direct(edit self, call: Call, edit out: Page) {
   claim @club.trust.keeps(old @club.trust)
   claim Game.finish_attempt.calls.size <= if old @climb is none { 0 } else { 1 }
   claim if Game.finish_attempt never called { @has_won_nothing_since(old self) }
+  claim if old @climb is not none and @climb is none { Game.finish_attempt called }
 
   // Full points only ever go to the very tower that the player had already seen crowned.
   claim before Game.finish_attempt(_, ended, outcome) {
@@ -135,6 +136,10 @@ fn Game.finish_attempt(edit self, attempt: Climb, outcome: Outcome, reached: Int
     attempt.tower.has_gained(old @club.trust, @club.trust, reached, 1)
   }
 
+  // Everyone goes on to the next round, or to the winter, as sound as they were.
+  claim before Game.move_on(now, _) { festival.are_unharmed(old @club.people, now.club.people) }
+  claim if @day is not none { festival.are_unharmed(old @club.people, @club.people) }
+
   // A fall is always explained, by the slip that caused it.
   claim if succeeds and attempt.slip is some(slip) {
     commentary.show_fall(old @club, attempt, slip) called
@@ -198,6 +203,7 @@ fn Game.move_on(edit self, take day: Day, edit out: Page) {
   claim @club.trust.keeps(old @club.trust)
   claim succeeds and @has_scored((old day).attempts) and @album == old @album
   claim if not (old day).is_over() { @day is not none and @seasons == old @seasons }
+  claim if @day is not none { @club.people == old @club.people }
 
   @day = day
   if day.is_over() { return @go_home(edit out) }
