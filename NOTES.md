@@ -5,6 +5,16 @@
   sitting, so it's saved if the player names a file, and otherwise no file is touched.
 - The brief doesn't say what a tower is worth if it's crowned and then falls. Here it's half.
 - Every success gets a poster, which can be three a year. The first of each tower gets a bigger one.
+  That says "never before seen in this town", even for the six storeys that Remei says they've built.
+- Should a repeat be announced by what it adds? A 2 de 7 that's crowned and falls twice in a day is
+  announced as 200 points both times, and scores 200 in all.
+- Should lineups outlast the winter? Each year's are proposed afresh, and the planner doesn't always
+  find the best: with the same people, it can offer 22% where 47% is possible. Carrying them over
+  would keep old partners together, and make the game easier.
+- Should the name of someone who has left still mean them? It's read as the start of a name, so once
+  Martí has gone, `pair marti pau` pairs Martina. Refusing it would stop `marti` being short for her.
+- Is it enough for a save to resist damage? One that's edited and given a matching checksum can make
+  the game panic. Refusing those would mean checking every number in it.
 
 ## What must always hold
 1. Every kilo is carried. Each storey bears exactly the weight of the people above it, and each
@@ -25,15 +35,17 @@
   straddles puts half through each foot, and any odd tenth of a kilo through the left.
 - Five to nine storeys need a pinya of 30, 40, 70, 150 and 210. The pinya raises what the lowest
   storeys can bear, but takes no weight off them.
-- The pinya grows with feasts, invitations, weddings and successes. It shrinks each winter and after
-  a fall, but never below 45.
+- The pinya grows with feasts, invitations, weddings and successes of six storeys or more. It
+  shrinks each winter and after a fall, but never below 45.
 - Trust runs from 0 to 100, whoever is on top. A joint gains 2 from a rehearsal or a tower that's
   safely down, and 1 from any other attempt. A standing pair gains 12 at once, and 12 a year.
 - Each person has at most one standing partner above, and one below. A new one replaces the old.
 - Nerves are thrown afresh for each attempt, and are revealed as each person takes their place.
-  `steady` removes one person's, once a tower. A fall adds to them for the rest of the day.
+  `steady` removes one person's, once a tower. A fall adds some for the rest of the day, which
+  `steady` can't remove.
 - Each kind of tower scores once a day, for its best attempt, though each attempt is announced at
-  its own worth. One that's called down earns one more try in that round.
+  its own worth. Once it's safely down, it can't be tried again that day, even by `top`. One that's
+  called down earns one more try in that round.
 - Each tower's lineup is remembered until the winter, once it's been chalked up or listed. The game
   only changes it to make it safe, or likelier on a dry day, and never once it has a swap in it.
   `replan` starts it afresh, for better or worse.
@@ -41,8 +53,10 @@
 - Someone of 11 or more who has had no place for two years is named as restless, and may leave after
   a third. A rehearsal or a standing pair counts as a place. People retire from 53. Laia never leaves.
 - Some go away to study at 18, for three years. Babies join at 6, trusting their parents.
-- Lunch ends a feud. For two single grown-ups of a similar age and different families, it makes a
-  match, one a year at most.
+- Lunch ends a feud. For two single people of 23 to 45, at most seven years apart and of different
+  families, it makes a match, one a year at most.
+- A newcomer may have the first name of someone who has left, but only if nobody trusted or courted
+  that person.
 - Poaching angers the rival, and so may beating them. Their revenge is a feud, a smaller pinya, a
   lost Sunday, or the theft of someone who has no spouse or standing partner.
 - The game ends after the thirtieth festival, whether or not nine storeys were reached.
