@@ -34,6 +34,17 @@ fn Game.hear_all(edit self, lines: Str) -> Text {
   lines.split(';').map(line => @hear(line)).join("")
 }
 
+test "once Martí has left, his name doesn't mean Martina" {
+  var game = Game(18)
+  for _ in 0..3 { _ = game.hear_all("festival;home") }
+  for line in ["pair marti laia", "who MARTÍ"] {
+    expect game.hear(line) == "Martí isn't about any more. `club` lists everyone.\n"
+  }
+
+  expect game.prompt().starts_with("[Year 4, 4 Sundays free")
+  expect game.hear("pair martin laia").starts_with("Laia will stand on Martina's shoulders")
+}
+
 test "a tower goes up a storey at a time, and scores only when it's down" {
   var game = Game(1)
   expect game.hear("build").starts_with("That's for the day itself")
