@@ -133,6 +133,18 @@ pub fn Club.names(self, ids: [Id]) -> Text { listed(ids.map(id => @name(id))) }
 
 // Finds someone by their first name, or by enough of its start.
 pub fn Club.find(self, typed: Str) -> Id {
+  // Somebody's whole first name never means a person with a different name.
+  claim if succeeds and @people.any(one => names.key(one.name) == names.key(typed)) {
+    names.key(@people[result].name) == names.key(typed)
+  }
+
+  // Whoever is about can be called by their whole name, and nobody who has gone is ever found.
+  claim if @people.any(one => one.standing != :gone and names.key(one.name) == names.key(typed)) {
+    succeeds
+  }
+
+  claim if succeeds { @people[result].standing != :gone }
+
   wanted = names.key(typed)
   matches = @ids().filter(id => {
     @people[id].standing != :gone and names.key(@people[id].name).starts_with(wanted)

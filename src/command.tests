@@ -1,4 +1,7 @@
+import random
 import ./fixtures { small_club }
+import ./game { Game }
+import ./names
 
 test "only a blank line carries on, and nothing is done without a verb" {
   words: List<Text> = fillers + ["", " \t", "pau", "3"]
@@ -7,5 +10,46 @@ test "only a blank line carries on, and nothing is done without a verb" {
     expect parse(line, small_club()) == :call(:carry_on)
   } else {
     expect parse(line, small_club()) fails Refusal { .. }
+  }
+}
+
+// Each command in `help` that takes a name, with @ in each place where one can go.
+fn lines_with_a_name() -> List<Text> {
+  usages.filter(each => each.form.contains("NAME")).flat_map(each => {
+    ["@ laia", "laia @"].map(both => each.form.replace("NAME NAME", both).replace("NAME", "@"))
+  })
+}
+
+fn named_in(order: Command) -> List<Id> {
+  match order {
+    :who(id) | :why(id) | :scheme(:invite(id)) | :scheme(:flat(id)) | :call(:steady(id)) => [id]
+    :swap(one, other) | :scheme(:pair(one, other)) | :scheme(:lunch(one, other)) => [one, other]
+    else => []
+  }
+}
+
+test "in every command, a whole name means its bearer who's about, or is refused" (seed: u16) {
+  set_time_limit(120s)
+  var game = Game(seed), rng = random.new(seed)
+  for _ in 0..rng.between(1, 12) {
+    for line in ["festival", "home"] { _ = game.respond(line) }
+  }
+
+  for one in game.club.people {
+    bearer = game.club.ids().first_where(id => {
+      game.club.name(id) == one.name and game.club.people[id].standing != :gone
+    })
+
+    typed = club.pick(edit rng, [one.name, unicode.upper(one.name), names.key(one.name)])
+    for form in Set.of(lines_with_a_name()) {
+      line = form.replace("@", typed)
+      if bearer is some(id) {
+        expect named_in(parse(line, game.club)).has(id)
+      } else {
+        expect parse(line, game.club) fails Refusal {
+          why: "{one.name} isn't about any more. `club` lists everyone.",
+        }
+      }
+    }
   }
 }
