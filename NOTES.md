@@ -11,8 +11,6 @@
 - Should lineups outlast the winter? Each year's are proposed afresh, and the planner doesn't always
   find the best: with the same people, it can offer 22% where 47% is possible. Carrying them over
   would keep old partners together, and make the game easier.
-- Should the name of someone who has left still mean them? It's read as the start of a name, so once
-  Martí has gone, `pair marti pau` pairs Martina. Refusing it would stop `marti` being short for her.
 - Is it enough for a save to resist damage? One that's edited and given a matching checksum can make
   the game panic. Refusing those would mean checking every number in it.
 
@@ -26,6 +24,7 @@
    under far more than they can bear, and a fall costs only nerves and onlookers.
 6. Children keep growing, and yet the club can always build something, for all thirty years.
 7. A poster leaves nobody out.
+8. Somebody's whole first name never means a person with a different name.
 
 ## Other rules that a player would notice
 - Towers are 2 to 4 wide and 5 to 9 high. The top three storeys are always children.
@@ -57,6 +56,8 @@
   families, it makes a match, one a year at most.
 - A newcomer may have the first name of someone who has left, but only if nobody trusted or courted
   that person.
+- The whole first name of anyone who has gone, from the club, the town or the rival's, is refused,
+  unless someone who's about has it too. Any other start of a name means whoever it fits.
 - Poaching angers the rival, and so may beating them. Their revenge is a feud, a smaller pinya, a
   lost Sunday, or the theft of someone who has no spouse or standing partner.
 - The game ends after the thirtieth festival, whether or not nine storeys were reached.

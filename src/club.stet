@@ -131,7 +131,7 @@ pub fn Club.name(self, id: Id) -> Text { @people[id].name }
 
 pub fn Club.names(self, ids: [Id]) -> Text { listed(ids.map(id => @name(id))) }
 
-// Finds someone by their first name, or by enough of its start.
+// Finds someone who's about by their first name, or by a start of it that's nobody's whole name.
 pub fn Club.find(self, typed: Str) -> Id {
   // Somebody's whole first name never means a person with a different name.
   claim if succeeds and @people.any(one => names.key(one.name) == names.key(typed)) {
@@ -152,6 +152,10 @@ pub fn Club.find(self, typed: Str) -> Id {
 
   if matches.first_where(id => names.key(@people[id].name) == wanted) is some(exact) {
     return exact
+  }
+
+  if @people.first_where(one => names.key(one.name) == wanted) is some(departed) {
+    fail Refusal { why: "{departed.name} isn't about any more. `club` lists everyone." }
   }
 
   match matches {

@@ -1,3 +1,5 @@
+import ./fixtures
+
 test "names are found without accents or capitals, and by their start" {
   var rng = random.new(1)
   var club = found(edit rng)
@@ -12,6 +14,18 @@ test "names are found without accents or capitals, and by their start" {
   }
 
   expect club.find("zz") fails Refusal { .. }
+}
+
+test "the name of someone who has gone is refused, until a newcomer has it" {
+  var club = fixtures.small_club()
+  mar = club.find("Mar")
+  club.people[mar].standing = :gone
+  club.people[club.find("Ona")].name = "Maria"
+  club.people[club.find("Eva")].name = each("Eva", "Marta")
+  expect club.find("mar") fails Refusal { why: "Mar isn't about any more. `club` lists everyone." }
+
+  club.people.push(Person { ..club.people[mar], standing: each(Standing.neighbour, :student) })
+  expect club.find("mar") == club.ids().last()
 }
 
 test "no two people share a name, even when the names run out" {
