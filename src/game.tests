@@ -67,6 +67,28 @@ test "a tower that's been done today isn't offered again" {
   expect between(towers, "3 de 5", "\n").ends_with(" done today")
 }
 
+test "a tower that's crowned and falls twice is only promised its half once" {
+  var game = Game(25)
+  first = game.hear_all("festival;build 2 7;go;down")
+  expect first.contains("It was crowned, so it counts for half: 200 points.\n")
+  expect first.contains("  build 4 7     300     67%\n  build 2 7     200     29%\n")
+  expect game.hear("build 2 7").ends_with("  up: 30% to finish the 2 de 7, for 200 more\n")
+  second = game.hear_all("go;down")
+  expect second.contains("\nIt was crowned, but you have that half already: no more points.\n")
+  expect game.prompt().starts_with("[Round 3, 200 to ")
+}
+
+test "a tower that has its half earns the rest when it's down, and is still chalked up in full" {
+  var game = Game(33)
+  _ = game.hear_all("festival;build 2 7;go;down")
+  expect between(game.hear("towers"), "2 de 7", "\n").words().first() == "400"
+  expect game.hear("plan 2 7").contains("2 de 7, for 400 points")
+  expect game.resumption().text().ends_with("  build 2 7     200     46%\n")
+  expect game.hear_all("build 2 7;go;down")
+    .contains("\nDescarregat! The 2 de 7 is safely down, for 200 more points: 400 in all.\n")
+  expect game.prompt().starts_with("[Round 3, 400 to ")
+}
+
 test "a slip of the fingers for down doesn't send a storey up" {
   var game = Game(1)
   _ = game.hear_all("festival;build 3 6")
