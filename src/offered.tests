@@ -5,6 +5,7 @@ import ./fixtures { big_game }
 import ./game { Game }
 import ./page { Page }
 import ./reading { between, prose }
+import ./shape { Shape }
 
 // Each tower that a page gives a chance for, whether on the blackboard or in a list.
 fn chances(page: Page) -> List<(Text, Int)> {
@@ -75,4 +76,82 @@ test "every tower that's listed can be started, and top is offered just when it 
       page = game.respond("")
     }
   }
+}
+
+// The points beside a tower in the round's list, if it's there.
+fn listed_points(page: Page, tower: Shape) -> Int? {
+  row = try page.lines.last_where(
+    line => line.text.starts_with("  build {tower.width} {tower.height} ")
+  )
+  reading.number(try row.text.words().get(3))
+}
+
+// How the `up:` or `top:` line for a tower ends, if there is one.
+fn offer(page: Page, tower: Shape) -> Text? {
+  line = try page.lines.first_where(each => each.text.contains(" {tower.name()}, for "))
+  Text(try line.text.cut_text(", for ").1)
+}
+
+// The points that the player is told an attempt has added.
+fn points_told(page: Page) -> Int {
+  text = prose(page)
+  for words in ["is safely down, for ", "counts for half: "] {
+    if text.contains(words) { return reading.number(between(text, words, " ")) }
+  }
+
+  0
+}
+
+// Tries for one tower all day, by `up` or by `top`. Returns how each attempt ended that was made
+// after the tower had earned something.
+fn try_all_day(edit game: Game, goal: Shape, edit rng: random.Rng) -> List<Text> {
+  var page = game.respond("festival"), told = 0, repeats = List<Text>()
+  while game.day is some(day) and not day.has_completed(goal) {
+    listed = listed_points(page, goal)
+    taller = "build {goal.width} {goal.height + 1}"
+    is_by_top = rng.chance(0.5) and would_climb(game, taller)
+    page = game.respond(if is_by_top { taller } else { "build {goal.name()}" })
+    var offers = List<Text>()
+    while game.climb is some(attempt) {
+      if offer(page, goal) is some(points) { offers.push(points) }
+      is_time_to_top = is_by_top and attempt.standing == goal.trunk()
+      page = game.respond(if is_time_to_top { "top" } else { "" })
+    }
+
+    added = points_told(page)
+    is_success = prose(page).contains("Descarregat")
+    if is_success {
+      expect listed == added
+      expect Set.of(offers) == Set.of([if told > 0 { "{added} more" } else { "{added}" }])
+    }
+
+    if told > 0 {
+      if is_success {
+        repeats.push(if is_by_top { "down by top" } else { "down by up" })
+      }
+
+      if prose(page).contains("It was crowned") { repeats.push("crowned again") }
+    }
+
+    told += added
+    if game.day is not none { expect between(game.prompt(), ", ", " to ") == "{told}" }
+  }
+
+  if game.day is not none { page = game.respond("home") }
+  expect page.lines.any(line => line.text.starts_with("  {told} points "))
+  repeats
+}
+
+test "the points that are announced come to the tally, and a success adds what was offered" {
+  set_time_limit(300s)
+  var rng = random.new(1), repeats = List<Text>()
+  for seed in 0..60 {
+    var game = Game(seed)
+
+    // Now a tower of six falls about as often as not.
+    for edit one in game.club.people { one.balance = one.balance / 2 }
+    repeats.append(try_all_day(edit game, Shape { width: 2, height: 6 }, edit rng))
+  }
+
+  expect Set.of(repeats) == Set.of(["down by up", "down by top", "crowned again"])
 }

@@ -184,9 +184,15 @@ fn watch_festival(edit game: Game, edit wall: List<Text>, edit rng: Rng) -> List
     text = prose(seen.last_page)
     is_success = seen.outcome == :safely_down
 
-    expect text.contains("is safely down, for {seen.points()} points") == is_success
-    expect text.contains("counts for half: {seen.points()} points")
-      == (seen.outcome == :fell_after_crowning)
+    had = best.get(seen.name()) else 0
+    (for_success, for_crowning) = if had == 0 {
+      ("for {seen.points()} points", "counts for half: {seen.points()} points")
+    } else {
+      ("for {seen.points() - had} more points: {seen.points()} in all", "no more points")
+    }
+
+    expect text.contains("is safely down, {for_success}") == is_success
+    expect text.contains(for_crowning) == (seen.outcome == :fell_after_crowning)
     if seen.has_fallen() { check_fall(seen.last_page) }
 
     expect (reading.poster(seen.last_page) is not none) == is_success
@@ -201,7 +207,7 @@ fn watch_festival(edit game: Game, edit wall: List<Text>, edit rng: Rng) -> List
 
     expect not day.any(earlier => earlier.name() == seen.name() and earlier.outcome == :safely_down)
       or not is_success
-    best[seen.name()] = max(best.get(seen.name()) else 0, seen.points())
+    best[seen.name()] = max(had, seen.points())
     day.push(seen)
     score = best.values().sum()
     if game.club.year == year {
