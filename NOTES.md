@@ -6,8 +6,6 @@
 - The brief doesn't say what a tower is worth if it's crowned and then falls. Here it's half.
 - Every success gets a poster, which can be three a year. The first of each tower gets a bigger one.
   That says "never before seen in this town", even for the six storeys that Remei says they've built.
-- Should a repeat be announced by what it adds? A 2 de 7 that's crowned and falls twice in a day is
-  announced as 200 points both times, and scores 200 in all.
 - Should lineups outlast the winter? Each year's are proposed afresh, and the planner doesn't always
   find the best: with the same people, it can offer 22% where 47% is possible. Carrying them over
   would keep old partners together, and make the game easier.
@@ -25,6 +23,8 @@
 6. Children keep growing, and yet the club can always build something, for all thirty years.
 7. A poster leaves nobody out.
 8. Somebody's whole first name never means a person with a different name.
+9. The points that the player is told each attempt has added come to the day's tally, and a success
+   adds just what was offered.
 
 ## Other rules that a player would notice
 - Towers are 2 to 4 wide and 5 to 9 high. The top three storeys are always children.
@@ -42,9 +42,10 @@
 - Nerves are thrown afresh for each attempt, and are revealed as each person takes their place.
   `steady` removes one person's, once a tower. A fall adds some for the rest of the day, which
   `steady` can't remove.
-- Each kind of tower scores once a day, for its best attempt, though each attempt is announced at
-  its own worth. Once it's safely down, it can't be tried again that day, even by `top`. One that's
-  called down earns one more try in that round.
+- Each kind of tower scores once a day, for its best attempt. Once it's safely down, it can't be
+  tried again that day, even by `top`. One that's called down earns one more try in that round.
+- Once a tower has earned its half, the round's list, the `up:` and `top:` lines and the result give
+  only what it adds. The list is still in order of full worth, which `towers` and the blackboard give.
 - Each tower's lineup is remembered until the winter, once it's been chalked up or listed. The game
   only changes it to make it safe, or likelier on a dry day, and never once it has a swap in it.
   `replan` starts it afresh, for better or worse.

@@ -1,6 +1,6 @@
 // What's seen and heard in the square while a tower goes up and comes down.
 import ./blackboard { percent }
-import ./climb { Climb, Slip }
+import ./climb { Climb, Outcome, Slip }
 import ./club { Club }
 import ./drawing
 import ./festival { Attempt, Day, Season }
@@ -8,6 +8,7 @@ import ./lineup { Lineup }
 import ./page { Page }
 import ./person { Person }
 import ./rival
+import ./shape { Shape }
 import ./wobble
 
 const fine_days: List<Text> = [
@@ -82,7 +83,8 @@ pub fn show_choices(club: Club, offers: [Lineup], day: Day, edit out: Page) {
     if day.has_completed(kind) { continue }
     chance = wobble.odds(club, tower, day.is_raining)
     if chance >= 0.02 {
-      rows.push(["build {kind.width} {kind.height}", "{kind.points()}", percent(chance)])
+      points = day.gain(kind, :safely_down)
+      rows.push(["build {kind.width} {kind.height}", "{points}", percent(chance)])
     }
   }
 
@@ -125,15 +127,21 @@ pub fn show(club: Club, day: Day, attempt: Climb, edit out: Page) {
   }
 
   out.put(
-    "  up: {chance} to finish the {attempt.tower.shape.name()}, for {attempt.tower.shape.points()}",
+    "  up: {chance} to finish the {attempt.tower.shape.name()}, for {prize(day, attempt.tower.shape)}",
     :good,
   )
   if day.lower_tower(attempt) is some(lower) {
     out.put(
-      "  top: {percent(attempt.odds(club, lower))} to finish it as a {lower.shape.name()}, for {lower.shape.points()}",
+      "  top: {percent(attempt.odds(club, lower))} to finish it as a {lower.shape.name()}, for {prize(day, lower.shape)}",
       :good,
     )
   }
+}
+
+// What getting a tower safely down would add: "400", or "200 more" once it has earned its half.
+fn prize(day: Day, kind: Shape) -> Text {
+  points = day.gain(kind, :safely_down)
+  if points < kind.points() { "{points} more" } else { "{points}" }
 }
 
 // One line on the storey that has just come down.
@@ -197,7 +205,26 @@ fn blame(one: Person) -> Text {
   }
 }
 
-pub fn show_call_down(may_retry: Bool, edit out: Page) {
+// What an attempt has come to. `day` doesn't include it yet.
+pub fn show_result(day: Day, kind: Shape, outcome: Outcome, edit out: Page) {
+  points = day.gain(kind, outcome)
+  match outcome {
+    :safely_down if points < kind.points() => out.say(
+      "Descarregat! The {kind.name()} is safely down, for {points} more points: {kind.points()} in all.",
+      :gold,
+    )
+    :safely_down =>
+      out.say("Descarregat! The {kind.name()} is safely down, for {points} points.", :gold)
+    :fell_after_crowning if points == 0 =>
+      out.say("It was crowned, but you have that half already: no more points.", :uneasy)
+    :fell_after_crowning =>
+      out.say("It was crowned, so it counts for half: {points} points.", :uneasy)
+    :fell => {}
+    :called_down => show_call_down(day.may_retry, edit out)
+  }
+}
+
+fn show_call_down(may_retry: Bool, edit out: Page) {
   out.say(
     "\"Avall!\" The gralles break off, and everyone climbs down in good order. The old hands nod: that's seny, good sense."
   )

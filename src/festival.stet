@@ -71,6 +71,11 @@ fn best_worth(attempts: [Attempt], kind: Shape) -> Int {
     else 0
 }
 
+// What an attempt that ended this way would add to the day's tally.
+pub fn Day.gain(self, kind: Shape, outcome: Outcome) -> Int {
+  score(@attempts + [Attempt { shape: kind, outcome }]) - score(@attempts)
+}
+
 pub fn Day.record(edit self, attempt: Attempt) {
   claim @attempts == old @attempts + [attempt]
 

@@ -164,16 +164,7 @@ fn Game.finish_attempt(edit self, attempt: Climb, outcome: Outcome, reached: Int
   var day = @today()
   tower = attempt.tower
   if attempt.slip is some(slip) { commentary.show_fall(@club, attempt, slip, edit out) }
-  points = climb.worth(tower.shape, outcome)
-  match outcome {
-    :safely_down =>
-      out.say("Descarregat! The {tower.shape.name()} is safely down, for {points} points.", :gold)
-    :fell_after_crowning =>
-      out.say("It was crowned, so it counts for half: {points} points.", :uneasy)
-    :fell => {}
-    :called_down => commentary.show_call_down(day.may_retry, edit out)
-  }
-
+  commentary.show_result(day, tower.shape, outcome, edit out)
   if outcome == :safely_down { @celebrate(tower, edit out) }
   festival.take_to_heart(edit @club, tower, reached, outcome)
   day.record(Attempt { shape: tower.shape, outcome })
