@@ -36,6 +36,17 @@ test "a game that's put down in mid-air goes on just as it would have" with scen
   })
 }
 
+test "a first poster of six storeys doesn't contradict Remei, new or from a save" with scenarios {
+  with_tool(() => {
+    built = run_command("game --seed 2", input: "festival\nbuild 3 6\ngo\ndown\n").stdout
+    expect built.contains("We've built six storeys, and on a good day seven.")
+    for printed in [built, run_command("game", input: "poster 3 6\n").stdout] {
+      expect not printed.contains("NEVER BEFORE")
+      expect printed.contains("THE FIRST UNDER YOUR WHISTLE!")
+    }
+  })
+}
+
 test "a file that isn't a sound game is refused, and left alone" (position: u16) with scenarios {
   with_tool(() => {
     _ = run_command("game --seed 1")
