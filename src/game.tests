@@ -108,10 +108,10 @@ test "three rounds make a day, and then it's next year" {
 test "a success gets a poster, and the first of its kind is kept" {
   var game = Game(1)
   expect not game.hear_all("festival;build 3 5;go").contains("PRESENT THE STUPENDOUS")
-  expect game.hear("down").contains("NEVER BEFORE")
+  expect game.hear("down").contains("THE FIRST UNDER")
   first = game.hear("poster 3 5")
   again = game.hear_all("home;festival;build 3 5;go;down")
-  expect again.contains("PRESENT THE STUPENDOUS") and not again.contains("NEVER BEFORE")
+  expect again.contains("PRESENT THE STUPENDOUS") and not again.contains("THE FIRST UNDER")
   expect game.hear("poster 3 5") == first and game.hear("album").contains("the first 3 de 5")
 }
 

@@ -1,6 +1,10 @@
 import random
 
-test "a poster names every member, and keeps its frame" (wanted: Shape, seed: u8, is_first: Bool) {
+test "a poster names every member, boasts truly, and keeps its frame" (
+  wanted: Shape,
+  seed: u8,
+  is_first: Bool,
+) {
   var rng = random.new(seed)
   var founded = club.found(edit rng)
   for _ in 0..10 { _ = founded.add_stranger(edit rng, 20, :member) }
@@ -17,6 +21,8 @@ test "a poster names every member, and keeps its frame" (wanted: Shape, seed: u8
     )
   }
 
-  expect text.contains("NEVER BEFORE") == is_first
+  // The town has seen seven storeys, says Remei.
+  expect text.contains("NEVER BEFORE SEEN IN THIS TOWN!") == (is_first and wanted.height >= 8)
+  expect text.contains("THE FIRST UNDER YOUR WHISTLE!") == (is_first and wanted.height <= 7)
   expect out.lines[1..].all(line => unicode.display_width(line.text) == page.width)
 }

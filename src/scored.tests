@@ -198,7 +198,8 @@ fn watch_festival(edit game: Game, edit wall: List<Text>, edit rng: Rng) -> List
     expect (reading.poster(seen.last_page) is not none) == is_success
     if is_success { check_poster(seen.last_page, seen, before) }
     is_first = is_success and not wall.has(seen.name())
-    expect text.contains("NEVER BEFORE") == is_first
+    expect text.contains("NEVER BEFORE") == (is_first and seen.height >= 8)
+    expect text.contains("THE FIRST UNDER") == (is_first and seen.height <= 7)
     if is_first { wall.push(seen.name()) }
     expect game.respond("album").lines
         .filter(line => line.text.contains("the first "))

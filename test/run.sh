@@ -10,7 +10,7 @@ expect_text() {
 printf '%s\n' 'who laia' 'plan 3 7' rehearse feast festival 'build 3 6' up up go down |
   "$PROGRAM" --seed 1 > out
 expect_text out 'Laia Roig, 6, schoolgirl'
-expect_text out 'NEVER BEFORE SEEN IN THIS TOWN!'
+expect_text out 'THE FIRST UNDER YOUR WHISTLE!'
 [ "$(ls)" = out ]
 
 # All thirty years, in one sitting a year.
