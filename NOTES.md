@@ -4,8 +4,6 @@
 - The brief doesn't say whether a game can be put down and picked up. Thirty years is a long
   sitting, so it's saved if the player names a file, and otherwise no file is touched.
 - The brief doesn't say what a tower is worth if it's crowned and then falls. Here it's half.
-- Every success gets a poster, which can be three a year. The first of each tower gets a bigger one.
-  That says "never before seen in this town", even for the six storeys that Remei says they've built.
 - Should lineups outlast the winter? Each year's are proposed afresh, and the planner doesn't always
   find the best: with the same people, it can offer 22% where 47% is possible. Carrying them over
   would keep old partners together, and make the game easier.
@@ -49,6 +47,8 @@
 - Each tower's lineup is remembered until the winter, once it's been chalked up or listed. The game
   only changes it to make it safe, or likelier on a dry day, and never once it has a swap in it.
   `replan` starts it afresh, for better or worse.
+- Every success gets a poster, and the first of each tower a bigger one. That says "never before seen
+  in this town" for eight and nine storeys, and "the first under your whistle" for five to seven.
 - Unused Sundays are lost.
 - Someone of 11 or more who has had no place for two years is named as restless, and may leave after
   a third. A rehearsal or a standing pair counts as a place. People retire from 53. Laia never leaves.

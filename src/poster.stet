@@ -64,6 +64,12 @@ table boast(height: shape.Height) -> Str {
   9 => "NINE STOREYS! THE BELL TOWER LOOKS UP TO US!"
 }
 
+// Under Remei, the club built as high as seven.
+table novelty(height: shape.Height) -> Str {
+  5..=7 => "THE FIRST UNDER YOUR WHISTLE!"
+  8..=9 => "NEVER BEFORE SEEN IN THIS TOWN!"
+}
+
 const inside = page.width - 6
 const blaze = [Tone.gold, Tone.gold, Tone.amber, Tone.flame, Tone.crimson]
 
@@ -92,7 +98,7 @@ pub fn Poster.show(self, edit out: Page) {
     for row in fireworks { framed(edit out, row, :gold) }
     framed(edit out, "", :gold)
     in_lights(edit out, "VISCA!", 2)
-    framed(edit out, "NEVER BEFORE SEEN IN THIS TOWN!", :gold)
+    framed(edit out, novelty(@shape.height), :gold)
   }
 
   framed(edit out, "THE CASTELLERS DE {unicode.upper(club.town)} PRESENT THE STUPENDOUS", :amber)
