@@ -141,6 +141,13 @@ test "every page gives the odds for today's weather, and that's what the tower i
   expect game.hear("why {baix}").contains("wet shirts") == is_raining
 }
 
+test "in the rain, a baix has wet cobbles to stand on, and a segon wet shirts" {
+  var game = Game(1)
+  _ = game.hear_all("festival;build 3 6;up")
+  expect game.hear("why roc").contains("    3  wet cobbles to stand on\n")
+  expect game.hear("why arnau").contains("    4  wet shirts to stand on\n")
+}
+
 test "a rehearsed tower is no worse for warming up with another" {
   var game = Game(2)
   _ = game.hear_all("plan 2 7;rehearse;rehearse;rehearse;rehearse")
