@@ -138,7 +138,7 @@ test "every page gives the odds for today's weather, and that's what the tower i
 
   _ = game.hear("build")
   baix = game.club.name(game.plans.current.people[0])
-  expect game.hear("why {baix}").contains("wet shirts") == is_raining
+  expect game.hear("why {baix}").contains("wet cobbles") == is_raining
 }
 
 test "in the rain, a baix has wet cobbles to stand on, and a segon wet shirts" {

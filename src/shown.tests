@@ -1,6 +1,7 @@
 // What the player is shown of a tower, held against a model that shares no code with the game's.
 import ./blackboard
 import ./club { Club, Feud }
+import ./festival { Day }
 import ./fixtures { big_game, feet }
 import ./game { Game }
 import ./page { Page }
@@ -28,6 +29,9 @@ fn check_why(edit game: Game, figure: Figure, row: LoadsRow) {
   expect why.causes.sum(cause => cause.0) == why.total
   expect why.causes.all(cause => cause.0 > 0) and why.causes.map(cause => -cause.0).is_sorted()
   expect (figure.mark[..], why.looks[..]) == reading.look(why.total)
+  underfoot = if row.stands_on.is_empty() { "cobbles" } else { "shirts" }
+  expect why.causes.map(cause => cause.1).filter(reason => reason.ends_with(" to stand on"))
+    == if game.day?.is_raining == true { ["wet {underfoot} to stand on"] } else { [] }
   for (_, reason) in why.causes {
     if reason.starts_with("under ") {
       expect reason == "under {figure.kilos} kg, and good for {row.good_for_kilos}"
@@ -78,6 +82,7 @@ fn check_tower(edit game: Game, wanted: Shape, standing: Int, drawn: Page) {
 test "the blackboard shows everyone's true load, and all of their wobble" {
   wanted = each(shape.all())
   var game = big_game(wanted.height)
+  game.day = each(none, Day { is_raining: true })
   plan = game.respond("plan {wanted.name()}")
   check_tower(edit game, wanted, wanted.height, plan)
 }
