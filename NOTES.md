@@ -49,6 +49,7 @@
   `replan` starts it afresh, for better or worse.
 - Every success gets a poster, and the first of each tower a bigger one. That says "never before seen
   in this town" for eight and nine storeys, and "the first under your whistle" for five to seven.
+- Rain gives a baix "wet cobbles to stand on", and everyone above "wet shirts".
 - Unused Sundays are lost.
 - Someone of 11 or more who has had no place for two years is named as restless, and may leave after
   a third. A rehearsal or a standing pair counts as a place. People retire from 53. Laia never leaves.

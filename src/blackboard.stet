@@ -92,6 +92,7 @@ pub fn reason(club: Club, tower: Lineup, at: Int, state: Wobble, cause: Cause) -
     :top_heavy => "heavier than {club.names(below.filter(other => club.people[other].weight() < one.weight()))} below"
     :feud => "not speaking to {club.names(wobble.enemies(club, tower, id, state.standing))}"
     :nerves => if one.is_shaken { "nerves, after the fall" } else { "nerves" }
+    :rain if below.is_empty() => "wet cobbles to stand on"
     :rain => "wet shirts to stand on"
     :tiredness => "tiring on the way down"
   }
