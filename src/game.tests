@@ -243,6 +243,15 @@ test "the game ends after the thirtieth festival, and the album stays open" {
   expect game.hear("album").contains("3 de 5")
 }
 
+test "a loss in year 30 ends with vermouth all round" {
+  var game = Game(1)
+  for _ in 1..30 { _ = game.hear_all("festival;home") }
+  _ = game.hear("festival")
+  expect reading.prose(game.respond("home")).contains(
+    "The day is Montaltiu's. You stand them a vermouth, as is proper, and they stand you two. ── Thirty years"
+  )
+}
+
 // Plays one line, and checks the rules that must hold whatever it was.
 fn Game.play(edit self, line: Str) -> Page {
   before = copy self
