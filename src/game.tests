@@ -252,6 +252,23 @@ test "a loss in year 30 ends with vermouth all round" {
   )
 }
 
+test "won, tied or lost, a day only speaks of next year if there is one" {
+  var game = Game(1)
+  game.club.year = each(1..=30)
+  game.seasons = List.filled(game.club.year - 1, Season { ours: 0, theirs: 0 })
+  (ours, theirs) = (each(Outcome.all), each(Outcome.fell, :safely_down))
+  tower = Shape { width: 3, height: 6 }
+  game.day = Day {
+    is_raining: false,
+    attempts: [Attempt { shape: tower, outcome: ours }],
+    rivals: List.filled(3, Attempt { shape: tower, outcome: theirs }),
+  }
+
+  text = reading.prose(game.respond("home"))
+  expect text.contains("next year")
+    == (text.contains("The day is Montaltiu's") and not game.is_over())
+}
+
 // Plays one line, and checks the rules that must hold whatever it was.
 fn Game.play(edit self, line: Str) -> Page {
   before = copy self
