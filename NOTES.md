@@ -62,6 +62,7 @@
   unless someone who's about has it too. Any other start of a name means whoever it fits.
 - Poaching angers the rival, and so may beating them. Their revenge is a feud, a smaller pinya, a
   lost Sunday, or the theft of someone who has no spouse or standing partner.
-- The game ends after the thirtieth festival, whether or not nine storeys were reached.
+- The game ends after the thirtieth festival, whether or not nine storeys were reached. A loss that
+  day ends "and they stand you two", with no thought of next year.
 - `--seed` is ignored when a saved game is resumed. If two runs share a file, the one that finds it
   changed stops with exit code 1, as does a run that can't read or write its file.

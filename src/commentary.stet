@@ -1,7 +1,7 @@
 // What's seen and heard in the square while a tower goes up and comes down.
 import ./blackboard { percent }
 import ./climb { Climb, Outcome, Slip }
-import ./club { Club }
+import ./club { Club, town }
 import ./drawing
 import ./festival { Attempt, Day, Season }
 import ./lineup { Lineup }
@@ -48,9 +48,9 @@ pub fn report_rival(theirs: Attempt, edit out: Page) {
   })
 }
 
-pub fn close_day(day: Day, season: Season, edit out: Page) {
+pub fn close_day(club: Club, day: Day, season: Season, edit out: Page) {
   out.heading("The day's tally")
-  var rows: List<List<Text>> = [[club.town, rival.name]]
+  var rows: List<List<Text>> = [[town, rival.name]]
   for at in 0..max(day.attempts.size, day.rivals.size) {
     rows.push([tally_line(day.attempts.get(at)), tally_line(day.rivals.get(at))])
   }
@@ -65,9 +65,13 @@ pub fn close_day(day: Day, season: Season, edit out: Page) {
   } else if season.ours == season.theirs {
     out.say("A tie. Both clubs claim it, and sit down to lunch together.")
   } else {
-    out.say(
-      "The day is {rival.name}'s. You stand them a vermouth, as is proper, and start thinking about next year."
-    )
+    afterwards = if club.years_left() == 0 {
+      "they stand you two"
+    } else {
+      "start thinking about next year"
+    }
+
+    out.say("The day is {rival.name}'s. You stand them a vermouth, as is proper, and {afterwards}.")
   }
 }
 

@@ -224,7 +224,7 @@ fn Game.go_home(edit self, edit out: Page) {
   }
 
   season = Season { ours: festival.score(day.attempts), theirs: festival.score(day.rivals) }
-  commentary.close_day(day, season, edit out)
+  commentary.close_day(@club, day, season, edit out)
   if season.is_won() { @club.crowd += 4 }
   @rival.take_result(season.is_won(), edit @rng)
   @seasons.push(season)
