@@ -16,6 +16,15 @@ test "a tower can be planned, changed and explained" {
   expect game.hear("loads").contains(second)
 }
 
+test "a feast doesn't undo a swap, even a poor one" {
+  var game = Game(1)
+  proposed = game.hear("plan 3 7")
+  expect game.hear("swap laia marina") != proposed
+  swapped = game.plans.current
+  _ = game.hear_all("feast;plan")
+  expect game.plans.current == swapped
+}
+
 test "a club with just enough people for a tower can plan it" {
   var game = Game(105)
   _ = game.hear_all("festival;home")

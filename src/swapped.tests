@@ -1,0 +1,92 @@
+// A player swaps people and then does other things, and finds those lineups just as they left them.
+import random { Rng }
+import ./club
+import ./game { Game }
+import ./page { Page }
+import ./reading { between, prose }
+
+type Storeys = List<List<Text>>
+
+fn drawn_names(page: Page) -> Storeys {
+  reading.drawn_tower(page).map(storey => storey.map(figure => figure.name))
+}
+
+// The tower that a page has on its blackboard, if it has one.
+fn chalked(page: Page) -> Text? {
+  text = prose(page)
+  if text.contains("On the blackboard: ") {
+    between(text, "On the blackboard: ", ",")
+  } else {
+    none
+  }
+}
+
+// @ stands for a member, & for a neighbour, % for a rival's climber, and # for a tower.
+const on_sundays: List<Text> = [
+  "rehearse", "train", "feast", "pair @ @", "lunch @ @", "invite &", "flat %", "peace", "advice",
+]
+
+const in_the_square: List<Text> = [
+  "build #", "build #", "build", "wait", "up", "up", "go", "go", "top", "down", "steady @",
+]
+
+const at_the_blackboard: List<Text> = ["swap @ @", "swap @ @", "plan #", "replan", "towers"]
+
+fn random_line(game: Game, forms: [Text], edit rng: Rng) -> Text {
+  club.pick(edit rng, forms)
+    .words()
+    .map(word => {
+      if word == "#" { return "3 {rng.between(6, 7)}" }
+      ids = match word {
+        "@" => game.club.members()
+        "&" => game.club.with_standing(:neighbour)
+        "%" => game.club.with_standing(:rival)
+        else => return Text(word)
+      }
+
+      if rng.choice(ids) is some(id) { game.club.name(id) } else { "nobody" }
+    })
+    .join(" ")
+}
+
+// However it's asked for, a tower has the people that the player left in it.
+fn check_swaps(game: Game, swapped: Map<Text, Storeys>) {
+  if game.climb is not none { return }
+  for line in ["plan"] + swapped.keys().map(tower => "plan {tower}") {
+    var trial = copy game
+    page = trial.respond(line)
+    storeys = swapped.get(chalked(page) else panic("it's on the blackboard")) else continue
+    expect drawn_names(page) == storeys
+  }
+}
+
+test "swaps stay until the winter, unless they're changed or rubbed out" {
+  set_time_limit(300s)
+  seed = each(0..12)
+  var game = Game(seed), rng = random.new(seed), swapped = Map<Text, Storeys>()
+  for step in 0..80 {
+    line = if step == 30 {
+      "festival"
+    } else if step < 8 {
+      random_line(game, ["swap @ @"], edit rng)
+    } else if rng.chance(0.4) {
+      random_line(game, at_the_blackboard, edit rng)
+    } else {
+      random_line(game, if game.day is none { on_sundays } else { in_the_square }, edit rng)
+    }
+
+    page = game.respond(line)
+    if game.club.year > 1 { break }
+    if chalked(page) is some(tower) {
+      if line.starts_with("swap") { swapped[tower] = drawn_names(page) }
+      if line == "replan" { _ = swapped.swap_remove(tower) }
+    }
+
+    check_swaps(game, swapped)
+    if line.starts_with("build") and not drawn_names(page).is_empty() {
+      tower = game.climb?.tower else panic("it's standing")
+      storeys = swapped.get(tower.shape.name()) else continue
+      expect tower.people.map(id => game.club.name(id)) == storeys.join([])
+    }
+  }
+}
