@@ -23,6 +23,7 @@
 8. Somebody's whole first name never means a person with a different name.
 9. The points that the player is told each attempt has added come to the day's tally, and a success
    adds just what was offered.
+10. The player's swaps stay until the winter, unless they change them or `replan`.
 
 ## Other rules that a player would notice
 - Towers are 2 to 4 wide and 5 to 9 high. The top three storeys are always children.

@@ -86,6 +86,11 @@ spec fn Game.has_won_nothing_since(self, before: Game) -> Bool {
     }
 }
 
+// The player's swaps are as they were, unless a festival has ended since.
+spec fn Game.keeps_swaps(self, before: Game) -> Bool {
+  @plans.keeps_swaps(before.plans) or @seasons.size > before.seasons.size
+}
+
 // Answers one line from the player.
 pub fn Game.respond(edit self, line: Str) -> Page {
   // Trust is for life.
@@ -98,6 +103,10 @@ pub fn Game.respond(edit self, line: Str) -> Page {
 
   // A standing tower never leaves the square without being scored.
   claim if old @climb is not none and @climb is none { Game.finish_attempt called }
+
+  // Swaps stay until the winter, unless the player changes them or rubs them out.
+  claim @keeps_swaps(old self)
+    or (command.parse returned :swap(_, _) | :replan and @plans.keeps_other_swaps(old @plans))
 
   var out = Page {}
   @obey(command.parse(line, @club), edit out) catch Refusal(refusal) {
@@ -112,6 +121,8 @@ fn Game.obey(edit self, order: Command, edit out: Page) {
   claim Game.finish_attempt.calls.size <= if old @climb is none { 0 } else { 1 }
   claim if Game.finish_attempt never called { @has_won_nothing_since(old self) }
   claim if old @climb is not none and @climb is none { Game.finish_attempt called }
+  claim @keeps_swaps(old self)
+    or (order is :swap(_, _) | :replan and @plans.keeps_other_swaps(old @plans))
 
   if @climb is not none and not order.is_allowed_in_climb() {
     fail Refusal { why: "Not with people in the air! Go `up`, or come `down`." }

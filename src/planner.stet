@@ -7,10 +7,16 @@ import ./safety
 import ./shape { Place, Shape }
 import ./wobble { Stage }
 
-pub fn propose(club: Club, wanted: Shape) -> Lineup { improve(club, first_draft(club, wanted)) }
+pub fn propose(club: Club, wanted: Shape) -> Lineup {
+  claim if succeeds { result.shape == wanted }
+
+  improve(club, first_draft(club, wanted))
+}
 
 // Tries moves until none of them helps.
 pub fn improve(club: Club, take draft: Lineup) -> Lineup {
+  claim result.shape == (old draft).shape
+
   var best = draft
   var best_cost = cost(club, best)
   members = club.members()
@@ -60,6 +66,8 @@ fn first_draft(club: Club, wanted: Shape) -> Lineup {
 
 // The smallest by `size` go on top, and the strongest at the bottom.
 fn fill(club: Club, wanted: Shape, size: fn(Person) -> Int) -> Lineup {
+  claim if succeeds { result.shape == wanted }
+
   var free = club.members(), chosen = List<Id?>.filled(wanted.headcount(), none)
   base = min(wanted.trunk(), 3)
 

@@ -14,8 +14,39 @@ pub type Plans {
   by_hand: List<Lineup> = [],
   set_aside: List<Lineup> = [],  // at most one of each shape, apart from the current one's
 }
+  // The blackboard shows a tower just as the player left it, if they've had a hand in it.
+  claim every tower in @by_hand {
+    if tower.shape == @current.shape { tower == @current }
+  }
+
+  // There's only one such lineup for each tower.
+  // allow(slow-guard): there are fifteen kinds of tower.
+  claim every one in @by_hand {
+    every other in @by_hand {
+      if one.shape == other.shape { one == other }
+    }
+  }
+
+  // Only the player can change one, or rub it out.
+  claim every method except [swap, replan] { @keeps_swaps(old self) }
+  claim every method { @keeps_other_swaps(old self) }
 
 pub Plans is Bytes
+
+// Every lineup that had a swap in it is as it was.
+pub spec fn Plans.keeps_swaps(self, before: Plans) -> Bool { @by_hand == before.by_hand }
+
+// So is every one but that which was on the blackboard.
+pub spec fn Plans.keeps_other_swaps(self, before: Plans) -> Bool {
+  every made in before.by_hand { made.shape == before.current.shape or @by_hand.has(made) }
+}
+
+// If the player has made swaps in a tower of this shape, this is the lineup that they made.
+pub spec fn Plans.respects_swaps(self, tower: Lineup) -> Bool {
+  every made in @by_hand {
+    if made.shape == tower.shape { made == tower }
+  }
+}
 
 const simplest = Shape { width: 3, height: 5 }
 
@@ -39,6 +70,8 @@ pub fn Plans.choose(edit self, club: Club, wanted: Shape) {
 
 // The lineup that the player would get by asking for a tower.
 pub fn Plans.lineup_for(self, club: Club, wanted: Shape) -> Lineup {
+  claim if succeeds { result.shape == wanted and @respects_swaps(result) }
+
   if @by_hand.first_where(tower => tower.shape == wanted) is some(kept) { return kept }
   if @current.shape == wanted { return touch_up(club, @current) }
   fresh = planner.propose(club, wanted)
@@ -75,11 +108,15 @@ pub fn Plans.safe_lineup_for(self, club: Club, wanted: Shape) -> Lineup? {
 
 // Every tower that the club would agree to build.
 pub fn Plans.offers(self, club: Club) -> List<Lineup> {
+  claim every offer in result { @respects_swaps(offer) }
+
   shape.all().filter_map(each => @safe_lineup_for(club, each))
 }
 
 // Holds on to lineups whose odds the player has been shown.
 pub fn Plans.remember(edit self, offers: [Lineup]) {
+  proved require every offer in offers { @respects_swaps(offer) }
+
   for offer in offers {
     @set_aside.retain(tower => tower.shape != offer.shape)
     if offer.shape == @current.shape { @current = offer } else { @set_aside.push(offer) }
@@ -99,6 +136,8 @@ pub fn Plans.refresh(edit self, club: Club) {
 }
 
 pub fn Plans.swap(edit self, club: Club, one: Id, other: Id) {
+  claim if succeeds { @by_hand.has(@current) } else { self == old self }
+
   club.check_two_members(one, other)
   (placed, mover) = if @current.people.has(one) { (one, other) } else { (other, one) }
   at = @current.people.find(placed) else fail Refusal { why: "Neither of them is in this tower." }
