@@ -1,14 +1,7 @@
 # Notes
 
 ## Open questions
-- The brief doesn't say whether a game can be put down and picked up. Thirty years is a long
-  sitting, so it's saved if the player names a file, and otherwise no file is touched.
-- The brief doesn't say what a tower is worth if it's crowned and then falls. Here it's half.
-- Should lineups outlast the winter? Each year's are proposed afresh, and the planner doesn't always
-  find the best: with the same people, it can offer 22% where 47% is possible. Carrying them over
-  would keep old partners together, and make the game easier.
-- Is it enough for a save to resist damage? One that's edited and given a matching checksum can make
-  the game panic. Refusing those would mean checking every number in it.
+None.
 
 ## What must always hold
 1. Every kilo is carried. Each storey bears exactly the weight of the people above it, and each
@@ -47,7 +40,7 @@
   only what it adds. The list is still in order of full worth, which `towers` and the blackboard give.
 - Each tower's lineup is remembered until the winter, once it's been chalked up or listed. The game
   only changes it to make it safe, or likelier on a dry day, and never once it has a swap in it.
-  `replan` starts it afresh, for better or worse.
+  `replan` starts it afresh, for better or worse, and so does each winter.
 - Every success gets a poster, and the first of each tower a bigger one. That says "never before seen
   in this town" for eight and nine storeys, and "the first under your whistle" for five to seven.
 - Rain gives a baix "wet cobbles to stand on", and everyone above "wet shirts".
@@ -61,6 +54,7 @@
   that person.
 - The whole first name of anyone who has gone, from the club, the town or the rival's, is refused,
   unless someone who's about has it too. Any other start of a name means whoever it fits.
+- "on", "and", "de", "of" and "with" are skipped in a command, and never read as names.
 - Poaching angers the rival, and so may beating them. Their revenge is a feud, a smaller pinya, a
   lost Sunday, or the theft of someone who has no spouse or standing partner.
 - The game ends after the thirtieth festival, whether or not nine storeys were reached. A loss that
