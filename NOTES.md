@@ -1,7 +1,10 @@
 # Notes
 
 ## Open questions
-None.
+- Is a wedding that `lunch` has already arranged a surprise? The ticket's forecast doesn't list it,
+  but it's certain, and the dream must tell the truth. So the forecast counts its 25 of trust.
+- Should the dream suggest a `pair` on festival day, when it's too late for one? "Given a Sunday" is
+  read as yes.
 
 ## What must always hold
 1. Every kilo is carried. Each storey bears exactly the weight of the people above it, and each
@@ -16,7 +19,12 @@ None.
 8. Somebody's whole first name never means a person with a different name.
 9. The points that the player is told each attempt has added come to the day's tally, and a success
    adds just what was offered.
-10. The player's swaps stay until the winter, unless they change them or `replan`.
+10. The player's swaps stay until the winter, unless they change them, `replan`, or put the dream in
+    that tower's place with `plan dream`.
+11. The dream tells the truth. Barring surprises and whatever the player does meanwhile, its people's
+    weights and trust, and their loads if nobody's missing, are exactly what's found in its year.
+12. `dream` and `cast` change nobody, and no luck.
+13. Nobody has two places in the dream, or one that's wrong for their age then.
 
 ## Other rules that a player would notice
 - Towers are 2 to 4 wide and 5 to 9 high. The top three storeys are always children.
@@ -41,6 +49,29 @@ None.
 - Each tower's lineup is remembered until the winter, once it's been chalked up or listed. The game
   only changes it to make it safe, or likelier on a dry day, and never once it has a swap in it.
   `replan` starts it afresh, for better or worse, and so does each winter.
+- There's one dream at a time, for any year from now to 30. It lasts, in saves too, until its year's
+  festival ends. Its commands cost no Sunday, and are refused whenever `plan` is.
+- In a dream's forecast people grow, training fades, standing pairs gain trust each winter until
+  outgrown, and a couple who are courting marry. The pinya is the smallest that the tower allows.
+- A dream can count on members, students who'll be home and babies who'll have joined, if they'll be
+  52 or under. Each winter anyone else leaves a vacancy, and nobody moves. The news ends with who was
+  lost, from the top down, and then with a reminder if it's the dream's year.
+- A vacant place has its storey's usual weight: 23, 28, 38, 49, 57, 65, 73, 82 and 90 kg, from
+  enxaneta to baixos.
+- The first sketch fills the places from the top. A candidate has no place yet, will be the right age,
+  and, unless it's for a baix, will weigh no more than the usual in whole kilos. Of those good for the
+  load, to the tenth of a kilo, it takes the one with most trust with whoever stands on them, then the
+  lightest. Failing that it takes the strongest whom the safety check would allow, or else nobody.
+  Ties go alphabetically, ignoring accents.
+- The dream's page names the overloaded, from the top down. It ends with the `pair` that would add
+  most to the total trust of its joints, counting any pairs that it breaks, of those that `pair` would
+  accept today given a Sunday. Ties go to the first joint listed.
+- `cast` gives whoever was there the newcomer's old place, if there was one and their age will suit
+  it, and otherwise they drop out. Once the name is understood, it refuses a place that doesn't exist,
+  then someone who can't be counted on, then the wrong age. It allows an overload.
+- `plan dream` gives each member who's the right age today their place, and fills the rest without
+  moving them, or else refuses and names a storey that's short. The lineup counts as the player's
+  swaps, even if it's unsafe. After that, `swap` doesn't change the dream, nor `cast` the blackboard.
 - Every success gets a poster, and the first of each tower a bigger one. That says "never before seen
   in this town" for eight and nine storeys, and "the first under your whistle" for five to seven.
 - Rain gives a baix "wet cobbles to stand on", and everyone above "wet shirts".
