@@ -9,9 +9,7 @@ pub fn pass(edit club: Club, edit rng: Rng, edit out: Page) {
 
   children_join(edit club, edit out)
   births(edit club, edit rng, edit out)
-  if club.courting.take() is some((one, other)) {
-    marry(edit club, one, other, edit out)
-  } else if rng.chance(0.35) {
+  if not marry_the_courting(edit club, edit out) and rng.chance(0.35) {
     wedding(edit club, edit rng, edit out)
   }
 
@@ -38,6 +36,13 @@ pub fn could_marry(club: Club, one: Id, other: Id) -> Bool {
     and a.family != b.family
     and (a.age - b.age).abs() <= 7
     and not are_feuding(club, one, other)
+}
+
+// A match that was made at lunch is sure to end in a wedding. Returns whether there was one.
+pub fn marry_the_courting(edit club: Club, edit out: Page) -> Bool {
+  (one, other) = club.courting.take() else return false
+  marry(edit club, one, other, edit out)
+  true
 }
 
 // Left to itself, love finds those who have stood on each other the longest.

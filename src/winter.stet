@@ -23,6 +23,22 @@ pub fn pass(edit club: Club, edit rng: Rng, edit out: Page) {
   gossip.pass(edit club, edit rng, edit out)
 }
 
+// Everyone's body and trust as they'll be in a later year, barring surprises. This is the part of
+// `pass` that changes those and needs no luck, so the two have to be kept in step.
+pub fn foresee(today: Club, year: Int) -> Club {
+  require year >= today.year
+
+  var club = copy today, unread = Page {}
+  while club.year < year {
+    club.year += 1
+    for edit one in club.people { one.grow_older() }
+    pairs.pass(edit club, edit unread)
+    _ = gossip.marry_the_courting(edit club, edit unread)
+  }
+
+  club
+}
+
 fn growth_spurts(edit club: Club, edit rng: Rng, edit out: Page) {
   for id in club.members() {
     edit one = club.people[id]
