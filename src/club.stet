@@ -107,6 +107,13 @@ pub fn Club.lose_crowd(edit self, count: Int) { @crowd = max(@crowd - count, fai
 
 pub fn Club.years_left(self) -> Int { last_year - @year }
 
+// This year counts as one that's still to come.
+pub fn Club.check_is_ahead(self, year: Int) {
+  if not @year <= year <= last_year {
+    fail Refusal { why: "Choose a year from {@year} to {last_year}." }
+  }
+}
+
 pub fn Club.ids(self) -> List<Id> { List.filled_by(@people.size, at => Id.at(@people, at)) }
 
 pub fn Club.with_standing(self, standing: Standing) -> List<Id> {

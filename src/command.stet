@@ -20,6 +20,8 @@ pub type Command =
   | swap(Id, Id)
   | why(Id)
   | loads
+  | sketch(Shape, year: Int)
+  | dream
   | scheme(Scheme)
   | festival
   | build(Shape?)
@@ -88,6 +90,9 @@ pub fn parse(line: Str, club: Club) -> Command {
     ["swap", one, other] => :swap(club.find(one), club.find(other))
     ["why", name] => :why(club.find(name))
     ["loads"] => :loads
+    ["dream"] => :dream
+    ["dream", width, height, digits] if digits.to_int() is some(year) =>
+      :sketch(parse_shape(width, height), year)
     ["rehearse"] => :scheme(:rehearse)
     ["pair", one, other] => :scheme(:pair(club.find(one), club.find(other)))
     ["train"] => :scheme(:train)
@@ -125,6 +130,7 @@ fn parse_shape(width: Str, height: Str) -> Shape {
 table Section | title: Str {
   looking     | "Looking around"
   planning    | "Planning a tower"
+  dreaming    | "Dreaming of a tower, years ahead"
   scheming    | "Scheming, for a Sunday each"
   square      | "Festival day"
   climbing    | "While a tower stands"
@@ -149,6 +155,7 @@ const usages: List<Usage> = [
   usage(:planning, "replan", "rub out your swaps, and start from a fresh lineup"),
   usage(:planning, "why NAME", "all that makes someone wobble"),
   usage(:planning, "loads", "what everyone weighs and carries"),
+  usage(:dreaming, "dream 3 9 15", "sketch a 3 de 9 for year 15 (`dream` shows it again)"),
   usage(:scheming, "rehearse", "the planned tower: trust at every joint, and balance"),
   usage(:scheming, "pair NAME NAME", "two who'll practise together, and gain trust every year"),
   usage(:scheming, "train", "the planned tower's trunk: strength, which slowly fades"),

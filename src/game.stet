@@ -9,7 +9,9 @@ import ./climb { Climb, Outcome }
 import ./club { Club, Id }
 import ./command { Call, Command, Scheme }
 import ./commentary
+import ./dream { Dream }
 import ./festival { Attempt, Day, Season }
+import ./forecast
 import ./gossip
 import ./lineup { Lineup }
 import ./page { Page, Refusal }
@@ -20,6 +22,7 @@ import ./rival { Rival }
 import ./roster
 import ./schemes
 import ./shape { Shape }
+import ./sketch
 import ./story
 import ./town
 import ./winter
@@ -35,6 +38,7 @@ pub data Game {
   sundays: Size = schemes.sundays_a_year,
   day: Day? = none,      // none between festivals
   climb: Climb? = none,  // the tower that's standing
+  dream: Dream? = none,
 }
 
 pub Game is Bytes { is_saved = true }
@@ -171,6 +175,11 @@ fn Game.obey(edit self, order: Command, edit out: Page) {
       (tower, states) = @tower_in_view()
       blackboard.show_loads(@club, tower, states, edit out)
     }
+    :sketch(wanted, year) => {
+      @dream = sketch.propose(@club, wanted, year)
+      forecast.show(@club, @dreamt(), edit out)
+    }
+    :dream => forecast.show(@club, @dreamt(), edit out)
     :scheme(plot) => @scheme(plot, edit out)
     :festival => @start_festival(edit out)
     :build(wanted) => @build(wanted, edit out)
@@ -194,6 +203,10 @@ fn Game.next_year(edit self, edit out: Page) {
   town.meet_neighbours(edit @club, edit @rng)
   winter.warn_of_restlessness(@club, edit out)
   @plans = Plans(@club, @plans.current.shape)
+}
+
+fn Game.dreamt(self) -> Dream {
+  @dream else fail Refusal { why: "You have no dream. Try `dream 3 9 30`." }
 }
 
 fn Game.show_plan(self, edit out: Page) {

@@ -350,6 +350,7 @@ test "a club that never schemes doesn't" {
 fn Game.is_same_as(self, other: Game) -> Bool {
   (@club, @plans, @rival, @sundays) == (other.club, other.plans, other.rival, other.sundays)
     and (@day, @climb, @album, @seasons) == (other.day, other.climb, other.album, other.seasons)
+    and @dream == other.dream
     and @rng.stand_in() == other.rng.stand_in()
 }
 
@@ -358,7 +359,7 @@ const anything: List<Text> = [
   "club", "who @", "future 9", "pairs", "town", "album", "poster #", "advice", "help", "plan #",
   "replan", "swap @ @", "why @", "loads", "rehearse", "train", "feast", "pair @ @", "lunch @ @",
   "invite @", "flat @", "peace", "festival", "festival", "build #", "build #", "build", "wait",
-  "home", "", "", "up", "go", "go", "top", "down", "steady @",
+  "home", "", "", "up", "go", "go", "top", "down", "steady @", "dream # 4", "dream # 12", "dream",
 ]
 
 fn Game.random_line(self, edit rng: Rng) -> Text {

@@ -3,6 +3,9 @@ import server/scenarios {
   CommandResult, check_all_or_nothing, read_file_bytes, run_command, start_command, write_file,
 }
 
+// Seed 2, in year 1, with a swap on the blackboard.
+const saved_before_dreams: [u8] = embed "before_dreams.save"
+
 fn with_tool(scene: fn()) { scenarios.run(main, autostart: false, scene) }
 
 test "a seed gives the same town each time" with scenarios {
@@ -33,6 +36,17 @@ test "a game that's put down in mid-air goes on just as it would have" with scen
     expect resumed.stdout.contains("holding it all this time")
     expect resumed.stdout.cut_text("[3 of 7").1 == whole.stdout.cut_text("[3 of 7").1
     expect read_file_bytes("parts") == read_file_bytes("whole")
+  })
+}
+
+test "a dream is saved, and a game that was saved before there were dreams has none"
+    with scenarios {
+  with_tool(() => {
+    write_file("game", saved_before_dreams)
+    expect run_command("game", input: "dream\n").stdout.contains("You have no dream.")
+    sketched = run_command("game", input: "dream 2 7 5\n").stdout
+    expect sketched.contains("The dream: a 2 de 7 in year 5")
+    expect run_command("game", input: "dream\n").stdout == sketched
   })
 }
 

@@ -1,8 +1,8 @@
 // Pages about people, as they are and as they will be.
 import unicode
-import ./club { Club, Id, last_year }
+import ./club { Club, Id }
 import ./lineup { Lineup }
-import ./page { Page, Refusal, listed }
+import ./page { Page, listed }
 import ./pairs
 import ./person { Debut, Person, kilos }
 import ./shape { Role }
@@ -45,8 +45,8 @@ pub fn show_people(
   out.columns(rows, "lrrrrll")
 }
 
-// The heaviest that someone is usually, in each storey of a tower of nine.
-table usual_kilos(role: Role) -> Int {
+// The heaviest that someone is usually, in each storey of a tower of nine. A baix may be heavier.
+pub table usual_kilos(role: Role) -> Int {
   :enxaneta  => 23
   :acotxador => 28
   :dos       => 38
@@ -55,7 +55,7 @@ table usual_kilos(role: Role) -> Int {
   :quart     => 65
   :terc      => 73
   :segon     => 82
-  :baix      => 200
+  :baix      => 90
 }
 
 // The storey of a tower of nine that someone will be built for, so many years from now.
@@ -137,10 +137,7 @@ fn best(club: Club, ids: [Id], measure: fn(Id) -> Int) -> Text {
 }
 
 pub fn show_future(club: Club, year: Int, edit out: Page) {
-  if not club.year <= year <= last_year {
-    fail Refusal { why: "Choose a year from {club.year} to {last_year}." }
-  }
-
+  club.check_is_ahead(year)
   years = year - club.year
   out.heading("Who'll be built for what in year {year}, barring surprises")
   climbing = club.ids().filter(id => {

@@ -23,7 +23,7 @@ test "the future has today's children in the trunk" {
   var out = Page {}
   show_future(small_club(), 17, edit out)
   expect out.text().contains("enxaneta   nobody yet") and out.text().contains("quarts     Lia:60")
-  expect show_future(small_club(), each(0, 31, Int.min_value()), edit out) fails Refusal { .. }
+  expect show_future(small_club(), each(0, 31, Int.min_value()), edit out) fails page.Refusal { .. }
 }
 
 test "a journey leaves out the steps back up" {

@@ -15,7 +15,9 @@ pub spec fn suits_everyone(club: Club, tower: Lineup, states: [Wobble]) -> Bool 
   }
 }
 
-pub fn is_overloaded(state: Wobble) -> Bool { state.load * 2 > state.capacity * 3 }
+pub fn is_too_much(load: Int, capacity: Int) -> Bool { load * 2 > capacity * 3 }
+
+pub fn is_overloaded(state: Wobble) -> Bool { is_too_much(state.load, state.capacity) }
 
 pub fn check_crowd(club: Club, wanted: Shape) {
   claim succeeds == (club.crowd >= shape.crowd_needed(wanted.height))

@@ -239,6 +239,7 @@ fn Game.go_home(edit self, edit out: Page) {
   @rival.take_result(season.is_won(), edit @rng)
   @seasons.push(season)
   @day = none
+  if @dream?.year == @club.year { @dream = none }
   if @is_over() {
     story.show_ending(@club, @album, @seasons, edit out)
   } else {

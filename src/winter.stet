@@ -7,6 +7,9 @@ import ./pairs
 import ./person { Age, kilos }
 import ./shape { Role }
 
+pub const homecoming_age = person.adult_age + 3  // for a student
+pub const oldest_sure_to_stay = 52               // Anyone older may retire.
+
 pub fn pass(edit club: Club, edit rng: Rng, edit out: Page) {
   claim club.trust.keeps(old club.trust)
 
@@ -81,7 +84,7 @@ fn departures(edit club: Club, unplaced: [Id], edit rng: Rng, edit out: Page) {
   var drifted = List<Id>()
   for id in club.members().filter(each => each != club.star()) {
     edit one = club.people[id]
-    if rng.below(10) < one.age - 52 {
+    if rng.below(10) < one.age - oldest_sure_to_stay {
       one.standing = :gone
       club.crowd += 2
       out.bullet(
@@ -110,7 +113,7 @@ fn departures(edit club: Club, unplaced: [Id], edit rng: Rng, edit out: Page) {
 fn arrivals(edit club: Club, edit rng: Rng, edit out: Page) {
   for id in club.ids() {
     one = club.people[id]
-    if one.standing == :student and one.age == person.adult_age + 3 {
+    if one.standing == :student and one.age == homecoming_age {
       out.bullet(
         "{one.name} is home from Barcelona, with opinions, and weighs {kilos(one.weight())} kg.",
         :good,

@@ -69,7 +69,7 @@ pub const nerve_die = [0, 0, 0, 1, 1, 2, 2, 3, 4, 8]
 pub fn usual_nerves(one: Person) -> Int { 2 * one.temper.jitters }
 
 // The pinya props up the lowest storeys. A big one puts a second ring, the folre, on its shoulders.
-fn capacity(one: Person, storey: Int, crowd: Int) -> Int {
+pub fn capacity(one: Person, storey: Int, crowd: Int) -> Int {
   hands = min(crowd, 260)
   help = match storey {
     0 => 40 + hands / 6

@@ -1,0 +1,95 @@
+// A tower that's planned for a year ahead, and who's to stand where in it. In this module and those
+// that use it, `club` is the club today, and `then` is the club as it's foreseen in the dream's
+// year.
+import bytes { Bytes }
+import ./club { Club, Id }
+import ./loads { Row }
+import ./person { Person }
+import ./roster
+import ./shape { Place, Role, Shape }
+import ./winter
+import ./wobble
+
+// `people` is in the order of `shape.places()`, with none for a vacant place.
+pub type Dream { pub readonly shape: Shape, pub readonly year: Int, pub readonly people: List<Id?> }
+  claim @people.size == @shape.headcount()
+  // Nobody has two places.
+  // allow(slow-guard): a tower has at most 28 people.
+  claim every i in 0..@people.size {
+    every j in 0..i { @people[i] is none or @people[i] != @people[j] }
+  }
+
+pub Dream is Bytes
+
+// Every place starts vacant.
+pub fn Dream.new(club: Club, shape: Shape, year: Int) -> Dream {
+  club.check_is_ahead(year)
+  Dream { shape, year, people: List.filled(shape.headcount(), none) }
+}
+
+pub fn Dream.foresee(self, club: Club) -> Club { winter.foresee(club, @year) }
+
+pub fn Dream.role(self, at: Int) -> Role { @shape.role(@shape.place(at).storey) }
+
+// The positions of those whom a place stands on.
+pub fn Dream.beneath(self, at: Int) -> List<Int> {
+  place = @shape.place(at)
+  if place.storey == 0 { return [] }
+  (left, right) = @shape.footing(place)
+  first = @shape.index(Place { storey: place.storey - 1, column: left })
+  List.filled_by(right - left + 1, foot => first + foot)
+}
+
+fn Dream.age_then(self, club: Club, id: Id) -> Int { club.people[id].age + @year - club.year }
+
+pub fn Dream.can_count_on(self, club: Club, id: Id) -> Bool {
+  age = @age_then(club, id)
+  age <= winter.oldest_sure_to_stay and match club.people[id].standing {
+    :member => true
+    :student => age >= winter.homecoming_age
+    :baby => age >= person.joining_age
+    :neighbour | :rival | :gone => false
+  }
+}
+
+// Whether someone could be given a place.
+pub fn Dream.suits(self, club: Club, id: Id, at: Int) -> Bool {
+  @can_count_on(club, id) and @role(at).suits(@age_then(club, id))
+}
+
+// Gives a place to someone who has none.
+pub fn Dream.fill(edit self, club: Club, id: Id, at: Int) {
+  require 0 <= at < @people.size, not @people.has(id), @suits(club, id, at)
+
+  @people[at] = id
+}
+
+// In tenths of a kilo, as are loads.
+pub fn Dream.weight(self, then: Club, at: Int) -> Int {
+  if @people[at] is some(id) {
+    then.people[id].weight()
+  } else {
+    10 * roster.usual_kilos(@role(at))
+  }
+}
+
+// What each place carries.
+pub fn Dream.loads(self, then: Club) -> List<Int> {
+  carried =
+    loads.carried(@shape, List.filled_by(@shape.height, storey => @weights_on(then, storey)))
+  @shape.places().map(place => carried[place.storey][place.column])
+}
+
+fn Dream.weights_on(self, then: Club, storey: Int) -> Row {
+  var row = [0; 4]
+  for column in 0..@shape.people_on(storey) {
+    row[column] = @weight(then, @shape.index(Place { storey, column }))
+  }
+
+  row
+}
+
+// What someone would be good for in a place, with the smallest pinya that the tower allows.
+pub fn Dream.capacity(self, one: Person, at: Int) -> Int {
+  wobble.capacity(one, @shape.place(at).storey, shape.crowd_needed(@shape.height))
+}
