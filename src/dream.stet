@@ -40,6 +40,19 @@ pub fn Dream.beneath(self, at: Int) -> List<Int> {
   List.filled_by(right - left + 1, foot => first + foot)
 }
 
+// Each two who'll stand one on the other, as (upper, lower), from the top down.
+pub fn Dream.joints(self) -> List<(Id, Id)> {
+  var joints = List<(Id, Id)>()
+  for at, holder in reverse @people {
+    upper = holder else continue
+    for below in @beneath(at) {
+      if @people[below] is some(lower) { joints.push((upper, lower)) }
+    }
+  }
+
+  joints
+}
+
 fn Dream.age_then(self, club: Club, id: Id) -> Int { club.people[id].age + @year - club.year }
 
 pub fn Dream.can_count_on(self, club: Club, id: Id) -> Bool {

@@ -1,4 +1,5 @@
 // A player dreams of a tower, and reads what the game has to say about it.
+import ./dream { Dream }
 import ./game { Game }
 
 // The answer to the last of some lines, without the blank lines around it.
@@ -7,6 +8,8 @@ fn Game.hear(edit self, lines: Str) -> Text {
   for line in lines.split(';') { answer = @respond(line).text() }
   answer.trim()
 }
+
+fn Game.dreamt_of(self) -> Dream { @dream else panic("there's a dream") }
 
 const no_dream = "You have no dream. Try `dream 3 9 30`."
 
@@ -39,6 +42,7 @@ test "a dream is sketched from those who can be counted on, and costs no Sunday"
       20  baixos     Bilal      86.2    340.4       295
       21  baixos     Amadeu     82.5    346.1       283
       22  baixos     ?          90.0    388.9
+    Try `pair Marina Cinta`, for a trust of 100 by then.
     """
   expect game.hear("dream") == sketched and game.sundays == 4
 }
@@ -58,7 +62,28 @@ test "a dream allows for training that fades" {
        8  segons     Neus      54.6    115.8       144  Júlia 0
        9  baixos     Vicenç    79.4    171.8       219
       10  baixos     Júlia     56.8    170.4       184
+    Try `pair Laia Neus`, for a trust of 96 by then.
     """
+}
+
+test "a pair that's suggested comes to the trust that was promised, and then there's another" {
+  var game = Game(1)
+  page = game.hear("dream 3 9 15;pair marina cinta;dream")
+  expect page.contains("   8  quints     Marina     49.7     80.7        92  Cinta 100\n")
+  expect page.ends_with("\nTry `pair Neus Júlia`, for a trust of 100 by then.")
+}
+
+test "no pair is suggested once none would help" {
+  var game = Game(1)
+  _ = game.hear("dream 2 5 20")
+  for (upper, lower) in game.dreamt_of().joints() { game.club.trust.build(upper, lower, 100) }
+  expect game.hear("dream").ends_with("\nNo new pair would help.")
+}
+
+test "a pair is suggested even when there's no Sunday for it" {
+  var game = Game(1)
+  page = game.hear("dream 3 9 15")
+  expect game.hear(each("feast;feast;feast;feast;dream", "festival;dream")) == page
 }
 
 test "a new dream replaces the last, unless it's refused" {

@@ -1,7 +1,8 @@
 // The page that shows a dream, as it would stand in its year.
 import ./club { Club, Id }
 import ./dream { Dream }
-import ./page { Page }
+import ./page { Page, Refusal }
+import ./pairs
 import ./person { exact_kilos, kilos }
 import ./safety
 
@@ -36,6 +37,15 @@ pub fn show(club: Club, dreamt: Dream, edit out: Page) {
   if not overloaded.is_empty() {
     out.say("The club won't ask that much of {club.names(overloaded)}.", :uneasy)
   }
+
+  if best_pair(club, dreamt) is some(tip) {
+    out.say(
+      "Try `pair {club.name(tip.upper)} {club.name(tip.lower)}`, for a trust of {tip.trust} by then.",
+      :good,
+    )
+  } else {
+    out.say("No new pair would help.")
+  }
 }
 
 // Whom someone stands on, with their trust if neither place is vacant.
@@ -43,4 +53,29 @@ fn footing(then: Club, upper: Id?, lower: Id?) -> Text {
   below = lower else return "?"
   above = upper else return then.name(below)
   "{then.name(below)} {then.trust.between(above, below)}"
+}
+
+// A joint of the dream, and the trust that it would have if its two were paired today.
+data Tip { upper: Id, lower: Id, trust: Int }
+
+// Each pair is really formed, in a copy of the club. So it's one that `pair` accepts, and the pairs
+// that it breaks count against it.
+fn best_pair(club: Club, dreamt: Dream) -> Tip? {
+  var best: Tip? = none, most = total_trust(dreamt.foresee(club), dreamt)
+  for (upper, lower) in dreamt.joints() {
+    var trial = copy club, unread = Page {}
+    pairs.form(edit trial, upper, lower, edit unread) catch Refusal(_) { continue }
+    then = dreamt.foresee(trial)
+    total = total_trust(then, dreamt)
+    if total > most {
+      best = Tip { upper, lower, trust: then.trust.between(upper, lower) }
+      most = total
+    }
+  }
+
+  best
+}
+
+fn total_trust(then: Club, dreamt: Dream) -> Int {
+  dreamt.joints().sum(((upper, lower)) => then.trust.between(upper, lower))
 }
