@@ -22,6 +22,7 @@ pub type Command =
   | loads
   | sketch(Shape, year: Int)
   | dream
+  | cast(Id, number: Int)
   | scheme(Scheme)
   | festival
   | build(Shape?)
@@ -93,6 +94,7 @@ pub fn parse(line: Str, club: Club) -> Command {
     ["dream"] => :dream
     ["dream", width, height, digits] if digits.to_int() is some(year) =>
       :sketch(parse_shape(width, height), year)
+    ["cast", name, digits] if digits.to_int() is some(number) => :cast(club.find(name), number)
     ["rehearse"] => :scheme(:rehearse)
     ["pair", one, other] => :scheme(:pair(club.find(one), club.find(other)))
     ["train"] => :scheme(:train)
@@ -156,6 +158,7 @@ const usages: List<Usage> = [
   usage(:planning, "why NAME", "all that makes someone wobble"),
   usage(:planning, "loads", "what everyone weighs and carries"),
   usage(:dreaming, "dream 3 9 15", "sketch a 3 de 9 for year 15 (`dream` shows it again)"),
+  usage(:dreaming, "cast NAME 17", "put someone in place 17 of the dream"),
   usage(:scheming, "rehearse", "the planned tower: trust at every joint, and balance"),
   usage(:scheming, "pair NAME NAME", "two who'll practise together, and gain trust every year"),
   usage(:scheming, "train", "the planned tower's trunk: strength, which slowly fades"),

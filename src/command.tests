@@ -23,6 +23,7 @@ fn lines_with_a_name() -> List<Text> {
 fn named_in(order: Command) -> List<Id> {
   match order {
     :who(id) | :why(id) | :scheme(:invite(id)) | :scheme(:flat(id)) | :call(:steady(id)) => [id]
+    :cast(id, _) => [id]
     :swap(one, other) | :scheme(:pair(one, other)) | :scheme(:lunch(one, other)) => [one, other]
     else => []
   }

@@ -4,8 +4,10 @@
 import bytes { Bytes }
 import ./club { Club, Id }
 import ./loads { Row }
+import ./page { Refusal }
 import ./person { Person }
 import ./roster
+import ./safety
 import ./shape { Place, Role, Shape }
 import ./winter
 import ./wobble
@@ -70,11 +72,33 @@ pub fn Dream.suits(self, club: Club, id: Id, at: Int) -> Bool {
   @can_count_on(club, id) and @role(at).suits(@age_then(club, id))
 }
 
-// Gives a place to someone who has none.
+// Gives a place to someone who has none. Whoever was there drops out.
 pub fn Dream.fill(edit self, club: Club, id: Id, at: Int) {
   require 0 <= at < @people.size, not @people.has(id), @suits(club, id, at)
 
   @people[at] = id
+}
+
+// Puts someone in a place, which the player numbers from 1 at the top. Whoever was there takes
+// their old place, if they had one and it suits, and otherwise drops out.
+pub fn Dream.cast(edit self, club: Club, id: Id, number: Int) {
+  if not 1 <= number <= @people.size {
+    fail Refusal { why: "Choose a place from 1 to {@people.size}." }
+  }
+
+  if not @can_count_on(club, id) {
+    fail Refusal { why: "{club.name(id)} won't be climbing with you in year {@year}." }
+  }
+
+  at = @people.size - number
+  (role, age) = (@role(at), @age_then(club, id))
+  if not role.suits(age) {
+    fail Refusal { why: "{club.name(id)} will be {age}, and {safety.age_limit(role, age)}." }
+  }
+
+  from = @people.find(id) else return @fill(club, id, at)
+  @people.swap(at, from)
+  if @people[from] is some(moved) and not @suits(club, moved, from) { @people[from] = none }
 }
 
 // In tenths of a kilo, as are loads.

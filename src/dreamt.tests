@@ -15,7 +15,7 @@ const no_dream = "You have no dream. Try `dream 3 9 30`."
 
 test "a dream is sketched from those who can be counted on, and costs no Sunday" {
   var game = Game(1)
-  expect game.hear("dream") == no_dream
+  expect game.hear(each("dream", "cast laia 1")) == no_dream
   sketched = game.hear("dream 3 9 15")
   expect sketched == """
     ── The dream: a 3 de 9 in year 15, barring surprises ─────────────────────────
@@ -86,6 +86,101 @@ test "a pair is suggested even when there's no Sunday for it" {
   expect game.hear(each("feast;feast;feast;feast;dream", "festival;dream")) == page
 }
 
+test "whoever was in a place takes the newcomer's old one, or else drops out" {
+  var game = Game(1)
+  expect game.hear("dream 3 7 6").ends_with("\nTry `pair Marina Bilal`, for a trust of 92 by then.")
+  expect game.hear("cast laia 3").ends_with("\nTry `pair Laia Bilal`, for a trust of 72 by then.")
+
+  // Neus and Vicenç have changed places. Pilar had none to give Júlia.
+  expect game.hear("cast iu 4;cast neus 16;cast pilar 8") == """
+    ── The dream: a 3 de 7 in year 6, barring surprises ──────────────────────────
+                              weighs  carries  good for  stands on (trust)
+       1  enxaneta   ?          23.0      0.0            ?
+       2  acotxador  ?          28.0     23.0            Iu, Laia
+       3  dosos      Laia       40.8     25.5        71  Bilal 0, Marina 20
+       4  dosos      Iu         44.7     25.5        57  Vicenç 0
+       5  quarts     Marina     37.3     33.1        55  Pilar 0
+       6  quarts     Bilal      58.6     33.2        89  Cebrià 0
+       7  quarts     Vicenç     78.6     70.2       148  Cinta 0
+       8  terços     Pilar      56.4     70.4        88  Arnau 0
+       9  terços     Cebrià     61.2     91.8       115  Mateu 0
+      10  terços     Cinta      61.3    148.8       135  Roc 0
+      11  segons     Arnau      67.0    126.8       185  Ulisses 0
+      12  segons     Mateu      65.1    153.0       153  Miquel 0
+      13  segons     Roc        69.5    210.1       187  Neus 0
+      14  baixos     Ulisses    75.4    193.8       212
+      15  baixos     Miquel     78.2    218.1       222
+      16  baixos     Neus       54.0    279.6       178
+    The club won't ask that much of Neus.
+    Try `pair Laia Bilal`, for a trust of 72 by then.
+    """
+
+  // Vicenç is too old for Laia's place.
+  expect game.hear("cast laia 7") == """
+    ── The dream: a 3 de 7 in year 6, barring surprises ──────────────────────────
+                              weighs  carries  good for  stands on (trust)
+       1  enxaneta   ?          23.0      0.0            ?
+       2  acotxador  ?          28.0     23.0            Iu, ?
+       3  dosos      ?          38.0     25.5            Bilal, Marina
+       4  dosos      Iu         44.7     25.5        57  Laia 0
+       5  quarts     Marina     37.3     31.7        55  Pilar 0
+       6  quarts     Bilal      58.6     31.8        89  Cebrià 0
+       7  quarts     Laia       40.8     70.2        71  Cinta 0
+       8  terços     Pilar      56.4     69.0        88  Arnau 0
+       9  terços     Cebrià     61.2     90.4       115  Mateu 0
+      10  terços     Cinta      61.3    111.0       135  Roc 0
+      11  segons     Arnau      67.0    125.4       185  Ulisses 0
+      12  segons     Mateu      65.1    151.6       153  Miquel 0
+      13  segons     Roc        69.5    172.3       187  Neus 0
+      14  baixos     Ulisses    75.4    192.4       212
+      15  baixos     Miquel     78.2    216.7       222
+      16  baixos     Neus       54.0    241.8       178
+    Try `pair Iu Laia`, for a trust of 72 by then.
+    """
+}
+
+test "cast refuses a place that doesn't exist, then someone who won't be there, then the wrong age" {
+  var game = Game(1)
+  page = game.hear("dream 3 7 6")
+  (line, refusal) = each(
+    ("cast laia 17", "Choose a place from 1 to 16."),
+    ("cast vinyet 0", "Choose a place from 1 to 16."),
+    ("cast laia -9223372036854775808", "Choose a place from 1 to 16."),
+    ("cast vinyet 14", "Vinyet won't be climbing with you in year 6."),
+    ("cast arlet 14", "Arlet won't be climbing with you in year 6."),
+    ("cast roc 1", "Roc will be 38, and to be enxaneta you must be no older than 12."),
+    ("cast laia 14", "Laia will be 11, and to be a baix you must be at least 18."),
+    ("cast laia", "Try `cast NAME 17`: put someone in place 17 of the dream."),
+  )
+
+  expect game.hear(line) == refusal and game.hear("dream") == page
+}
+
+test "casting someone in their own place changes nothing" {
+  var game = Game(1)
+  page = game.hear("dream 3 7 6")
+  expect game.hear("cast laia 5") == page
+}
+
+test "a pair gains no trust once it's outgrown" {
+  var game = Game(1)
+  expect game.hear("train;train;pair amadeu roc;dream 2 6 8;cast amadeu 7;cast roc 9") == """
+    ── The dream: a 2 de 6 in year 8, barring surprises ──────────────────────────
+                             weighs  carries  good for  stands on (trust)
+       1  enxaneta   ?         23.0      0.0            ?
+       2  acotxador  ?         28.0     23.0            ?, ?
+       3  dosos      ?         38.0     25.5            Marina
+       4  dosos      ?         38.0     25.5            Laia
+       5  terços     Marina    43.0     63.5        66  Amadeu 0
+       6  terços     Laia      52.3     63.5        97  Neus 0
+       7  segons     Amadeu    76.2    106.5       148  Roc 60
+       8  segons     Neus      54.6    115.8       144  Júlia 0
+       9  baixos     Roc       70.3    182.7       231
+      10  baixos     Júlia     56.8    170.4       184
+    Try `pair Marina Amadeu`, for a trust of 96 by then.
+    """
+}
+
 test "a new dream replaces the last, unless it's refused" {
   var game = Game(1)
   first = game.hear("dream 3 7 6")
@@ -104,7 +199,7 @@ test "a dream lasts until its year's festival ends" {
 }
 
 test "there's no dreaming with people in the air, or after the end" {
-  line = each("dream", "dream 3 9 30")
+  line = each("dream", "dream 3 9 30", "cast laia 13")
   var game = Game(4)
   _ = game.hear("dream 3 6 30;festival;build")
   expect game.hear(line) == "Not with people in the air! Go `up`, or come `down`."

@@ -180,6 +180,12 @@ fn Game.obey(edit self, order: Command, edit out: Page) {
       forecast.show(@club, @dreamt(), edit out)
     }
     :dream => forecast.show(@club, @dreamt(), edit out)
+    :cast(id, number) => {
+      var recast = @dreamt()
+      recast.cast(@club, id, number)
+      forecast.show(@club, recast, edit out)
+      @dream = recast
+    }
     :scheme(plot) => @scheme(plot, edit out)
     :festival => @start_festival(edit out)
     :build(wanted) => @build(wanted, edit out)

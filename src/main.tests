@@ -47,6 +47,9 @@ test "a dream is saved, and a game that was saved before there were dreams has n
     sketched = run_command("game", input: "dream 2 7 5\n").stdout
     expect sketched.contains("The dream: a 2 de 7 in year 5")
     expect run_command("game", input: "dream\n").stdout == sketched
+    recast = run_command("game", input: "cast laia 3\n").stdout
+    expect recast.contains("   3  dosos      Laia       36.1     25.5        60  Montse 0\n")
+    expect run_command("game", input: "dream\n").stdout == recast
   })
 }
 

@@ -33,14 +33,19 @@ pub fn check_crowd(club: Club, wanted: Shape) {
 pub fn check_age(club: Club, id: Id, role: Role) {
   age = club.people[id].age
   if not role.suits(age) {
-    limit = if age < role.youngest {
-      "at least {role.youngest}"
-    } else {
-      "no older than {role.oldest}"
-    }
-
-    fail Refusal { why: "{club.name(id)} is {age}, and to be {role.one} you must be {limit}." }
+    fail Refusal { why: "{club.name(id)} is {age}, and {age_limit(role, age)}." }
   }
+}
+
+// The limit that someone of the wrong age has run into.
+pub fn age_limit(role: Role, age: Int) -> Text {
+  limit = if age < role.youngest {
+    "at least {role.youngest}"
+  } else {
+    "no older than {role.oldest}"
+  }
+
+  "to be {role.one} you must be {limit}"
 }
 
 fn at_the_top(club: Club, tower: Lineup) -> List<Wobble> {
