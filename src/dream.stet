@@ -4,7 +4,7 @@
 import bytes { Bytes }
 import ./club { Club, Id }
 import ./loads { Row }
-import ./page { Refusal }
+import ./page { Page, Refusal }
 import ./person { Person }
 import ./roster
 import ./safety
@@ -99,6 +99,25 @@ pub fn Dream.cast(edit self, club: Club, id: Id, number: Int) {
   from = @people.find(id) else return @fill(club, id, at)
   @people.swap(at, from)
   if @people[from] is some(moved) and not @suits(club, moved, from) { @people[from] = none }
+}
+
+// Anyone who can no longer be counted on leaves a vacancy, and nobody else moves.
+pub fn Dream.pass_winter(edit self, club: Club, edit out: Page) {
+  var lost = List<Id>()
+  for at in reverse 0..@people.size {
+    if @people[at] is some(id) and not @can_count_on(club, id) {
+      @people[at] = none
+      lost.push(id)
+    }
+  }
+
+  if not lost.is_empty() {
+    out.bullet("The dream has lost {club.names(lost)}.", :uneasy)
+  }
+
+  if @year == club.year {
+    out.bullet("This is the year of your dream. `plan dream` chalks it up.", :good)
+  }
 }
 
 // In tenths of a kilo, as are loads.

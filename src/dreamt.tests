@@ -191,6 +191,63 @@ test "a new dream replaces the last, unless it's refused" {
   expect game.hear("dream 4 de 5 1;dream").starts_with("── The dream: a 4 de 5 in year 1,")
 }
 
+test "those who drift away leave vacancies, and students who'll be home keep their places" {
+  var game = Game(32)
+  _ = game.hear("dream 3 7 10")
+  for _ in 0..2 { expect not game.hear("festival;home").contains("dream") }
+  expect game.hear("festival;home")
+    .ends_with("Esteve.\n  • The dream has lost Jan, Robert, Eloi, Quim and Jaume.")
+
+  // Zenó and Roger are in Barcelona, and Ulisses and Marina are babies.
+  expect game.hear("cast ulisses 2;cast marina 3")
+    == "Marina will be 6, and to be a dos you must be at least 7."
+  expect game.hear("cast marina 1") == """
+    ── The dream: a 3 de 7 in year 10, barring surprises ─────────────────────────
+                              weighs  carries  good for  stands on (trust)
+       1  enxaneta   Marina     20.5      0.0        21  Ulisses 0
+       2  acotxador  Ulisses    23.8     20.5        28  ?, ?
+       3  dosos      ?          38.0     22.1            Clara, Mar
+       4  dosos      ?          38.0     22.2            Carles
+       5  quarts     Mar        49.6     30.0        79  Laia 20
+       6  quarts     Clara      52.4     30.1        82  David 20
+       7  quarts     Carles     61.5     60.2        87  Roger 0
+       8  terços     Laia       63.1     79.6       125  ?
+       9  terços     David      72.4     82.5       115  ?
+      10  terços     Roger      63.2    121.7       138  ?
+      11  segons     ?          82.0    142.7            Zenó
+      12  segons     ?          82.0    154.9            ?
+      13  segons     ?          82.0    184.9            ?
+      14  baixos     Zenó       71.0    224.7       212
+      15  baixos     ?          90.0    236.9
+      16  baixos     ?          90.0    266.9
+    Try `pair Mar Laia`, for a trust of 100 by then.
+    """
+
+  expect game.hear("dream 2 5 5") == """
+    ── The dream: a 2 de 5 in year 5, barring surprises ──────────────────────────
+                             weighs  carries  good for  stands on (trust)
+      1  enxaneta   Júlia      19.8      0.0        24  Mariona 0
+      2  acotxador  Mariona    22.8     19.8        27  Mar 0, Salva 0
+      3  dosos      Salva      31.4     21.3        34  Mila 0
+      4  dosos      Mar        32.7     21.3        45  Lleó 20
+      5  segons     Mila       54.0     52.7       117  Eva 0
+      6  segons     Lleó       61.4     54.0       117  Zenó 0
+      7  baixos     Eva        62.4    106.7       167
+      8  baixos     Zenó       68.7    115.4       183
+    Try `pair Júlia Mariona`, for a trust of 24 by then.
+    """
+
+  expect game.hear("cast roger 7") == "Roger won't be climbing with you in year 5."
+}
+
+test "a student who won't be home in time is lost, and that comes before the reminder" {
+  var game = Game(32)
+  expect game.hear("dream 3 7 2;cast zeno 14").contains("Zenó")
+  expect game.hear("festival;home").ends_with(
+    "\n  • The dream has lost Zenó.\n  • This is the year of your dream. `plan dream` chalks it up."
+  )
+}
+
 test "a dream lasts until its year's festival ends" {
   var game = Game(4)
   expect game.hear("dream 3 6 2;festival;home;festival;dream").contains("a 3 de 6 in year 2")

@@ -208,6 +208,7 @@ fn Game.next_year(edit self, edit out: Page) {
 
   town.meet_neighbours(edit @club, edit @rng)
   winter.warn_of_restlessness(@club, edit out)
+  if edit @dream is some(kept) { kept.pass_winter(@club, edit out) }
   @plans = Plans(@club, @plans.current.shape)
 }
 
