@@ -10,11 +10,20 @@ import ./wobble { Stage }
 pub fn propose(club: Club, wanted: Shape) -> Lineup {
   claim if succeeds { result.shape == wanted }
 
-  improve(club, first_draft(club, wanted))
+  propose_around(club, wanted, List<Id?>.filled(wanted.headcount(), none))
 }
 
-// Tries moves until none of them helps.
-pub fn improve(club: Club, take draft: Lineup) -> Lineup {
+// Proposes a lineup around people who have their places already. `given` is in a lineup's order.
+pub fn propose_around(club: Club, wanted: Shape, given: [Id?]) -> Lineup {
+  require given.size == wanted.headcount()
+
+  claim if succeeds { result.shape == wanted }
+
+  improve(club, first_draft(club, wanted, given), given.filter_map(id => id))
+}
+
+// Tries moves until none of them helps. Those who are `pinned` stay where they are.
+pub fn improve(club: Club, take draft: Lineup, pinned: [Id] = []) -> Lineup {
   claim result.shape == (old draft).shape
 
   var best = draft
@@ -24,11 +33,11 @@ pub fn improve(club: Club, take draft: Lineup) -> Lineup {
     cost_before = best_cost
     for at, place in best.shape.places() {
       for id in members {
-        if not can_move(club, best, id, place) { continue }
+        if not can_move(club, best, id, place, pinned) { continue }
         var trial = copy best
         trial.put(at, id)
         var trial_cost = cost(club, trial)
-        if trial_cost >= best_cost and bring_partners(club, edit trial, place) {
+        if trial_cost >= best_cost and bring_partners(club, edit trial, place, pinned) {
           trial_cost = cost(club, trial)
         }
 
@@ -45,12 +54,12 @@ pub fn improve(club: Club, take draft: Lineup) -> Lineup {
 
 // Puts someone's standing partner under them, and that partner's under that, since a move that
 // splits a pair seldom pays by itself. Returns whether anyone moved.
-fn bring_partners(club: Club, edit tower: Lineup, from: Place) -> Bool {
+fn bring_partners(club: Club, edit tower: Lineup, from: Place, pinned: [Id]) -> Bool {
   var place = from
   while place.storey > 0 {
     partner = club.people[tower.at(place)].practises_on else break
     below = Place { storey: place.storey - 1, column: tower.shape.footing(place).0 }
-    if not can_move(club, tower, partner, below) { break }
+    if not can_move(club, tower, partner, below, pinned) { break }
     tower.put(tower.shape.index(below), partner)
     place = below
   }
@@ -60,15 +69,17 @@ fn bring_partners(club: Club, edit tower: Lineup, from: Place) -> Bool {
 
 // The lightest go on top. But a light child may be the only one old enough for a place further
 // down, and then the youngest go on top, which fills the tower if anything does.
-fn first_draft(club: Club, wanted: Shape) -> Lineup {
-  fill(club, wanted, one => one.weight()) catch Refusal(_) { fill(club, wanted, one => one.age) }
+fn first_draft(club: Club, wanted: Shape, given: [Id?]) -> Lineup {
+  fill(club, wanted, given, one => one.weight()) catch Refusal(_) {
+    fill(club, wanted, given, one => one.age)
+  }
 }
 
 // The smallest by `size` go on top, and the strongest at the bottom.
-fn fill(club: Club, wanted: Shape, size: fn(Person) -> Int) -> Lineup {
+fn fill(club: Club, wanted: Shape, given: [Id?], size: fn(Person) -> Int) -> Lineup {
   claim if succeeds { result.shape == wanted }
 
-  var free = club.members(), chosen = List<Id?>.filled(wanted.headcount(), none)
+  var free = club.members().filter(id => not given.has(id)), chosen = copy given
   base = min(wanted.trunk(), 3)
 
   // The places with the strictest ages are filled first: the children's, and then the base.
@@ -83,6 +94,7 @@ fn fill(club: Club, wanted: Shape, size: fn(Person) -> Int) -> Lineup {
   })
 
   for place in in_order {
+    if given[wanted.index(place)] is not none { continue }
     role = wanted.role(place.storey)
     id = free.filter(each => role.suits(club.people[each].age)).min_by(each => {
       if place.storey < base { -club.people[each].strength() } else { size(club.people[each]) }
@@ -99,13 +111,15 @@ fn fill(club: Club, wanted: Shape, size: fn(Person) -> Int) -> Lineup {
 }
 
 // Whether it's worth trying someone in a place, given that its holder would take theirs.
-fn can_move(club: Club, tower: Lineup, id: Id, place: Place) -> Bool {
+fn can_move(club: Club, tower: Lineup, id: Id, place: Place, pinned: [Id]) -> Bool {
   mover = club.people[id]
   holder = club.people[tower.at(place)]
   id != tower.at(place)
     and (mover.weight() - holder.weight()).abs() <= 250
     and tower.shape.role(place.storey).suits(mover.age)
     and (tower.role_of(id)?.suits(holder.age) else true)
+    and not pinned.has(id)
+    and not pinned.has(tower.at(place))
 }
 
 // One bad wobble is worse than several small ones, and an overload is worst of all.

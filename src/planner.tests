@@ -1,5 +1,6 @@
 import random
 import ./fixtures { small_club }
+import ./shape { Role }
 
 const three_of_six = Shape { width: 3, height: 6 }
 
@@ -16,8 +17,7 @@ test "a tower that needs more people than there are is refused" {
 }
 
 // Places can all be filled unless some span of ages has more places than people (Hall's theorem).
-fn has_enough(ages: [Int], wanted: Shape) -> Bool {
-  roles = wanted.places().map(place => wanted.role(place.storey))
+fn has_enough(ages: [Int], roles: [Role]) -> Bool {
   roles.all(from => roles.all(to => {
     places = roles.count(role => from.youngest <= role.youngest and role.oldest <= to.oldest)
     places <= ages.count(age => from.youngest <= age <= to.oldest)
@@ -25,18 +25,26 @@ fn has_enough(ages: [Int], wanted: Shape) -> Bool {
 }
 
 test "a tower is refused only if there's no way at all to fill it" {
-  wanted = each(shape.all())
+  (wanted, share_given) = (each(shape.all()), each(0.0, 0.4))
   var rng = random.new(1), filled = 0
   for _ in 0..60 {
     // One person for each place, at about the youngest that it allows.
-    var club = Club {}
+    var club = Club {}, given = List<Id?>(), ages = List<Int>(), open = List<Role>()
     for place in wanted.places() {
-      id = club.add_stranger(edit rng, wanted.role(place.storey).youngest, :member)
-      club.people[id].age += rng.between(-1, 4)
+      role = wanted.role(place.storey)
+      id = club.add_stranger(edit rng, role.youngest, :member)
+      if share_given > 0.0 and rng.chance(share_given) {
+        given.push(id)
+      } else {
+        club.people[id].age += rng.between(-1, 4)
+        given.push(none)
+        ages.push(club.people[id].age)
+        open.push(role)
+      }
     }
 
-    is_possible = has_enough(club.people.map(one => one.age), wanted)
-    tower = first_draft(club, wanted) catch Refusal(_) {
+    is_possible = has_enough(ages, open)
+    tower = first_draft(club, wanted, given) catch Refusal(_) {
       expect not is_possible
       continue
     }
@@ -46,6 +54,43 @@ test "a tower is refused only if there's no way at all to fill it" {
   }
 
   expect filled > 0
+}
+
+test "those who are given places keep them, even if their standing partners are elsewhere" (
+  seed: u16,
+) {
+  var rng = random.new(seed)
+  var founded = club.found(edit rng)
+  members = founded.members()
+  for at, id in members {
+    founded.people[id].practises_on = members.get(at + rng.between(1, 4))
+  }
+
+  wanted = Shape { width: 3, height: 7 }
+  var given = List<Id?>()
+  for place in wanted.places() {
+    id = members[rng.below(members.size)]
+    is_suited = wanted.role(place.storey).suits(founded.people[id].age) and not given.has(id)
+    given.push(
+      if is_suited and (founded.people[id].age > 15 or place.storey > 3) { id } else { none }
+    )
+  }
+
+  tower = propose_around(founded, wanted, given)
+  for at, id in tower.people {
+    expect given[at] is none or given[at] == id
+    expect tower.role_of(id)?.suits(founded.people[id].age) == true
+  }
+}
+
+test "the places that aren't given are filled with some thought" {
+  var club = small_club()
+  (lower, upper) = (club.find("Roc"), club.find("Pol"))
+  club.trust.build(lower, upper, 80)
+  column = each(0..3)
+  var given = List<Id?>.filled(13, none)
+  given[column] = lower
+  expect propose_around(club, three_of_six, given).storey(1)[column] == upper
 }
 
 test "every new club can safely build six storeys" {
