@@ -23,6 +23,7 @@ pub type Command =
   | sketch(Shape, year: Int)
   | dream
   | cast(Id, number: Int)
+  | plan_dream
   | scheme(Scheme)
   | festival
   | build(Shape?)
@@ -95,6 +96,7 @@ pub fn parse(line: Str, club: Club) -> Command {
     ["dream", width, height, digits] if digits.to_int() is some(year) =>
       :sketch(parse_shape(width, height), year)
     ["cast", name, digits] if digits.to_int() is some(number) => :cast(club.find(name), number)
+    ["plan", "dream"] => :plan_dream
     ["rehearse"] => :scheme(:rehearse)
     ["pair", one, other] => :scheme(:pair(club.find(one), club.find(other)))
     ["train"] => :scheme(:train)
@@ -159,6 +161,7 @@ const usages: List<Usage> = [
   usage(:planning, "loads", "what everyone weighs and carries"),
   usage(:dreaming, "dream 3 9 15", "sketch a 3 de 9 for year 15 (`dream` shows it again)"),
   usage(:dreaming, "cast NAME 17", "put someone in place 17 of the dream"),
+  usage(:dreaming, "plan dream", "chalk it up today, with stand-ins where they're needed"),
   usage(:scheming, "rehearse", "the planned tower: trust at every joint, and balance"),
   usage(:scheming, "pair NAME NAME", "two who'll practise together, and gain trust every year"),
   usage(:scheming, "train", "the planned tower's trunk: strength, which slowly fades"),

@@ -3,9 +3,11 @@
 // year.
 import bytes { Bytes }
 import ./club { Club, Id }
+import ./lineup { Lineup }
 import ./loads { Row }
 import ./page { Page, Refusal }
 import ./person { Person }
+import ./planner
 import ./roster
 import ./safety
 import ./shape { Place, Role, Shape }
@@ -74,7 +76,7 @@ pub fn Dream.suits(self, club: Club, id: Id, at: Int) -> Bool {
 
 // Gives a place to someone who has none. Whoever was there drops out.
 pub fn Dream.fill(edit self, club: Club, id: Id, at: Int) {
-  require 0 <= at < @people.size, not @people.has(id), @suits(club, id, at)
+  proved require 0 <= at < @people.size, not @people.has(id), @suits(club, id, at)
 
   @people[at] = id
 }
@@ -118,6 +120,19 @@ pub fn Dream.pass_winter(edit self, club: Club, edit out: Page) {
   if @year == club.year {
     out.bullet("This is the year of your dream. `plan dream` chalks it up.", :good)
   }
+}
+
+// Each member who's the right age today takes their place, and the planner fills the rest.
+pub fn Dream.lineup_today(self, club: Club) -> Lineup {
+  claim if succeeds { result.shape == @shape }
+
+  planner.propose_around(club, @shape, List.filled_by(@people.size, at => @holder_today(club, at)))
+}
+
+fn Dream.holder_today(self, club: Club, at: Int) -> Id? {
+  id = try @people[at]
+  one = club.people[id]
+  if one.standing == :member and @role(at).suits(one.age) { id } else { none }
 }
 
 // In tenths of a kilo, as are loads.

@@ -15,7 +15,7 @@ const no_dream = "You have no dream. Try `dream 3 9 30`."
 
 test "a dream is sketched from those who can be counted on, and costs no Sunday" {
   var game = Game(1)
-  expect game.hear(each("dream", "cast laia 1")) == no_dream
+  expect game.hear(each("dream", "cast laia 1", "plan dream")) == no_dream
   sketched = game.hear("dream 3 9 15")
   expect sketched == """
     ── The dream: a 3 de 9 in year 15, barring surprises ─────────────────────────
@@ -248,6 +248,106 @@ test "a student who won't be home in time is lost, and that comes before the rem
   )
 }
 
+test "in its year, the dream goes on the blackboard just as it was foreseen" {
+  var game = Game(4)
+  expect game.hear("dream 3 6 2").ends_with("\nTry `pair Raquel Laia`, for a trust of 44 by then.")
+  expect game.hear("pair raquel laia;dream") == """
+    ── The dream: a 3 de 6 in year 2, barring surprises ──────────────────────────
+                              weighs  carries  good for  stands on (trust)
+       1  enxaneta   Raquel     20.4      0.0        29  Laia 44
+       2  acotxador  Laia       25.7     20.4        39  Aniol 0, Mar 0
+       3  dosos      Mar        26.2     23.0        34  Ernest 0, Cinta 20
+       4  dosos      Aniol      35.2     23.1        47  Pilar 20
+       5  terços     Cinta      55.1     24.6       116  Rafel 20
+       6  terços     Ernest     51.4     24.6        70  Eulàlia 0
+       7  terços     Pilar      58.9     58.3        82  David 0
+       8  segons     Rafel      70.7     79.7       133  Ferran 20
+       9  segons     Eulàlia    52.7     76.0       120  Tomàs 0
+      10  segons     David      62.6    117.2       145  Robert 0
+      11  baixos     Ferran     87.2    150.4       250
+      12  baixos     Tomàs      64.7    128.7       189
+      13  baixos     Robert     66.0    179.8       220
+    Try `pair Laia Aniol`, for a trust of 24 by then.
+    """
+
+  expect game.hear("festival;home")
+    .ends_with("\n  • This is the year of your dream. `plan dream` chalks it up.")
+  expect game.hear("plan dream").starts_with("── On the blackboard: 3 de 6, for 100 points")
+  chalked = game.plans.current
+  expect game.hear("loads") == """
+    ── Who carries what in the 3 de 6 ────────────────────────────────────────────
+                          weighs  carries  good for  stands on (trust)   wobble
+      enxaneta   Raquel     20.4      0.0        29  Laia 44                 10
+      acotxador  Laia       25.7     20.4        39  Aniol 0, Mar 0          11
+      dosos      Mar        26.2     23.0        34  Ernest 0, Cinta 20      16
+      dosos      Aniol      35.2     23.1        47  Pilar 20                11
+      terços     Cinta      55.1     24.6       116  Rafel 20                13
+      terços     Ernest     51.4     24.6        70  Eulàlia 0               20
+      terços     Pilar      58.9     58.3        82  David 0                 16
+      segons     Rafel      70.7     79.7       139  Ferran 20               15
+      segons     Eulàlia    52.7     76.0       125  Tomàs 0                 16
+      segons     David      62.6    117.2       152  Robert 0                19
+      baixos     Ferran     87.2    150.4       258                           4
+      baixos     Tomàs      64.7    128.7       195                           8
+      baixos     Robert     66.0    179.8       227                           7
+    """
+
+  _ = game.hear("feast;festival;build")
+  expect game.climb?.tower == chalked
+}
+
+test "years early, those who are the right age take their places, and others stand in" {
+  var game = Game(1)
+  _ = game.hear("dream 3 7 6;plan dream")
+  chalked = game.plans.current.people.map(id => game.club.name(id)).reversed()
+  expect chalked[2] == "Marina" and chalked[6] == "Neus" and chalked[15] == "Vicenç"
+
+  // These two will be quarts, but are only six and eight.
+  expect chalked[4] != "Laia" and chalked[5] != "Bilal" and game.sundays == 4
+  expect game.hear("rehearse").starts_with("You rehearse the 3 de 7")
+}
+
+test "students and babies have stand-ins until they're members" {
+  var game = Game(32)
+  _ = game.hear("dream 3 7 10;festival;home;festival;home;festival;home;cast ulisses 2")
+  expect game.hear("plan dream").contains("On the blackboard: 3 de 7")
+  expect game.plans.current.people.all(id => game.club.members().has(id))
+}
+
+test "a dream that can't be filled today is refused, and names a storey that's short" {
+  var game = Game(1)
+  before = game.plans
+  expect game.hear("dream 4 9 15;plan dream")
+    .starts_with("There aren't enough people for a 4 de 9: nobody is left to be a ")
+  expect game.plans == before
+}
+
+test "an overloaded dream is chalked up, but faces the safety check" {
+  var game = Game(1)
+  expect game.hear("dream 2 7 1;cast pilar 7;plan dream")
+    .contains("It can't be built yet. Pilar would be under")
+  expect game.hear("rehearse").starts_with("Pilar would be under")
+}
+
+test "the dream replaces the swaps in its own tower, and leaves the other lineups alone" {
+  var game = Game(1)
+  _ = game.hear("plan 3 7;swap laia marina")
+  replaced = game.plans.current
+  other = game.hear("plan 3 6;swap laia marina")
+  chalked = game.hear("dream 3 7 6;plan dream")
+  expect game.plans.current.shape == replaced.shape and game.plans.current != replaced
+  expect game.hear("plan 3 6") == other and game.hear("plan 3 7") == chalked
+}
+
+test "once it's chalked up, swap doesn't change the dream, nor cast the blackboard" {
+  var game = Game(1)
+  page = game.hear("dream 3 7 6")
+  chalked = game.hear("plan dream")
+  swapped = game.hear("swap miquel vicenc")
+  expect swapped != chalked and swapped.contains("On the blackboard") and game.hear("dream") == page
+  expect game.hear("cast neus 16") != page and game.hear("plan") == swapped
+}
+
 test "a dream lasts until its year's festival ends" {
   var game = Game(4)
   expect game.hear("dream 3 6 2;festival;home;festival;dream").contains("a 3 de 6 in year 2")
@@ -256,7 +356,7 @@ test "a dream lasts until its year's festival ends" {
 }
 
 test "there's no dreaming with people in the air, or after the end" {
-  line = each("dream", "dream 3 9 30", "cast laia 13")
+  line = each("dream", "dream 3 9 30", "cast laia 13", "plan dream")
   var game = Game(4)
   _ = game.hear("dream 3 6 30;festival;build")
   expect game.hear(line) == "Not with people in the air! Go `up`, or come `down`."

@@ -95,6 +95,11 @@ spec fn Game.keeps_swaps(self, before: Game) -> Bool {
   @plans.keeps_swaps(before.plans) or @seasons.size > before.seasons.size
 }
 
+// So are all of them but those in the tower that was dreamt of.
+spec fn Game.keeps_undreamt_swaps(self, before: Game) -> Bool {
+  before.dream is some(dreamt) and @plans.keeps_swaps_except(before.plans, dreamt.shape)
+}
+
 // Answers one line from the player.
 pub fn Game.respond(edit self, line: Str) -> Page {
   // Trust is for life.
@@ -108,9 +113,10 @@ pub fn Game.respond(edit self, line: Str) -> Page {
   // A standing tower never leaves the square without being scored.
   claim if old @climb is not none and @climb is none { Game.finish_attempt called }
 
-  // Swaps stay until the winter, unless the player changes them or rubs them out.
+  // Swaps stay until the winter, unless the player changes them, rubs them out or replaces them.
   claim @keeps_swaps(old self)
     or (command.parse returned :swap(_, _) | :replan and @plans.keeps_other_swaps(old @plans))
+    or (command.parse returned :plan_dream and @keeps_undreamt_swaps(old self))
 
   var out = Page {}
   @obey(command.parse(line, @club), edit out) catch Refusal(refusal) {
@@ -127,6 +133,7 @@ fn Game.obey(edit self, order: Command, edit out: Page) {
   claim if old @climb is not none and @climb is none { Game.finish_attempt called }
   claim @keeps_swaps(old self)
     or (order is :swap(_, _) | :replan and @plans.keeps_other_swaps(old @plans))
+    or (order == :plan_dream and @keeps_undreamt_swaps(old self))
 
   if @climb is not none and not order.is_allowed_in_climb() {
     fail Refusal { why: "Not with people in the air! Go `up`, or come `down`." }
@@ -185,6 +192,10 @@ fn Game.obey(edit self, order: Command, edit out: Page) {
       recast.cast(@club, id, number)
       forecast.show(@club, recast, edit out)
       @dream = recast
+    }
+    :plan_dream => {
+      @plans.chalk_up(@dreamt().lineup_today(@club))
+      @show_plan(edit out)
     }
     :scheme(plot) => @scheme(plot, edit out)
     :festival => @start_festival(edit out)

@@ -28,17 +28,22 @@ pub type Plans {
   }
 
   // Only the player can change one, or rub it out.
-  claim every method except [swap, replan] { @keeps_swaps(old self) }
-  claim every method { @keeps_other_swaps(old self) }
+  claim every method except [swap, replan, chalk_up] { @keeps_swaps(old self) }
+  claim every method except [chalk_up] { @keeps_other_swaps(old self) }
 
 pub Plans is Bytes
 
 // Every lineup that had a swap in it is as it was.
 pub spec fn Plans.keeps_swaps(self, before: Plans) -> Bool { @by_hand == before.by_hand }
 
+// So is every one but that of this shape.
+pub spec fn Plans.keeps_swaps_except(self, before: Plans, changed: Shape) -> Bool {
+  every made in before.by_hand { made.shape == changed or @by_hand.has(made) }
+}
+
 // So is every one but that which was on the blackboard.
 pub spec fn Plans.keeps_other_swaps(self, before: Plans) -> Bool {
-  every made in before.by_hand { made.shape == before.current.shape or @by_hand.has(made) }
+  @keeps_swaps_except(before, before.current.shape)
 }
 
 // If the player has made swaps in a tower of this shape, this is the lineup that they made.
@@ -148,7 +153,17 @@ pub fn Plans.swap(edit self, club: Club, one: Id, other: Id) {
     if changed.role_of(id) is some(role) { safety.check_age(club, id, role) }
   }
 
-  @by_hand.retain(tower => tower.shape != changed.shape)
-  @by_hand.push(changed)
-  @current = changed
+  @chalk_up(changed)
+}
+
+// Puts a lineup on the blackboard as the player's own, in place of any swaps in that tower.
+pub fn Plans.chalk_up(edit self, made: Lineup) {
+  claim @current == made and @by_hand.has(made)
+  claim @keeps_swaps_except(old self, made.shape)
+
+  @set_aside.push(@current)
+  @set_aside.retain(tower => tower.shape != made.shape)
+  @by_hand.retain(tower => tower.shape != made.shape)
+  @by_hand.push(made)
+  @current = made
 }

@@ -32,6 +32,8 @@ const in_the_square: List<Text> = [
 
 const at_the_blackboard: List<Text> = ["swap @ @", "swap @ @", "plan #", "replan", "towers"]
 
+const in_a_dream: List<Text> = ["dream # 3", "cast @ 8", "plan dream"]
+
 fn random_line(game: Game, forms: [Text], edit rng: Rng) -> Text {
   club.pick(edit rng, forms)
     .words()
@@ -62,13 +64,16 @@ fn check_swaps(game: Game, swapped: Map<Text, Storeys>) {
 
 test "swaps stay until the winter, unless they're changed or rubbed out" {
   set_time_limit(300s)
-  seed = each(0..12)
+  seed = each(0..18)
+  is_dreamer = seed >= 12
   var game = Game(seed), rng = random.new(seed), swapped = Map<Text, Storeys>()
   for step in 0..80 {
     line = if step == 30 {
       "festival"
     } else if step < 8 {
       random_line(game, ["swap @ @"], edit rng)
+    } else if is_dreamer and rng.chance(0.3) {
+      random_line(game, in_a_dream, edit rng)
     } else if rng.chance(0.4) {
       random_line(game, at_the_blackboard, edit rng)
     } else {
@@ -78,7 +83,7 @@ test "swaps stay until the winter, unless they're changed or rubbed out" {
     page = game.respond(line)
     if game.club.year > 1 { break }
     if chalked(page) is some(tower) {
-      if line.starts_with("swap") { swapped[tower] = drawn_names(page) }
+      if line.starts_with("swap") or line == "plan dream" { swapped[tower] = drawn_names(page) }
       if line == "replan" { _ = swapped.swap_remove(tower) }
     }
 
