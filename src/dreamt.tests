@@ -162,6 +162,14 @@ test "casting someone in their own place changes nothing" {
   expect game.hear("cast laia 5") == page
 }
 
+test "a match that's made at lunch is no surprise" {
+  var game = Game(1)
+  expect game.hear("dream 3 7 6").contains("Júlia      56.1     72.2       119  Arnau 20\n")
+  expect game.hear("lunch julia arnau;dream").contains("119  Arnau 45\n")
+  expect game.hear("festival;home").contains("Their trust is now 45")
+  expect game.hear("dream").contains("119  Arnau 45\n")
+}
+
 test "a pair gains no trust once it's outgrown" {
   var game = Game(1)
   expect game.hear("train;train;pair amadeu roc;dream 2 6 8;cast amadeu 7;cast roc 9") == """

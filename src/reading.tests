@@ -82,6 +82,34 @@ pub fn loads_table(page: Page) -> List<LoadsRow> {
   })
 }
 
+// One row of the dream's page. A vacancy's name is "?".
+pub data DreamRow {
+  name: Text,
+  weighs: Int,
+  carries: Int,
+  good_for_kilos: Int?,
+  stands_on: Text,  // as it's printed
+}
+
+// From the top down, so that place 1 comes first.
+pub fn dream_table(page: Page) -> List<DreamRow> {
+  var rows = List<DreamRow>()
+  for line in page.lines {
+    words = line.text.words().map(word => Text(word))
+    if words.first() != "{rows.size + 1}" { continue }
+    is_vacant = words[2] == "?"
+    rows.push(DreamRow {
+      name: words[2],
+      weighs: tenths(words[3]),
+      carries: tenths(words[4]),
+      good_for_kilos: if is_vacant { none } else { number(words[5]) },
+      stands_on: words[if is_vacant { 5 } else { 6 }..].join(" "),
+    })
+  }
+
+  rows
+}
+
 // The account of one person's wobble that `why` prints, and so does a fall.
 pub data Account { name: Text, carries: Int, looks: Text, causes: List<(Int, Text)>, total: Int }
 
