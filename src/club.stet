@@ -107,6 +107,12 @@ pub fn Club.lose_crowd(edit self, count: Int) { @crowd = max(@crowd - count, fai
 
 pub fn Club.years_left(self) -> Int { last_year - @year }
 
+// Everyone is as much older as the years that have passed.
+pub spec fn Club.keeps_time(self, before: Club) -> Bool {
+  before.people.size <= @people.size
+    and every at, was in before.people { @people[at].age - was.age == @year - before.year }
+}
+
 // This year counts as one that's still to come.
 pub fn Club.check_is_ahead(self, year: Int) {
   if not @year <= year <= last_year {

@@ -25,6 +25,17 @@ pub type Dream { pub readonly shape: Shape, pub readonly year: Int, pub readonly
 
 pub Dream is Bytes
 
+// Everyone will be the right age for their place.
+pub spec fn Dream.has_right_ages(self, club: Club) -> Bool {
+  every at, holder in @people {
+    if holder is some(id) {
+      role = @shape.role(@shape.place(at).storey)
+      club.people.get(Int(id)) is some(one)
+        and role.youngest <= one.age + @year - club.year <= role.oldest
+    }
+  }
+}
+
 // Every place starts vacant.
 pub fn Dream.new(club: Club, shape: Shape, year: Int) -> Dream {
   club.check_is_ahead(year)
@@ -59,7 +70,19 @@ pub fn Dream.joints(self) -> List<(Id, Id)> {
 
 fn Dream.age_then(self, club: Club, id: Id) -> Int { club.people[id].age + @year - club.year }
 
-pub fn Dream.can_count_on(self, club: Club, id: Id) -> Bool {
+// Members, students who'll be home and babies who'll have joined, if they'll be 52 or under.
+spec fn will_be_climbing(club: Club, id: Id, year: Int) -> Bool {
+  one = club.people.get(Int(id)) else return false
+  age = one.age + year - club.year
+  age <= 52
+    and (one.standing == :member
+      or (one.standing == :student and age >= 21)
+      or (one.standing == :baby and age >= 6))
+}
+
+fn Dream.can_count_on(self, club: Club, id: Id) -> Bool {
+  claim result == will_be_climbing(club, id, @year)
+
   age = @age_then(club, id)
   age <= winter.oldest_sure_to_stay and match club.people[id].standing {
     :member => true
@@ -75,8 +98,8 @@ pub fn Dream.suits(self, club: Club, id: Id, at: Int) -> Bool {
 }
 
 // Gives a place to someone who has none. Whoever was there drops out.
-pub fn Dream.fill(edit self, club: Club, id: Id, at: Int) {
-  proved require 0 <= at < @people.size, not @people.has(id), @suits(club, id, at)
+pub fn Dream.fill(edit self, id: Id, at: Int) {
+  proved require 0 <= at < @people.size, not @people.has(id)
 
   @people[at] = id
 }
@@ -84,6 +107,9 @@ pub fn Dream.fill(edit self, club: Club, id: Id, at: Int) {
 // Puts someone in a place, which the player numbers from 1 at the top. Whoever was there takes
 // their old place, if they had one and it suits, and otherwise drops out.
 pub fn Dream.cast(edit self, club: Club, id: Id, number: Int) {
+  claim if (old self).has_right_ages(club) { @has_right_ages(club) }
+  claim if succeeds { @people[@people.size - number] == id } else { self == old self }
+
   if not 1 <= number <= @people.size {
     fail Refusal { why: "Choose a place from 1 to {@people.size}." }
   }
@@ -98,13 +124,19 @@ pub fn Dream.cast(edit self, club: Club, id: Id, number: Int) {
     fail Refusal { why: "{club.name(id)} will be {age}, and {safety.age_limit(role, age)}." }
   }
 
-  from = @people.find(id) else return @fill(club, id, at)
+  from = @people.find(id) else return @fill(id, at)
   @people.swap(at, from)
   if @people[from] is some(moved) and not @suits(club, moved, from) { @people[from] = none }
 }
 
 // Anyone who can no longer be counted on leaves a vacancy, and nobody else moves.
 pub fn Dream.pass_winter(edit self, club: Club, edit out: Page) {
+  claim @shape == old @shape and @year == old @year
+  claim every at, holder in old @people {
+    @people[at]
+      == if holder is some(id) and will_be_climbing(club, id, @year) { holder } else { none }
+  }
+
   var lost = List<Id>()
   for at in reverse 0..@people.size {
     if @people[at] is some(id) and not @can_count_on(club, id) {
@@ -146,12 +178,32 @@ pub fn Dream.weight(self, then: Club, at: Int) -> Int {
 
 // What each place carries.
 pub fn Dream.loads(self, then: Club) -> List<Int> {
-  carried =
-    loads.carried(@shape, List.filled_by(@shape.height, storey => @weights_on(then, storey)))
+  claim result.size == @people.size
+  claim every at, load in result {
+    load
+      == loads.true_load(@shape, @weights(then), @shape.place(at).storey, @shape.place(at).column)
+  }
+
+  carried = loads.carried(@shape, @weights(then))
   @shape.places().map(place => carried[place.storey][place.column])
 }
 
+fn Dream.weights(self, then: Club) -> List<Row> {
+  claim result.size == @shape.height and loads.fits(@shape, result)
+  claim every storey in 0..@shape.height {
+    every column in 0..@shape.people_on(storey) {
+      if @people[@shape.index(Place { storey, column })] is some(id) {
+        result[storey][column] == then.people.get(Int(id))?.weight()
+      }
+    }
+  }
+
+  List.filled_by(@shape.height, storey => @weights_on(then, storey))
+}
+
 fn Dream.weights_on(self, then: Club, storey: Int) -> Row {
+  require 0 <= storey < @shape.height
+
   var row = [0; 4]
   for column in 0..@shape.people_on(storey) {
     row[column] = @weight(then, @shape.index(Place { storey, column }))

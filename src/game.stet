@@ -44,6 +44,8 @@ pub data Game {
 pub Game is Bytes { is_saved = true }
 
 pub fn Game.new(seed: Int) -> Game {
+  claim result.dream is none
+
   var rng = random.new(seed)
   var founded = club.found(edit rng)
   town.meet_neighbours(edit founded, edit rng)
@@ -100,6 +102,14 @@ spec fn Game.keeps_undreamt_swaps(self, before: Game) -> Bool {
   before.dream is some(dreamt) and @plans.keeps_swaps_except(before.plans, dreamt.shape)
 }
 
+// Nobody in the dream, if there is one, will be the wrong age for their place.
+spec fn Game.has_right_ages(self) -> Bool { @dream?.has_right_ages(@club) else true }
+
+// That's still so, if it was before. It is in a new game, which has no dream.
+spec fn Game.keeps_right_ages(self, before: Game) -> Bool {
+  not before.has_right_ages() or @has_right_ages()
+}
+
 // Answers one line from the player.
 pub fn Game.respond(edit self, line: Str) -> Page {
   // Trust is for life.
@@ -118,6 +128,14 @@ pub fn Game.respond(edit self, line: Str) -> Page {
     or (command.parse returned :swap(_, _) | :replan and @plans.keeps_other_swaps(old @plans))
     or (command.parse returned :plan_dream and @keeps_undreamt_swaps(old self))
 
+  // `dream` and `cast` change nothing but the dream: nobody, no Sunday, no lineup and no luck.
+  claim if command.parse returned :sketch(_, _) | :dream | :cast(_, _) {
+    identical(self, Game { ..old self, dream: @dream })
+  }
+
+  // Nobody has a place in the dream that will be wrong for their age.
+  claim @keeps_right_ages(old self)
+
   var out = Page {}
   @obey(command.parse(line, @club), edit out) catch Refusal(refusal) {
     out.say(refusal.why, :uneasy)
@@ -134,6 +152,11 @@ fn Game.obey(edit self, order: Command, edit out: Page) {
   claim @keeps_swaps(old self)
     or (order is :swap(_, _) | :replan and @plans.keeps_other_swaps(old @plans))
     or (order == :plan_dream and @keeps_undreamt_swaps(old self))
+  claim if order is :sketch(_, _) | :dream | :cast(_, _) {
+    identical(self, Game { ..old self, dream: @dream })
+  }
+
+  claim @keeps_right_ages(old self)
 
   if @climb is not none and not order.is_allowed_in_climb() {
     fail Refusal { why: "Not with people in the air! Go `up`, or come `down`." }
@@ -209,6 +232,7 @@ fn Game.obey(edit self, order: Command, edit out: Page) {
 
 fn Game.next_year(edit self, edit out: Page) {
   claim @club.trust.keeps(old @club.trust)
+  claim @keeps_right_ages(old self)
 
   out.heading("Year {@club.year + 1} of {club.last_year}: the winter's news")
   winter.pass(edit @club, edit @rng, edit out)

@@ -9,6 +9,8 @@ import ./shape { Shape }
 
 // Fills the places from the top, since a load depends only on those above.
 pub fn propose(club: Club, wanted: Shape, year: Int) -> Dream {
+  claim if succeeds { result.has_right_ages(club) }
+
   var draft = Dream(club, wanted, year)
   then = draft.foresee(club)
   alphabetical = club.ids().sorted_by(id => names.key(club.name(id)))
@@ -20,7 +22,7 @@ pub fn propose(club: Club, wanted: Shape, year: Int) -> Dream {
         and (role == :baix or kilos(then.people[id].weight()) <= roster.usual_kilos(role))
     })
 
-    if choose(then, draft, at, candidates) is some(id) { draft.fill(club, id, at) }
+    if choose(then, draft, at, candidates) is some(id) { draft.fill(id, at) }
   }
 
   draft

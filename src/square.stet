@@ -19,6 +19,7 @@ fn Game.is_raining(self) -> Bool { @day?.is_raining else false }
 fn Game.start_festival(edit self, edit out: Page) {
   claim @club.trust.keeps(old @club.trust)
   claim @keeps_swaps(old self)
+  claim @keeps_right_ages(old self)
   claim @has_won_nothing_since(old self)
 
   if @day is not none {
@@ -52,6 +53,7 @@ fn Game.build(edit self, wanted: Shape?, edit out: Page) {
 fn Game.direct(edit self, call: Call, edit out: Page) {
   claim @club.trust.keeps(old @club.trust)
   claim @keeps_swaps(old self)
+  claim @keeps_right_ages(old self)
   claim Game.finish_attempt.calls.size <= if old @climb is none { 0 } else { 1 }
   claim if Game.finish_attempt never called { @has_won_nothing_since(old self) }
   claim if old @climb is not none and @climb is none { Game.finish_attempt called }
@@ -133,6 +135,7 @@ fn Game.finish_attempt(edit self, attempt: Climb, outcome: Outcome, reached: Int
 
   claim @club.trust.keeps(old @club.trust)
   claim @keeps_swaps(old self)
+  claim @keeps_right_ages(old self)
 
   // The attempt is scored just as it ended, and the earlier ones stand.
   claim if old @day is some(day) {
@@ -201,6 +204,7 @@ fn Game.shelter(edit self, edit out: Page) {
 fn Game.move_on(edit self, take day: Day, edit out: Page) {
   claim @club.trust.keeps(old @club.trust)
   claim @keeps_swaps(old self)
+  claim @keeps_right_ages(old self)
   claim succeeds and @has_scored((old day).attempts) and @album == old @album
   claim if not (old day).is_over() { @day is not none and @seasons == old @seasons }
   claim if @day is not none { @club.people == old @club.people }
@@ -225,6 +229,7 @@ fn Game.move_on(edit self, take day: Day, edit out: Page) {
 fn Game.go_home(edit self, edit out: Page) {
   claim @club.trust.keeps(old @club.trust)
   claim @keeps_swaps(old self)
+  claim @keeps_right_ages(old self)
   claim if old @day is some(day) { succeeds and @day is none and @has_scored(day.attempts) }
   claim @album == old @album
 

@@ -4,6 +4,7 @@ part of game
 fn Game.scheme(edit self, plot: Scheme, edit out: Page) {
   claim @club.trust.keeps(old @club.trust)
   claim @plans.keeps_swaps(old @plans)
+  claim @keeps_right_ages(old self)
 
   if @day is not none {
     fail Refusal { why: "It's too late for that. The gralles are playing!" }

@@ -12,6 +12,7 @@ pub const oldest_sure_to_stay = 52               // Anyone older may retire.
 
 pub fn pass(edit club: Club, edit rng: Rng, edit out: Page) {
   claim club.trust.keeps(old club.trust)
+  claim club.keeps_time(old club)
 
   unplaced = club.members().filter(id => is_restless(club, id))
   club.year += 1
@@ -30,6 +31,14 @@ pub fn pass(edit club: Club, edit rng: Rng, edit out: Page) {
 // `pass` that changes those and needs no luck, so the two have to be kept in step.
 pub fn foresee(today: Club, year: Int) -> Club {
   require year >= today.year
+
+  claim result.year == year and result.people.size == today.people.size
+  claim every at, one in today.people {
+    later = result.people[at]
+    later.age == one.age + year - today.year
+      and later.fitness == max(one.fitness - (year - today.year), 0)
+      and (later.frame, later.spurts, later.sinew) == (one.frame, one.spurts, one.sinew)
+  }
 
   var club = copy today, unread = Page {}
   while club.year < year {
