@@ -157,6 +157,16 @@ pub fn Dream.pass_winter(edit self, club: Club, edit out: Page) {
 // Each member who's the right age today takes their place, and the planner fills the rest.
 pub fn Dream.lineup_today(self, club: Club) -> Lineup {
   claim if succeeds { result.shape == @shape }
+  claim if succeeds {
+    every at, holder in @people {
+      if holder is some(id)
+          and club.people.get(Int(id)) is some(one)
+          and one.standing == :member
+          and @role(at).suits(one.age) {
+        result.people[at] == id
+      }
+    }
+  }
 
   planner.propose_around(club, @shape, List.filled_by(@people.size, at => @holder_today(club, at)))
 }

@@ -18,6 +18,8 @@ pub type Lineup { pub readonly shape: Shape, pub readonly people: List<Id> }
 pub Lineup is Bytes
 
 pub fn Lineup.of(shape: Shape, take people: List<Id>) -> Lineup? {
+  claim if result is some(made) { made.shape == shape and made.people == old people }
+
   if people.size != shape.headcount() { return none }
   is_distinct = every i in 0..people.size {
     every j in 0..i { people[i] != people[j] }

@@ -13,18 +13,32 @@ pub fn propose(club: Club, wanted: Shape) -> Lineup {
   propose_around(club, wanted, List<Id?>.filled(wanted.headcount(), none))
 }
 
+// Everyone who was given a place is in it.
+spec fn has_in_place(people: [Id], given: [Id?]) -> Bool {
+  people.size == given.size and every at, holder in given { holder is none or holder == people[at] }
+}
+
 // Proposes a lineup around people who have their places already. `given` is in a lineup's order.
 pub fn propose_around(club: Club, wanted: Shape, given: [Id?]) -> Lineup {
   require given.size == wanted.headcount()
 
-  claim if succeeds { result.shape == wanted }
+  claim if succeeds {
+    result.shape == wanted and has_in_place(result.people, given)
+  }
 
   improve(club, first_draft(club, wanted, given), given.filter_map(id => id))
+}
+
+spec fn keeps_pinned(before: Lineup, after: Lineup, pinned: [Id]) -> Bool {
+  after.shape == before.shape and every at, id in before.people {
+    if pinned.has(id) { after.people[at] == id }
+  }
 }
 
 // Tries moves until none of them helps. Those who are `pinned` stay where they are.
 pub fn improve(club: Club, take draft: Lineup, pinned: [Id] = []) -> Lineup {
   claim result.shape == (old draft).shape
+  claim keeps_pinned(old draft, result, pinned)
 
   var best = draft
   var best_cost = cost(club, best)
@@ -55,6 +69,8 @@ pub fn improve(club: Club, take draft: Lineup, pinned: [Id] = []) -> Lineup {
 // Puts someone's standing partner under them, and that partner's under that, since a move that
 // splits a pair seldom pays by itself. Returns whether anyone moved.
 fn bring_partners(club: Club, edit tower: Lineup, from: Place, pinned: [Id]) -> Bool {
+  claim keeps_pinned(old tower, tower, pinned)
+
   var place = from
   while place.storey > 0 {
     partner = club.people[tower.at(place)].practises_on else break
@@ -77,7 +93,11 @@ fn first_draft(club: Club, wanted: Shape, given: [Id?]) -> Lineup {
 
 // The smallest by `size` go on top, and the strongest at the bottom.
 fn fill(club: Club, wanted: Shape, given: [Id?], size: fn(Person) -> Int) -> Lineup {
-  claim if succeeds { result.shape == wanted }
+  require given.size == wanted.headcount()
+
+  claim if succeeds {
+    result.shape == wanted and has_in_place(result.people, given)
+  }
 
   var free = club.members().filter(id => not given.has(id)), chosen = copy given
   base = min(wanted.trunk(), 3)
@@ -94,6 +114,9 @@ fn fill(club: Club, wanted: Shape, given: [Id?], size: fn(Person) -> Int) -> Lin
   })
 
   for place in in_order {
+    invariant chosen.size == given.size
+      and every at, holder in given { holder is none or holder == chosen[at] }
+
     if given[wanted.index(place)] is not none { continue }
     role = wanted.role(place.storey)
     id = free.filter(each => role.suits(club.people[each].age)).min_by(each => {
@@ -107,7 +130,8 @@ fn fill(club: Club, wanted: Shape, given: [Id?], size: fn(Person) -> Int) -> Lin
     chosen[wanted.index(place)] = id
   }
 
-  Lineup.of(wanted, chosen.filter_map(id => id)) else panic("each place got someone who was free")
+  people = chosen.map(id => id else panic("each place got someone"))
+  Lineup.of(wanted, people) else panic("each of them was free")
 }
 
 // Whether it's worth trying someone in a place, given that its holder would take theirs.
