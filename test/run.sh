@@ -23,6 +23,14 @@ expect_text out 'room on her'
 echo album | "$PROGRAM" club.save > out
 expect_text out 'the first 3 de 6'
 
+# The largest dream, as far ahead as can be, and kept for all thirty years.
+echo 'dream 4 9 30' | "$PROGRAM" dream.save --seed 1 > out
+for year in $(seq 30); do
+  printf '%s\n' 'cast laia 28' 'plan dream' rehearse festival home | "$PROGRAM" dream.save > out
+  expect_text out 'The dream: a 4 de 9 in year 30'
+  expect_text out '28  baixos     Laia'
+done
+
 # A very long line is only another name that nobody has.
 { printf 'who '; head -c 5000000 /dev/zero | tr '\0' x; echo; } | "$PROGRAM" > out
 expect_text out 'Nobody here goes by that name'
