@@ -1,11 +1,5 @@
 # Notes
 
-## Open questions
-- Is a wedding that `lunch` has already arranged a surprise? The ticket's forecast doesn't list it,
-  but it's certain, and the dream must tell the truth. So the forecast counts its 25 of trust.
-- Should the dream suggest a `pair` on festival day, when it's too late for one? "Given a Sunday" is
-  read as yes.
-
 ## What must always hold
 1. Every kilo is carried. Each storey bears exactly the weight of the people above it, and each
    person their true share: what comes down through the feet that are on them.
@@ -52,7 +46,8 @@
 - There's one dream at a time, for any year from now to 30. It lasts, in saves too, until its year's
   festival ends. Its commands cost no Sunday, and are refused whenever `plan` is.
 - In a dream's forecast people grow, training fades, standing pairs gain trust each winter until
-  outgrown, and a couple who are courting marry. The pinya is the smallest that the tower allows.
+  outgrown, and a couple who are courting marry, for 25 of trust. The pinya is the smallest that the
+  tower allows.
 - A dream can count on members, students who'll be home and babies who'll have joined, if they'll be
   52 or under. Each winter anyone else leaves a vacancy, and nobody moves. The news ends with who was
   lost, from the top down, and then with a reminder if it's the dream's year.
@@ -65,7 +60,7 @@
   Ties go alphabetically, ignoring accents.
 - The dream's page names the overloaded, from the top down. It ends with the `pair` that would add
   most to the total trust of its joints, counting any pairs that it breaks, of those that `pair` would
-  accept today given a Sunday. Ties go to the first joint listed.
+  accept today given a Sunday, even on festival day. Ties go to the first joint listed.
 - `cast` gives whoever was there the newcomer's old place, if there was one and their age will suit
   it, and otherwise they drop out. Once the name is understood, it refuses a place that doesn't exist,
   then someone who can't be counted on, then the wrong age. It allows an overload.
