@@ -110,6 +110,22 @@ pub fn dream_table(page: Page) -> List<DreamRow> {
   rows
 }
 
+// One row of the answer to `who`. Weights are in whole kilos.
+pub data LifeRow { year: Int, age: Int, weighs: Int, carries: Int }
+
+// Today's row comes first.
+pub fn life_table(page: Page) -> List<LifeRow> {
+  page.lines.filter(line => line.text.starts_with("   ")).map(line => {
+    words = line.text.words().list()
+    LifeRow {
+      year: number(words[0]),
+      age: number(words[1]),
+      weighs: number(words[2]),
+      carries: number(words[3]),
+    }
+  })
+}
+
 // The account of one person's wobble that `why` prints, and so does a fall.
 pub data Account { name: Text, carries: Int, looks: Text, causes: List<(Int, Text)>, total: Int }
 
