@@ -232,6 +232,7 @@ fn Game.obey(edit self, order: Command, edit out: Page) {
 
 fn Game.next_year(edit self, edit out: Page) {
   claim @club.trust.keeps(old @club.trust)
+  claim @club.has_only_aged(old @club, 1)
   claim @keeps_right_ages(old self)
 
   out.heading("Year {@club.year + 1} of {club.last_year}: the winter's news")

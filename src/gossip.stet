@@ -6,6 +6,7 @@ import ./person { Frame }
 
 pub fn pass(edit club: Club, edit rng: Rng, edit out: Page) {
   claim club.trust.keeps(old club.trust)
+  claim club.has_only_aged(old club, 0)
 
   children_join(edit club, edit out)
   births(edit club, edit rng, edit out)
@@ -72,6 +73,7 @@ fn marry(edit club: Club, one: Id, other: Id, edit out: Page) {
 
 fn births(edit club: Club, edit rng: Rng, edit out: Page) {
   claim club.trust.keeps(old club.trust)
+  claim club.has_only_aged(old club, 0)
 
   for id in club.members() {
     spouse = club.people[id].spouse else continue

@@ -96,6 +96,20 @@ pub fn Person.strength_in(self, years: Age) -> Int {
   @weight_in(years) * 2 * vigour_at(@age + years) * (@sinew + @fitness) / 10_000
 }
 
+// So many winters have passed, with no growth spurt and no more training.
+pub spec fn Person.has_only_aged(self, before: Person, years: Int) -> Bool {
+  @age == before.age + years
+    and @fitness == max(before.fitness - years, 0)
+    and (@frame, @spurts, @sinew) == (before.frame, before.spurts, before.sinew)
+}
+
+// What `who` and `pair` go by is what the winters bring, and what the dream foresees.
+pub proof fn forecasts_come_true(today: Person, later: Person, years: Age) {
+  require later.has_only_aged(today, years)
+
+  claim later.weight() == today.weight_in(years) and later.strength() == today.strength_in(years)
+}
+
 // Children learn four times as fast, and everyone learns less as they near perfection.
 pub fn Person.practise(edit self, lessons: Int) {
   require 0 <= lessons <= 25
@@ -105,6 +119,8 @@ pub fn Person.practise(edit self, lessons: Int) {
 }
 
 pub fn Person.grow_older(edit self) {
+  claim @has_only_aged(old self, 1)
+
   // Every year, the light get heavier.
   claim if old @age + old @spurts < 60 { @weight() > (old self).weight() }
 

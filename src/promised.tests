@@ -1,7 +1,10 @@
 // Compares what `who` and `pair` promise with what the winters bring.
+import random { Rng }
+import ./club { Club, Id }
 import ./game { Game }
-import ./page { Page }
-import ./reading { prose }
+import ./page { Page, Refusal }
+import ./pairs
+import ./reading { LifeRow, prose }
 
 // The answer to the last of some lines.
 fn Game.hear(edit self, lines: Str) -> Page {
@@ -36,4 +39,121 @@ test "pair allows for training that fades" {
   (upper, lower, year) = each(("Laia", "Esteve", 18), ("Montse", "Pau", 22))
   expect prose(game.hear("train;train;train;pair {upper} {lower}"))
     .ends_with("At this rate {upper} will be too heavy for it in year {year}.")
+}
+
+// A new game in which everyone has done some amount of training, from none to the most.
+fn trained_game(seed: Int, edit rng: Rng) -> Game {
+  var game = Game(seed)
+  for edit one in game.club.people { one.fitness = rng.below(31) }
+  game
+}
+
+// Nobody is left restless, so that people stay to be compared with what was said of them.
+fn Game.pass_a_year(edit self) -> Page {
+  for edit one in @club.people { one.last_placed = @club.year }
+  @hear("festival;home")
+}
+
+// A row that `who` gave, and the growth spurts that its person had had by then.
+data Promise { id: Id, spurts: Int, row: LifeRow }
+
+test "barring a growth spurt, each row of anyone's page is what's found in its year" {
+  set_time_limit(300s)
+  seed = each(0..2)
+  var rng = random.new(seed), promises = List<Promise>(), kept = 0
+  var game = trained_game(seed, edit rng)
+  while not game.is_over() {
+    for id in game.club.ids().filter(each => game.club.people[each].standing != :gone) {
+      spurts = game.club.people[id].spurts
+      rows = reading.life_table(game.hear("who {game.club.name(id)}"))
+      for due in promises.filter(each => each.id == id and each.row.year == game.club.year) {
+        if due.spurts != spurts { continue }
+        expect due.row == rows[0]
+        kept += 1
+      }
+
+      for row in rows[1..] { promises.push(Promise { id, spurts, row }) }
+    }
+
+    _ = game.pass_a_year()
+    promises.retain(each => each.row.year >= game.club.year)
+  }
+
+  expect kept >= 1000
+}
+
+// Pairs two people, and returns the one on top, or none if it's refused.
+fn form(edit club: Club, one: Id, other: Id, edit out: Page) -> Id? {
+  pairs.form(edit club, one, other, edit out) catch Refusal(_) { return none }
+  if club.people[one].practises_on == other { one } else { other }
+}
+
+// The first of the years that are left in which `upper` is too heavy for `lower`. It takes the
+// winters one at a time, with no surprises and nobody leaving.
+fn year_outgrown(club: Club, upper: Id, lower: Id) -> Int? {
+  var top = copy club.people[upper], bottom = copy club.people[lower]
+  for year in club.year + 1..=30 {
+    top.grow_older()
+    bottom.grow_older()
+    if top.weight() >= bottom.weight() or top.weight() >= bottom.strength() { return year }
+  }
+
+  none
+}
+
+test "pair gives the first year in which the one on top is too heavy, for any two in any year" (
+  seed: u16,
+) {
+  var rng = random.new(seed)
+  var club = trained_game(seed, edit rng).club
+  club.year = rng.between(1, 30)
+  members = club.members()
+  for one in members {
+    var out = Page {}
+    other = members[rng.below(members.size)]
+    upper = form(edit club, one, other, edit out) else continue
+    lower = if upper == one { other } else { one }
+    expect prose(out).ends_with(match year_outgrown(club, upper, lower) {
+      some(year) => "At this rate {club.name(upper)} will be too heavy for it in year {year}."
+      none => "It could last as long as they both climb."
+    })
+  }
+}
+
+test "barring surprises, the winter's news parts each pair in the year that pair gave" {
+  set_time_limit(300s)
+  var parted = 0
+  for seed in 0..6 {
+    var rng = random.new(seed), outlooks = Map<Id, Text>()
+    var game = trained_game(seed, edit rng)
+
+    // With weak backs, some pairs are parted for want of strength before anyone retires.
+    for edit one in game.club.people { one.sinew = rng.between(30, 60) }
+    members = game.club.members()
+    for one in members {
+      var out = Page {}
+      other = members[rng.below(members.size)]
+      outlooks[form(edit game.club, one, other, edit out) else continue] = prose(out)
+    }
+
+    start = copy game.club
+    while game.club.year < 30 {
+      before = copy game.club
+      news = prose(game.pass_a_year())
+      for upper, outlook in outlooks {
+        lower = before.people[upper].practises_on else continue
+        are_unsurprised = [upper, lower].all(id => {
+          one = game.club.people[id]
+          one.standing == :member and one.spurts == start.people[id].spurts
+        })
+
+        if not are_unsurprised { continue }
+        is_due = outlook.ends_with("too heavy for it in year {game.club.year}.")
+        expect news.contains("{start.name(upper)} has grown too heavy for Fridays") == is_due
+        if is_due { parted += 1 }
+      }
+    }
+  }
+
+  expect parted >= 8
 }

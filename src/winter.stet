@@ -13,6 +13,7 @@ pub const oldest_sure_to_stay = 52               // Anyone older may retire.
 pub fn pass(edit club: Club, edit rng: Rng, edit out: Page) {
   claim club.trust.keeps(old club.trust)
   claim club.keeps_time(old club)
+  claim club.has_only_aged(old club, 1)
 
   unplaced = club.members().filter(id => is_restless(club, id))
   club.year += 1
@@ -33,12 +34,7 @@ pub fn foresee(today: Club, year: Int) -> Club {
   require year >= today.year
 
   claim result.year == year and result.people.size == today.people.size
-  claim every at, one in today.people {
-    later = result.people[at]
-    later.age == one.age + year - today.year
-      and later.fitness == max(one.fitness - (year - today.year), 0)
-      and (later.frame, later.spurts, later.sinew) == (one.frame, one.spurts, one.sinew)
-  }
+  claim every at, one in today.people { result.people[at].has_only_aged(one, year - today.year) }
 
   var club = copy today, unread = Page {}
   while club.year < year {
@@ -52,6 +48,8 @@ pub fn foresee(today: Club, year: Int) -> Club {
 }
 
 fn growth_spurts(edit club: Club, edit rng: Rng, edit out: Page) {
+  claim club.has_only_aged(old club, 0)
+
   for id in club.members() {
     edit one = club.people[id]
     if not 7 <= one.age <= 14 or one.spurts >= 2 or not rng.chance(0.08) { continue }
