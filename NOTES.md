@@ -19,6 +19,8 @@
     weights and trust, and their loads if nobody's missing, are exactly what's found in its year.
 12. `dream` and `cast` change nobody, and no luck.
 13. Nobody has two places in the dream, or one that's wrong for their age then.
+14. `who` tells the truth. Barring surprises and whatever the player does meanwhile, the weight and
+    strength that it gives for a later year are exactly what's found in that year.
 
 ## Other rules that a player would notice
 - Towers are 2 to 4 wide and 5 to 9 high. The top three storeys are always children.
@@ -33,6 +35,10 @@
 - Trust runs from 0 to 100, whoever is on top. A joint gains 2 from a rehearsal or a tower that's
   safely down, and 1 from any other attempt. A standing pair gains 12 at once, and 12 a year.
 - Each person has at most one standing partner above, and one below. A new one replaces the old.
+- `train` adds 6 points to the trunk's strength for their weight, where 100 is ordinary, up to 30. One
+  fades each winter, and `who`, `pair` and the dream all allow for that.
+- `pair` gives the first year in which the one on top would be too heavy, if both went on climbing:
+  when they'd weigh as much as the other does, or as the other can carry.
 - Nerves are thrown afresh for each attempt, and are revealed as each person takes their place.
   `steady` removes one person's, once a tower. A fall adds some for the rest of the day, which
   `steady` can't remove.

@@ -115,10 +115,9 @@ pub spec fn Club.keeps_time(self, before: Club) -> Bool {
 
 // So many winters have changed everyone's body, and nothing else has, barring a growth spurt.
 pub spec fn Club.has_only_aged(self, before: Club, years: Int) -> Bool {
-  before.people.size <= @people.size
-    and every at, was in before.people {
-      @people[at].spurts > was.spurts or @people[at].has_only_aged(was, years)
-    }
+  before.people.size <= @people.size and every at, was in before.people {
+    @people[at].spurts > was.spurts or @people[at].has_only_aged(was, years)
+  }
 }
 
 // This year counts as one that's still to come.

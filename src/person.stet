@@ -89,11 +89,14 @@ pub fn Person.weight(self) -> Weight { @weight_in(0) }
 
 pub fn Person.weight_in(self, years: Age) -> Weight { weight_at(@frame, @age + @spurts + years) }
 
+// Training fades by one each winter, until there's none left.
+fn Person.fitness_in(self, years: Age) -> Percent { max(@fitness - years, 0) }
+
 // What they can carry without help, in tenths of a kilo.
 pub fn Person.strength(self) -> Int { @strength_in(0) }
 
 pub fn Person.strength_in(self, years: Age) -> Int {
-  @weight_in(years) * 2 * vigour_at(@age + years) * (@sinew + @fitness) / 10_000
+  @weight_in(years) * 2 * vigour_at(@age + years) * (@sinew + @fitness_in(years)) / 10_000
 }
 
 // So many winters have passed, with no growth spurt and no more training.
@@ -126,7 +129,7 @@ pub fn Person.grow_older(edit self) {
 
   @age += 1
   @is_shaken = false
-  if @fitness > 0 { @fitness -= 1 }
+  @fitness = @fitness_in(1)
 }
 
 pub fn Person.has_been(self, role: Role) -> Bool { @journey.any(debut => debut.role == role) }

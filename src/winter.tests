@@ -46,7 +46,7 @@ test "in what's foreseen, training fades, and so a pair is outgrown sooner" {
   club.people[lower].sinew = 25
   club.people[lower].fitness = 10
   pairs.form(edit club, upper, lower, edit out)
-  expect pairs.fits(club, upper, lower, 10)
+  expect pairs.fits(club, upper, lower, 2) and not pairs.fits(club, upper, lower, 3)
 
   then = foresee(club, 11)
   expect then.people[lower].fitness == 0 and then.trust.between(upper, lower) == 36
