@@ -252,6 +252,17 @@ test "the game ends after the thirtieth festival, and the album stays open" {
   expect game.hear("album").contains("3 de 5")
 }
 
+test "neither the album nor the ending takes the credit for six storeys, which Remei built" {
+  var game = Game(2)
+  line = "\n  Year  1  your first 3 de 6, crowned by Alba Riera\n"
+  expect game.hear_all("festival;build 3 6;go;down;album").ends_with(line)
+  _ = game.hear("home")
+  for _ in 2..30 { _ = game.hear_all("festival;home") }
+  expect game.hear_all("festival;home")
+    .contains("\n  • Your finest tower was the 3 de 6, which you first brought down in year 1.\n")
+  expect game.hear("album").ends_with(line)
+}
+
 test "a loss in year 30 ends with vermouth all round" {
   var game = Game(1)
   for _ in 1..30 { _ = game.hear_all("festival;home") }
