@@ -121,7 +121,7 @@ test "a success gets a poster, and the first of its kind is kept" {
   first = game.hear("poster 3 5")
   again = game.hear_all("home;festival;build 3 5;go;down")
   expect again.contains("PRESENT THE STUPENDOUS") and not again.contains("THE FIRST UNDER")
-  expect game.hear("poster 3 5") == first and game.hear("album").contains("the first 3 de 5")
+  expect game.hear("poster 3 5") == first and game.hear("album").contains("your first 3 de 5")
 }
 
 // A game in its first round.

@@ -197,13 +197,14 @@ fn watch_festival(edit game: Game, edit wall: List<Text>, edit rng: Rng) -> List
 
     expect (reading.poster(seen.last_page) is not none) == is_success
     if is_success { check_poster(seen.last_page, seen, before) }
-    is_first = is_success and not wall.has(seen.name())
+    entry = "{if seen.height >= 8 { "the" } else { "your" }} first {seen.name()}"
+    is_first = is_success and not wall.has(entry)
     expect text.contains("NEVER BEFORE") == (is_first and seen.height >= 8)
     expect text.contains("THE FIRST UNDER") == (is_first and seen.height <= 7)
-    if is_first { wall.push(seen.name()) }
+    if is_first { wall.push(entry) }
     expect game.respond("album").lines
-        .filter(line => line.text.contains("the first "))
-        .map(line => between(line.text, "the first ", ","))
+        .filter(line => line.text.starts_with("  Year "))
+        .map(line => between(line.text[7..].trim(), "  ", ","))
       == wall
 
     expect not day.any(earlier => earlier.name() == seen.name() and earlier.outcome == :safely_down)

@@ -21,7 +21,7 @@ for year in $(seq 30); do
 done
 expect_text out 'room on her'
 echo album | "$PROGRAM" club.save > out
-expect_text out 'the first 3 de 6'
+expect_text out 'your first 3 de 6'
 
 # The largest dream, as far ahead as can be, and kept for all thirty years.
 echo 'dream 4 9 30' | "$PROGRAM" dream.save --seed 1 > out
