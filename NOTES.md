@@ -75,6 +75,8 @@
   swaps, even if it's unsafe. After that, `swap` doesn't change the dream, nor `cast` the blackboard.
 - Every success gets a poster, and the first of each tower a bigger one. That says "never before seen
   in this town" for eight and nine storeys, and "the first under your whistle" for five to seven.
+- Likewise, the album and the ending say "the first" and "first brought down" for eight and nine
+  storeys, and "your first" and "which you first brought down" for five to seven.
 - Rain gives a baix "wet cobbles to stand on", and everyone above "wet shirts".
 - Unused Sundays are lost.
 - Someone of 11 or more who has had no place for two years is named as restless, and may leave after

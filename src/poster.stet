@@ -64,10 +64,15 @@ table boast(height: shape.Height) -> Str {
   9 => "NINE STOREYS! THE BELL TOWER LOOKS UP TO US!"
 }
 
-// Under Remei, the club built as high as seven.
-table novelty(height: shape.Height) -> Str {
-  5..=7 => "THE FIRST UNDER YOUR WHISTLE!"
-  8..=9 => "NEVER BEFORE SEEN IN THIS TOWN!"
+// Whether the player's first of a tower is the town's too. Remei built as high as seven.
+pub fn is_new_to_town(kind: Shape) -> Bool { kind.height > 7 }
+
+fn novelty(kind: Shape) -> Str {
+  if is_new_to_town(kind) {
+    "NEVER BEFORE SEEN IN THIS TOWN!"
+  } else {
+    "THE FIRST UNDER YOUR WHISTLE!"
+  }
 }
 
 const inside = page.width - 6
@@ -98,7 +103,7 @@ pub fn Poster.show(self, edit out: Page) {
     for row in fireworks { framed(edit out, row, :gold) }
     framed(edit out, "", :gold)
     in_lights(edit out, "VISCA!", 2)
-    framed(edit out, novelty(@shape.height), :gold)
+    framed(edit out, novelty(@shape), :gold)
   }
 
   framed(edit out, "THE CASTELLERS DE {unicode.upper(club.town)} PRESENT THE STUPENDOUS", :amber)
@@ -127,6 +132,9 @@ pub fn show_album(album: [Poster], edit out: Page) {
   out.heading("On the clubhouse wall")
   for each in album {
     top = each.storeys[each.shape.height - 1][0]
-    out.put("  Year {"{each.year}".pad_start(2)}  the first {each.shape.name()}, crowned by {top}")
+    whose = if is_new_to_town(each.shape) { "the" } else { "your" }
+    out.put(
+      "  Year {"{each.year}".pad_start(2)}  {whose} first {each.shape.name()}, crowned by {top}"
+    )
   }
 }

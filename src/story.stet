@@ -52,8 +52,9 @@ pub fn show_ending(club: Club, album: [Poster], seasons: [Season], edit out: Pag
     "You won {seasons.count(season => season.is_won())} of {seasons.size} festivals, with {seasons.sum(season => season.ours).with_commas()} points in all."
   )
   if album.max_by(each => each.shape.points()) is some(best) {
+    first = if poster.is_new_to_town(best.shape) { "first" } else { "which you first" }
     out.bullet(
-      "Your finest tower was the {best.shape.name()}, first brought down in year {best.year}."
+      "Your finest tower was the {best.shape.name()}, {first} brought down in year {best.year}."
     )
   }
 
