@@ -298,6 +298,14 @@ fn Game.play(edit self, line: Str) -> Page {
     expect @club.trust.between(one, other) >= before.club.trust.between(one, other)
   }
 
+  // Only training or a growth spurt upsets the forecast of a body.
+  years = @club.year - before.club.year
+  for at, was in before.club.people {
+    now = @club.people[at]
+    if line == "train" or now.spurts > was.spurts { continue }
+    expect now.weight() == was.weight_in(years) and now.strength() == was.strength_in(years)
+  }
+
   if @climb is some(attempt) {
     for at, state in attempt.states(@club) {
       id = attempt.tower.people[at]
