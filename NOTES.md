@@ -1,5 +1,11 @@
 # Notes
 
+## Open question
+- What should `dream 17` do with someone who can be counted on in the new year, but would be the wrong
+  age for their place, such as an enxaneta who'd be 13? The ticket keeps "the same people in the same
+  places", and rule 13 forbids it. For now they leave a vacancy, and are named among the lost. The
+  other way to keep the rule is to refuse the move.
+
 ## What must always hold
 1. Every kilo is carried. Each storey bears exactly the weight of the people above it, and each
    person their true share: what comes down through the feet that are on them.
@@ -17,10 +23,12 @@
     that tower's place with `plan dream`.
 11. The dream tells the truth. Barring surprises and whatever the player does meanwhile, its people's
     weights and trust, and their loads if nobody's missing, are exactly what's found in its year.
-12. `dream` and `cast` change nobody, and no luck.
+12. `dream`, in any form, and `cast` change nothing but the dream: nobody, no Sunday, no lineup and
+    no luck.
 13. Nobody has two places in the dream, or one that's wrong for their age then.
 14. `who` tells the truth. Barring surprises and whatever the player does meanwhile, the weight and
     strength that it gives for a later year are exactly what's found in that year.
+15. Moving the dream never gives anyone a place that they didn't have.
 
 ## Other rules that a player would notice
 - Towers are 2 to 4 wide and 5 to 9 high. The top three storeys are always children.
@@ -57,6 +65,9 @@
 - A dream can count on members, students who'll be home and babies who'll have joined, if they'll be
   52 or under. Each winter anyone else leaves a vacancy, and nobody moves. The news ends with who was
   lost, from the top down, and then with a reminder if it's the dream's year.
+- `dream 17` moves the dream to any year from now to 30, and it's then that year's in every way. With
+  no dream, it says so whatever the year. Anyone who can't be counted on then, or would be the wrong
+  age for their place, leaves a vacancy. One sentence before the page names them all, from the top down.
 - A vacant place has its storey's usual weight: 23, 28, 38, 49, 57, 65, 73, 82 and 90 kg, from
   enxaneta to baixos.
 - The first sketch fills the places from the top. A candidate has no place yet, will be the right age,
