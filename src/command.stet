@@ -22,6 +22,7 @@ pub type Command =
   | loads
   | sketch(Shape, year: Int)
   | dream
+  | move_dream(year: Int)
   | cast(Id, number: Int)
   | plan_dream
   | scheme(Scheme)
@@ -93,6 +94,7 @@ pub fn parse(line: Str, club: Club) -> Command {
     ["why", name] => :why(club.find(name))
     ["loads"] => :loads
     ["dream"] => :dream
+    ["dream", digits] if digits.to_int() is some(year) => :move_dream(year)
     ["dream", width, height, digits] if digits.to_int() is some(year) =>
       :sketch(parse_shape(width, height), year)
     ["cast", name, digits] if digits.to_int() is some(number) => :cast(club.find(name), number)
@@ -160,6 +162,7 @@ const usages: List<Usage> = [
   usage(:planning, "why NAME", "all that makes someone wobble"),
   usage(:planning, "loads", "what everyone weighs and carries"),
   usage(:dreaming, "dream 3 9 15", "sketch a 3 de 9 for year 15 (`dream` shows it again)"),
+  usage(:dreaming, "dream 17", "move the dream to year 17, with the same people"),
   usage(:dreaming, "cast NAME 17", "put someone in place 17 of the dream"),
   usage(:dreaming, "plan dream", "chalk it up today, with stand-ins where they're needed"),
   usage(:scheming, "rehearse", "the planned tower: trust at every joint, and balance"),

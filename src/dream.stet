@@ -129,6 +129,25 @@ pub fn Dream.cast(edit self, club: Club, id: Id, number: Int) {
   if @people[from] is some(moved) and not @suits(club, moved, from) { @people[from] = none }
 }
 
+// Anyone who can't be counted on in the new year, or would be the wrong age for their place, leaves
+// a vacancy. Nobody else moves.
+pub fn Dream.move_to(edit self, club: Club, year: Int, edit out: Page) {
+  club.check_is_ahead(year)
+  @year = year
+
+  var lost = List<Id>()
+  for at in reverse 0..@people.size {
+    if @people[at] is some(id) and not @suits(club, id, at) {
+      @people[at] = none
+      lost.push(id)
+    }
+  }
+
+  if not lost.is_empty() { out.say(news_of_loss(club, lost), :uneasy) }
+}
+
+fn news_of_loss(club: Club, lost: [Id]) -> Text { "The dream has lost {club.names(lost)}." }
+
 // Anyone who can no longer be counted on leaves a vacancy, and nobody else moves.
 pub fn Dream.pass_winter(edit self, club: Club, edit out: Page) {
   claim @shape == old @shape and @year == old @year
@@ -145,9 +164,7 @@ pub fn Dream.pass_winter(edit self, club: Club, edit out: Page) {
     }
   }
 
-  if not lost.is_empty() {
-    out.bullet("The dream has lost {club.names(lost)}.", :uneasy)
-  }
+  if not lost.is_empty() { out.bullet(news_of_loss(club, lost), :uneasy) }
 
   if @year == club.year {
     out.bullet("This is the year of your dream. `plan dream` chalks it up.", :good)

@@ -15,7 +15,7 @@ const no_dream = "You have no dream. Try `dream 3 9 30`."
 
 test "a dream is sketched from those who can be counted on, and costs no Sunday" {
   var game = Game(1)
-  expect game.hear(each("dream", "cast laia 1", "plan dream")) == no_dream
+  expect game.hear(each("dream", "dream 17", "dream 31", "cast laia 1", "plan dream")) == no_dream
   sketched = game.hear("dream 3 9 15")
   expect sketched == """
     ── The dream: a 3 de 9 in year 15, barring surprises ─────────────────────────
@@ -364,11 +364,148 @@ test "a dream lasts until its year's festival ends" {
 }
 
 test "there's no dreaming with people in the air, or after the end" {
-  line = each("dream", "dream 3 9 30", "cast laia 13", "plan dream")
+  line = each("dream", "dream 3 9 30", "dream 30", "cast laia 13", "plan dream")
   var game = Game(4)
   _ = game.hear("dream 3 6 30;festival;build")
   expect game.hear(line) == "Not with people in the air! Go `up`, or come `down`."
   _ = game.hear("down")
   while not game.is_over() { _ = game.hear("festival;home") }
   expect game.hear(line).starts_with("Your thirty years are done")
+}
+
+test "a dream that's moved keeps its people, its casting and its vacancies" {
+  var game = Game(1)
+  moved = game.hear("dream 3 9 15;cast laia 22;dream 17")
+  expect moved == """
+    ── The dream: a 3 de 9 in year 17, barring surprises ─────────────────────────
+                              weighs  carries  good for  stands on (trust)
+       1  enxaneta   ?          23.0      0.0            ?
+       2  acotxador  ?          28.0     23.0            ?, ?
+       3  dosos      ?          38.0     25.5            ?, ?
+       4  dosos      ?          38.0     25.5            ?
+       5  sisens     ?          49.0     31.7            Marina
+       6  sisens     ?          49.0     31.8            Neus
+       7  sisens     ?          49.0     63.5            ?
+       8  quints     Marina     50.3     80.7        96  Cinta 0
+       9  quints     Neus       57.5     80.8       132  Júlia 0
+      10  quints     ?          57.0    112.5            Cebrià
+      11  quarts     Cinta      65.2    131.0       143  Arnau 0
+      12  quarts     Júlia      59.7    138.3       119  Mateu 0
+      13  quarts     Cebrià     65.2    169.5       123  ?
+      14  terços     Arnau      71.2    196.2       184  ?
+      15  terços     Mateu      70.4    198.0       176  Ulisses 0
+      16  terços     ?          73.0    234.7            ?
+      17  segons     ?          82.0    267.4            Bilal
+      18  segons     Ulisses    80.7    268.4       226  Amadeu 0
+      19  segons     ?          82.0    307.7            Laia
+      20  baixos     Bilal      87.2    349.4       314
+      21  baixos     Amadeu     83.5    349.1       286
+      22  baixos     Laia       77.0    389.7       320
+    Try `pair Marina Cinta`, for a trust of 100 by then.
+    """
+  expect game.hear("dream {each(31, 0, -1, Int.min_value(), Int.max_value())}")
+    == "Choose a year from 1 to 30."
+  expect game.hear("dream") == moved and game.hear("dream 17") == moved and game.sundays == 4
+}
+
+test "someone who might have retired by the new year is lost, and moving back doesn't help" {
+  var game = Game(1)
+  expect game.hear("pair marina laia;dream 3 7 1;cast iu 2;dream 3") == """
+    The dream has lost Arlet.
+
+    ── The dream: a 3 de 7 in year 3, barring surprises ──────────────────────────
+                             weighs  carries  good for  stands on (trust)
+       1  enxaneta   Marina    26.2      0.0        35  Iu 0
+       2  acotxador  Iu        31.3     26.2        36  Bilal 0, ?
+       3  dosos      ?         38.0     28.7            Pilar, Jana
+       4  dosos      Bilal     40.5     28.8        56  Júlia 20
+       5  quarts     Jana      51.4     33.3        67  ?
+       6  quarts     Pilar     49.2     33.4        71  Neus 0
+       7  quarts     Júlia     55.2     69.3       117  Arnau 20
+       8  terços     ?         73.0     84.7            Cinta
+       9  terços     Neus      51.8     82.6       105  Cebrià 0
+      10  terços     Arnau     65.8    124.5       151  Roc 20
+      11  segons     Cinta     60.2    157.7       154  Tomàs 0
+      12  segons     Cebrià    59.8    134.4       125  Isidre 0
+      13  segons     Roc       68.4    190.3       184  Andreu 0
+      14  baixos     Tomàs     70.5    217.9       202
+      15  baixos     Isidre    65.7    194.2       180
+      16  baixos     Andreu    92.4    258.7       233
+    Try `pair Marina Iu`, for a trust of 36 by then.
+    """
+  back = game.hear("dream 2")
+  expect back.starts_with("── The dream: a 3 de 7 in year 2,") and not back.contains("Arlet")
+}
+
+test "a dream that's brought forward loses the baby and the student who won't be there yet" {
+  var game = Game(32)
+  _ = game.hear("festival;home;festival;home;festival;home;dream 3 6 9")
+  expect game.hear("dream 3") == "Choose a year from 4 to 30."
+  expect game.hear("dream 6") == """
+    The dream has lost Ulisses and Roger.
+
+    ── The dream: a 3 de 6 in year 6, barring surprises ──────────────────────────
+                              weighs  carries  good for  stands on (trust)
+       1  enxaneta   ?          23.0      0.0            ?
+       2  acotxador  ?          28.0     23.0            Mariona, Júlia
+       3  dosos      Júlia      22.2     25.5        27  Clara 0, Mar 0
+       4  dosos      Mariona    25.6     25.5        32  Mila 0
+       5  terços     Mar        37.1     23.8        53  Lleó 20
+       6  terços     Clara      48.2     23.9        68  David 20
+       7  terços     Mila       54.3     51.1       103  ?
+       8  segons     Lleó       64.2     60.9       126  Eva 0
+       9  segons     David      70.9     72.1       140  Ignasi 0
+      10  segons     ?          82.0    105.4            Zenó
+      11  baixos     Eva        62.7    125.1       172
+      12  baixos     Ignasi     69.2    143.0       186
+      13  baixos     Zenó       69.4    187.4       191
+    Try `pair Júlia Clara`, for a trust of 36 by then.
+    """
+  left = game.dreamt_of().people
+  expect game.hear("dream 9").starts_with("── The dream: a 3 de 6 in year 9,")
+  expect game.dreamt_of().people == left
+}
+
+test "a child who'd be too old for their place in the new year is lost" {
+  var game = Game(1)
+
+  // Today Marina, the enxaneta, is 9, and Laia, the acotxador, is 6. The dosos are 7 and 8.
+  expect game.hear("dream 2 6 1;dream 4").contains("enxaneta   Marina")
+  expect game.hear("dream 5").starts_with("The dream has lost Marina.\n\n──")
+  expect game.hear("dream 9").starts_with("The dream has lost Laia and Bilal.\n\n──")
+  expect game.hear("dream").contains("dosos      Iu")
+}
+
+test "someone who'd be too young for their place in the new year is lost" {
+  var game = Game(1)
+  expect game.hear("dream 3 9 15;cast laia 22;dream 13").contains("baixos     Laia")
+  expect game.hear("dream 12").starts_with("The dream has lost Laia.\n\n──")
+}
+
+test "a dream can be put off on its own festival day, and the blackboard stays as it was" {
+  var game = Game(1)
+  _ = game.hear("dream 2 6 1;plan dream;festival;build;down")
+  before = game.plans
+  moved = game.hear("dream 2")
+  expect moved.starts_with("── The dream: a 2 de 6 in year 2,") and game.plans == before
+  expect game.hear("home")
+    .ends_with("\n  • This is the year of your dream. `plan dream` chalks it up.")
+
+  // A pair that's formed now has one winter less to gain trust in.
+  expect game.hear("dream") == moved.replace("a trust of 44", "a trust of 32")
+}
+
+test "a dream that's moved to this year ends with this year's festival" {
+  var game = Game(1)
+  expect game.hear("dream 2 6 2;dream 1").starts_with("── The dream: a 2 de 6 in year 1,")
+  expect not game.hear("festival;home").contains("dream")
+  expect game.hear(each("dream", "dream 3")) == no_dream
+}
+
+test "help lists moving the dream under sketching it, and the hint is still for sketching" {
+  var game = Game(1)
+  expect game.hear("help").contains(
+    "(`dream` shows it again)\n  dream 17         move the dream to year 17, with the same people\n"
+  )
+  expect game.hear(each("dream soon", "dream 3 9")).starts_with("Try `dream 3 9 15`")
 }

@@ -210,6 +210,12 @@ fn Game.obey(edit self, order: Command, edit out: Page) {
       forecast.show(@club, @dreamt(), edit out)
     }
     :dream => forecast.show(@club, @dreamt(), edit out)
+    :move_dream(year) => {
+      var moved = @dreamt()
+      moved.move_to(@club, year, edit out)
+      forecast.show(@club, moved, edit out)
+      @dream = moved
+    }
     :cast(id, number) => {
       var recast = @dreamt()
       recast.cast(@club, id, number)

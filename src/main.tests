@@ -53,6 +53,16 @@ test "a dream is saved, and a game that was saved before there were dreams has n
   })
 }
 
+test "a dream that's been moved is saved with its new year" with scenarios {
+  with_tool(() => {
+    moved = run_command("game --seed 1", input: "dream 3 7 10\ndream 12\n").stdout
+    resumed = run_command("game", input: "dream\n").stdout
+    (_, some(rest)) = resumed.cut_text("a 3 de 7 in year 12") else panic("it's for the new year")
+    expect moved.ends_with(rest)
+    expect run_command("game", input: "dream 11\n").stdout.contains("a 3 de 7 in year 11")
+  })
+}
+
 test "a first poster of six storeys doesn't contradict Remei, new or from a save" with scenarios {
   with_tool(() => {
     built = run_command("game --seed 2", input: "festival\nbuild 3 6\ngo\ndown\n").stdout
