@@ -137,6 +137,20 @@ fn Model.cast(edit self, club: Club, id: Id, at: Int) -> Bool {
   true
 }
 
+// Returns those who are lost, from the top down.
+fn Model.move_to(edit self, club: Club, year: Int) -> List<Id> {
+  @year = year
+  var lost = List<Id>()
+  for at in 0..@people.size {
+    id = @people[at] else continue
+    if @is_counted_on(club, id) and @is_right_age(club, id, at) { continue }
+    lost.push(id)
+    @people[at] = none
+  }
+
+  lost
+}
+
 fn Model.joints(self) -> List<(Id, Id)> {
   List
     .filled_by(@people.size, at => {
@@ -256,6 +270,31 @@ test "over the years, the dream's pages and news follow its rules" {
     if model.year < game.club.year or rng.chance(0.3) {
       model = dream_at_random(edit game, 15, edit rng)
     }
+  }
+}
+
+test "a dream that's moved back and forth follows its rules, and the winters go by its new year" {
+  set_time_limit(300s)
+  seed = each(0..6)
+  var game = Game(seed), rng = random.new(seed)
+  var model = dream_at_random(edit game, 15, edit rng)
+  for _ in 0..10 {
+    scheme(edit game, model.joints(), edit rng)
+    for line in ["festival", "home"] {
+      year = (model.year + rng.between(-4, 4)).clamp(game.club.year, 30)
+      lost = model.move_to(game.club, year)
+      answer = game.respond("dream {year}")
+      loss = if lost.is_empty() { "" } else { "The dream has lost {game.club.names(lost)}. " }
+      expect prose(answer)
+        .starts_with("{loss}── The dream: a {model.width} de {model.height} in year {year},")
+      model.check_page(game, answer)
+
+      news = prose(game.respond(line))
+      if line == "home" and year >= game.club.year { model.pass_winter(game.club, news) }
+    }
+
+    expect (game.dream is none) == (model.year < game.club.year)
+    if game.dream is none or rng.chance(0.3) { model = dream_at_random(edit game, 15, edit rng) }
   }
 }
 

@@ -379,7 +379,7 @@ const anything: List<Text> = [
   "replan", "swap @ @", "why @", "loads", "rehearse", "train", "feast", "pair @ @", "lunch @ @",
   "invite @", "flat @", "peace", "festival", "festival", "build #", "build #", "build", "wait",
   "home", "", "", "up", "go", "go", "top", "down", "steady @", "dream # 4", "dream # 12", "dream",
-  "cast @ 3", "cast @ 7", "plan dream",
+  "dream 3", "dream 9", "cast @ 3", "cast @ 7", "plan dream",
 ]
 
 fn Game.random_line(self, edit rng: Rng) -> Text {

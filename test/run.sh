@@ -31,6 +31,14 @@ for year in $(seq 30); do
   expect_text out '28  baixos     Laia'
 done
 
+# The same tower, put off on every festival day until the last.
+echo 'dream 4 9 1' | "$PROGRAM" late.save --seed 1 > out
+for year in $(seq 2 30); do
+  printf '%s\n' festival 'dream 30' "dream $year" home | "$PROGRAM" late.save > out
+  expect_text out "The dream: a 4 de 9 in year $year,"
+  expect_text out 'This is the year of your dream.'
+done
+
 # A very long line is only another name that nobody has.
 { printf 'who '; head -c 5000000 /dev/zero | tr '\0' x; echo; } | "$PROGRAM" > out
 expect_text out 'Nobody here goes by that name'
