@@ -36,6 +36,12 @@ pub spec fn Dream.has_right_ages(self, club: Club) -> Bool {
   }
 }
 
+// It's the same tower, and everyone in it has the place that they had before.
+pub spec fn Dream.gives_no_new_place(self, before: Dream) -> Bool {
+  @shape == before.shape
+    and every at, holder in @people { holder is none or holder == before.people[at] }
+}
+
 // Every place starts vacant.
 pub fn Dream.new(club: Club, shape: Shape, year: Int) -> Dream {
   club.check_is_ahead(year)
@@ -132,6 +138,20 @@ pub fn Dream.cast(edit self, club: Club, id: Id, number: Int) {
 // Anyone who can't be counted on in the new year, or would be the wrong age for their place, leaves
 // a vacancy. Nobody else moves.
 pub fn Dream.move_to(edit self, club: Club, year: Int, edit out: Page) {
+  claim succeeds == (club.year <= year <= 30)
+  claim if succeeds { @year == year and @has_right_ages(club) } else { self == old self }
+  claim @gives_no_new_place(old self)
+  claim if succeeds {
+    every at, holder in old @people {
+      if holder is some(id) {
+        role = @shape.role(@shape.place(at).storey)
+        age = club.people[id].age + year - club.year
+        (@people[at] == id)
+          == (will_be_climbing(club, id, year) and role.youngest <= age <= role.oldest)
+      }
+    }
+  }
+
   club.check_is_ahead(year)
   @year = year
 

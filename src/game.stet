@@ -110,6 +110,12 @@ spec fn Game.keeps_right_ages(self, before: Game) -> Bool {
   not before.has_right_ages() or @has_right_ages()
 }
 
+// Anyone who has a place in the dream had that same place before.
+spec fn Game.gives_no_new_place(self, before: Game) -> Bool {
+  now = @dream else return true
+  before.dream is some(was) and now.gives_no_new_place(was)
+}
+
 // Answers one line from the player.
 pub fn Game.respond(edit self, line: Str) -> Page {
   // Trust is for life.
@@ -129,9 +135,12 @@ pub fn Game.respond(edit self, line: Str) -> Page {
     or (command.parse returned :plan_dream and @keeps_undreamt_swaps(old self))
 
   // `dream` and `cast` change nothing but the dream: nobody, no Sunday, no lineup and no luck.
-  claim if command.parse returned :sketch(_, _) | :dream | :cast(_, _) {
+  claim if command.parse returned :sketch(_, _) | :dream | :move_dream(_) | :cast(_, _) {
     identical(self, Game { ..old self, dream: @dream })
   }
+
+  // Moving the dream never gives anyone a place that they didn't have.
+  claim if command.parse returned :move_dream(_) { @gives_no_new_place(old self) }
 
   // Nobody has a place in the dream that will be wrong for their age.
   claim @keeps_right_ages(old self)
@@ -152,10 +161,11 @@ fn Game.obey(edit self, order: Command, edit out: Page) {
   claim @keeps_swaps(old self)
     or (order is :swap(_, _) | :replan and @plans.keeps_other_swaps(old @plans))
     or (order == :plan_dream and @keeps_undreamt_swaps(old self))
-  claim if order is :sketch(_, _) | :dream | :cast(_, _) {
+  claim if order is :sketch(_, _) | :dream | :move_dream(_) | :cast(_, _) {
     identical(self, Game { ..old self, dream: @dream })
   }
 
+  claim if order is :move_dream(_) { @gives_no_new_place(old self) }
   claim @keeps_right_ages(old self)
 
   if @climb is not none and not order.is_allowed_in_climb() {
