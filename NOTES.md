@@ -1,11 +1,5 @@
 # Notes
 
-## Open question
-- What should `dream 17` do with someone who can be counted on in the new year, but would be the wrong
-  age for their place, such as an enxaneta who'd be 13? The ticket keeps "the same people in the same
-  places", and rule 13 forbids it. For now they leave a vacancy, and are named among the lost. The
-  other way to keep the rule is to refuse the move.
-
 ## What must always hold
 1. Every kilo is carried. Each storey bears exactly the weight of the people above it, and each
    person their true share: what comes down through the feet that are on them.
