@@ -64,6 +64,16 @@ pub fn big_game(seed: Int) -> Game {
   game
 }
 
+// A game whose player has gone straight home from every festival until this year.
+pub fn game_in_year(seed: Int, year: Int) -> Game {
+  var game = Game(seed)
+  for _ in 1..year {
+    for line in ["festival", "home"] { _ = game.respond(line) }
+  }
+
+  game
+}
+
 // The columns of the storey below that someone has a foot on, written apart from the game's own.
 pub fn feet(width: Int, height: Int, storey: Int, column: Int) -> List<Int> {
   if storey == 0 { return [] }
