@@ -1,4 +1,5 @@
 // A club and a tower that are the same every time, for other tests to start from.
+import random { Rng }
 import ./club { Club, Id }
 import ./game { Game }
 import ./lineup { Lineup }
@@ -72,6 +73,24 @@ pub fn game_in_year(seed: Int, year: Int) -> Game {
   }
 
   game
+}
+
+// In `forms`, @ stands for a member, & for a neighbour, % for a rival's climber, and # for a tower.
+pub fn random_line(game: Game, forms: [Text], edit rng: Rng) -> Text {
+  club.pick(edit rng, forms)
+    .words()
+    .map(word => {
+      if word == "#" { return "3 {rng.between(6, 7)}" }
+      ids = match word {
+        "@" => game.club.members()
+        "&" => game.club.with_standing(:neighbour)
+        "%" => game.club.with_standing(:rival)
+        else => return Text(word)
+      }
+
+      if rng.choice(ids) is some(id) { game.club.name(id) } else { "nobody" }
+    })
+    .join(" ")
 }
 
 // The columns of the storey below that someone has a foot on, written apart from the game's own.

@@ -1,6 +1,6 @@
 // A player swaps people and then does other things, and finds those lineups just as they left them.
-import random { Rng }
-import ./club
+import random
+import ./fixtures { random_line }
 import ./game { Game }
 import ./page { Page }
 import ./reading { between, prose }
@@ -21,7 +21,6 @@ fn chalked(page: Page) -> Text? {
   }
 }
 
-// @ stands for a member, & for a neighbour, % for a rival's climber, and # for a tower.
 const on_sundays: List<Text> = [
   "rehearse", "train", "feast", "pair @ @", "lunch @ @", "invite &", "flat %", "peace", "advice",
 ]
@@ -33,23 +32,6 @@ const in_the_square: List<Text> = [
 const at_the_blackboard: List<Text> = ["swap @ @", "swap @ @", "plan #", "replan", "towers"]
 
 const in_a_dream: List<Text> = ["dream # 3", "cast @ 8", "plan dream"]
-
-fn random_line(game: Game, forms: [Text], edit rng: Rng) -> Text {
-  club.pick(edit rng, forms)
-    .words()
-    .map(word => {
-      if word == "#" { return "3 {rng.between(6, 7)}" }
-      ids = match word {
-        "@" => game.club.members()
-        "&" => game.club.with_standing(:neighbour)
-        "%" => game.club.with_standing(:rival)
-        else => return Text(word)
-      }
-
-      if rng.choice(ids) is some(id) { game.club.name(id) } else { "nobody" }
-    })
-    .join(" ")
-}
 
 // However it's asked for, a tower has the people that the player left in it.
 fn check_swaps(game: Game, swapped: Map<Text, Storeys>) {
