@@ -23,6 +23,7 @@
 14. `who` tells the truth. Barring surprises and whatever the player does meanwhile, the weight and
     strength that it gives for a later year are exactly what's found in that year.
 15. Moving the dream never gives anyone a place that they didn't have.
+16. No scheme, `towers` or round's list takes a restless member off the blackboard without naming them.
 
 ## Other rules that a player would notice
 - Towers are 2 to 4 wide and 5 to 9 high. The top three storeys are always children.
@@ -86,6 +87,10 @@
 - Unused Sundays are lost.
 - Someone of 11 or more who has had no place for two years is named as restless, and may leave after
   a third. A rehearsal or a standing pair counts as a place. People retire from 53. Laia never leaves.
+- A scheme, `towers` or a round's list that takes anyone who's still restless out of the blackboard's
+  lineup ends, on a new line, with "Restless, and no longer in the 3 de 6: Tecla and Mariona." The names
+  are in the order that `loads` had them, and a long list wraps like any prose. It leaves out anyone who
+  only changes places, or whom a rehearsal, a pair or a climb has given a place this year.
 - Some go away to study at 18, for three years. Babies join at 6, trusting their parents.
 - Lunch ends a feud. For two single people of 23 to 45, at most seven years apart and of different
   families, it makes a match, one a year at most.

@@ -7,6 +7,7 @@ import ./page { Page, Refusal, listed }
 import ./person { exact_kilos, kilos }
 import ./safety
 import ./shape
+import ./winter
 import ./wobble { Cause, Stage, Wobble }
 
 // Never rounds to a certainty that isn't one.
@@ -48,6 +49,15 @@ pub fn show_plan(club: Club, tower: Lineup, is_raining: Bool, edit out: Page) {
   )
   safety.check_crowd(club, tower.shape) catch Refusal(refusal) {
     out.say("For now it can only be rehearsed. {refusal.why}", :uneasy)
+  }
+}
+
+// Ends an answer in which the game may have changed the blackboard's lineup without showing it.
+pub fn warn_of_lost_places(club: Club, before: Lineup, after: Lineup, edit out: Page) {
+  dropped =
+    before.people.reversed().filter(id => winter.is_restless(club, id) and not after.people.has(id))
+  if not dropped.is_empty() {
+    out.say("Restless, and no longer in the {after.shape.name()}: {club.names(dropped)}.", :uneasy)
   }
 }
 

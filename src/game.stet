@@ -194,9 +194,11 @@ fn Game.obey(edit self, order: Command, edit out: Page) {
       kept.show(edit out)
     }
     :towers => {
+      chalked = @plans.current
       offers = @plans.offers(@club)
       @plans.remember(offers)
       blackboard.show_towers(@club, offers, @day, edit out)
+      blackboard.warn_of_lost_places(@club, chalked, @plans.current, edit out)
     }
     :plan(wanted) => {
       if wanted is some(chosen) { @plans.choose(@club, chosen) }

@@ -39,4 +39,6 @@ fn Game.scheme(edit self, plot: Scheme, edit out: Page) {
   if was != now {
     out.say("The {tower.shape.name()} on the blackboard goes from {was} to {now}.", :good)
   }
+
+  blackboard.warn_of_lost_places(@club, tower, @plans.current, edit out)
 }
