@@ -1,4 +1,4 @@
-// Compares what `who` and `pair` promise with what the winters bring.
+// Compares what `who`, `pair`, `pairs` and `advice` promise with what the winters bring.
 import random { Rng }
 import ./club { Club, Id }
 import ./game { Game }
@@ -39,6 +39,20 @@ test "pair allows for training that fades" {
   (upper, lower, year) = each(("Laia", "Esteve", 18), ("Montse", "Pau", 22))
   expect prose(game.hear("train;train;train;pair {upper} {lower}"))
     .ends_with("At this rate {upper} will be too heavy for it in year {year}.")
+}
+
+test "Remei passes over a pair that would part before its good years" {
+  var game = Game(887)
+  expect prose(game.hear("lunch ramon jordi;advice"))
+    .contains("Ricard will be the right weight for Zenó for 17 years.")
+}
+
+test "pairs counts no good year after the parting, though who does" {
+  var game = Game(887)
+  expect prose(game.hear("lunch ramon jordi;pair blanca ariadna")).ends_with("for it in year 3.")
+  expect prose(game.hear("pair ricard zeno;pairs"))
+    .ends_with("Blanca Ariadna 12 0 Ricard Zenó 12 17")
+  expect prose(game.hear("who blanca")).contains("to stand on: Ariadna 23,")
 }
 
 // A new game in which everyone has done some amount of training, from none to the most.
