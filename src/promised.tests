@@ -4,7 +4,7 @@ import ./club { Club, Id }
 import ./game { Game }
 import ./page { Page, Refusal }
 import ./pairs
-import ./reading { LifeRow, prose }
+import ./reading { LifeRow, between, prose }
 
 // The answer to the last of some lines.
 fn Game.hear(edit self, lines: Str) -> Page {
@@ -170,4 +170,77 @@ test "barring surprises, the winter's news parts each pair in the year that pair
   }
 
   expect parted >= 8
+}
+
+// The years that are left in which `upper` is 3 to 16 kg lighter than `lower`, and neither is
+// over 52. It too takes the winters one at a time.
+fn years_well_matched(club: Club, upper: Id, lower: Id) -> List<Int> {
+  var top = copy club.people[upper], bottom = copy club.people[lower], years = List<Int>()
+  for year in club.year..=30 {
+    if 30 <= bottom.weight() - top.weight() <= 160 and top.age <= 52 and bottom.age <= 52 {
+      years.push(year)
+    }
+
+    top.grow_older()
+    bottom.grow_older()
+  }
+
+  years
+}
+
+// Checks the good years that a page gave a pair. Returns whether a parting cost them any.
+fn check_good_years(club: Club, upper_name: Str, lower_name: Str, given: Str) -> Bool {
+  (upper, lower) = (club.find(upper_name), club.find(lower_name))
+  matched = years_well_matched(club, upper, lower)
+  parting = year_outgrown(club, upper, lower) else 31
+  expect reading.number(given) == matched.count(year => year < parting)
+  matched.any(year => year >= parting)
+}
+
+// With weak backs, many pairs are parted while they're still a good match in weight.
+fn weak_game(seed: Int, edit rng: Rng) -> Game {
+  var game = trained_game(seed, edit rng)
+  for edit one in game.club.people { one.sinew = rng.between(40, 80) }
+  game.club.year = seed % 30 + 1
+  game
+}
+
+test "pairs counts just the good years that come before each pair is outgrown" {
+  var cut_short = 0
+  for seed in 0..60 {
+    var rng = random.new(seed), out = Page {}
+    var game = weak_game(seed, edit rng)
+    members = game.club.members()
+    for one in members {
+      _ = form(edit game.club, one, members[rng.below(members.size)], edit out)
+    }
+
+    for line in game.hear("pairs").lines[3..] {
+      [upper, lower, _, given] = line.text.words().list() else panic("a row has four columns")
+      if check_good_years(game.club, upper, lower, given) { cut_short += 1 }
+    }
+  }
+
+  expect cut_short >= 20
+}
+
+test "advice counts just the good years that come before its pair is outgrown" {
+  set_time_limit(300s)
+  var cut_short = 0
+  for seed in 0..240 {
+    var rng = random.new(seed)
+    var game = weak_game(seed, edit rng)
+
+    // Now Remei has nothing more pressing than a pair.
+    game.sundays = 3
+    game.club.feuds.clear()
+    advice = prose(game.hear("advice")).replace("\"", "")
+    if not advice.contains("`pair ") { continue }
+    (upper, lower) = (between(advice, "knitting. ", " "), between(advice, "weight for ", " "))
+    if check_good_years(game.club, upper, lower, between(advice, "{lower} for ", " years")) {
+      cut_short += 1
+    }
+  }
+
+  expect cut_short >= 3
 }
