@@ -24,6 +24,8 @@
     strength that it gives for a later year are exactly what's found in that year.
 15. Moving the dream never gives anyone a place that they didn't have.
 16. No scheme, `towers` or round's list takes a restless member off the blackboard without naming them.
+17. Barring surprises and whatever the player does meanwhile, every good year that `advice` or `pairs`
+    counts comes before that pair is outgrown.
 
 ## Other rules that a player would notice
 - Towers are 2 to 4 wide and 5 to 9 high. The top three storeys are always children.
@@ -42,7 +44,10 @@
   fades each winter, and `who`, `pair` and the dream all allow for that.
 - `pair` gives the first year in which the one on top would be too heavy, if both went on climbing:
   when they'd weigh as much as the other does, or as the other can carry.
-- Nerves are thrown afresh for each attempt, and are revealed as each person takes their place.
+- A good year is one, from now to 30, in which the one on top is 3 to 16 kg lighter and neither is over
+  52. `who` counts them all. `advice` and `pairs` count only those before the year that `pair` gives, and
+  Remei chooses her pair by that count.
+ thrown afresh for each attempt, and are revealed as each person takes their place.
   `steady` removes one person's, once a tower. A fall adds some for the rest of the day, which
   `steady` can't remove.
 - Each kind of tower scores once a day, for its best attempt. Once it's safely down, it can't be

@@ -31,13 +31,17 @@ pub fn form(edit club: Club, one: Id, other: Id, edit out: Page) {
 }
 
 fn outlook(club: Club, upper: Id, lower: Id) -> Text {
+  year = parting_year(club, upper, lower) else return "It could last as long as they both climb."
+  "At this rate {club.name(upper)} will be too heavy for it in year {year}."
+}
+
+// The first of the years to come in which `upper` will be too heavy, barring surprises.
+fn parting_year(club: Club, upper: Id, lower: Id) -> Int? {
   for years in 1..=club.years_left() {
-    if not fits(club, upper, lower, years) {
-      return "At this rate {club.name(upper)} will be too heavy for it in year {club.year + years}."
-    }
+    if not fits(club, upper, lower, years) { return club.year + years }
   }
 
-  "It could last as long as they both climb."
+  none
 }
 
 // Who practises on this person's shoulders.
@@ -82,14 +86,21 @@ pub fn pass(edit club: Club, edit out: Page) {
   if not parted.is_empty() { out.bullet("No more Fridays for {listed(parted)}.") }
 }
 
-// In how many of the years that are left `upper` will be the right weight for the storey above.
-pub fn good_years(club: Club, upper: Id, lower: Id) -> Int {
+// Those of the years that are left in which `upper` will be the right weight for the storey above.
+pub fn good_years(club: Club, upper: Id, lower: Id) -> List<Int> {
   (top, bottom) = (club.people[upper], club.people[lower])
-  var count = 0
+  var good = List<Int>()
   for years in 0..=club.years_left() {
     gap = bottom.weight_in(years) - top.weight_in(years)
-    if 30 <= gap <= 160 and max(top.age, bottom.age) + years <= 52 { count += 1 }
+    if 30 <= gap <= 160 and max(top.age, bottom.age) + years <= 52 { good.push(club.year + years) }
   }
 
-  count
+  good
+}
+
+// The good years that they'd have as a standing pair, which ends when it's first outgrown.
+pub fn good_years_together(club: Club, upper: Id, lower: Id) -> List<Int> {
+  good = good_years(club, upper, lower)
+  parting = parting_year(club, upper, lower) else return good
+  good.filter(year => year < parting)
 }

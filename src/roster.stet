@@ -126,9 +126,9 @@ fn show_ties(club: Club, id: Id, edit out: Page) {
   enemies = club.feuds.filter_map(feud => feud.enemy_of(id))
   if not enemies.is_empty() { out.say("Isn't speaking to {club.names(enemies)}.", :uneasy) }
   out.say(
-    "Years ahead at the right weight to stand on: {best(club, others, other => pairs.good_years(club, id, other))}."
+    "Years ahead at the right weight to stand on: {best(club, others, other => pairs.good_years(club, id, other).size)}."
   )
-  out.say("And to carry: {best(club, others, other => pairs.good_years(club, other, id))}.")
+  out.say("And to carry: {best(club, others, other => pairs.good_years(club, other, id).size)}.")
 }
 
 fn best(club: Club, ids: [Id], measure: fn(Id) -> Int) -> Text {
@@ -175,7 +175,7 @@ pub fn show_pairs(club: Club, edit out: Page) {
       club.name(upper),
       club.name(lower),
       "{club.trust.between(upper, lower)}",
-      "{pairs.good_years(club, upper, lower)}",
+      "{pairs.good_years_together(club, upper, lower).size}",
     ])
   }
 
