@@ -78,6 +78,33 @@ test "every tower that's listed can be started, and top is offered just when it 
   }
 }
 
+// What `towers` says of a tower's chance.
+fn outlook(towers: Page, name: Str) -> Text {
+  between(towers.text(), name, "\n").words().list()[3..].join(" ")
+}
+
+test "towers puts an unsafe swap down to the player, until they replan" {
+  var game = Game(1)
+  for line in ["swap marina jana", "swap laia amadeu"] { _ = game.respond(line) }
+  expect outlook(game.respond("towers"), "3 de 6") == "your own lineup is unsafe"
+  _ = game.respond("replan")
+  expect outlook(game.respond("towers"), "3 de 6") == "99%"
+}
+
+test "towers blames an unsafe dream that's off the blackboard, but a small pinya comes first" {
+  var game = Game(1)
+  for line in [
+    "plan 3 8", "swap pilar arnau", "dream 2 6 1", "cast amadeu 2", "cast jana 1", "cast marina 3",
+    "plan dream", "plan 3 6",
+  ] {
+    _ = game.respond(line)
+  }
+
+  towers = game.respond("towers")
+  expect outlook(towers, "2 de 6") == "your own lineup is unsafe"
+  expect outlook(towers, "3 de 8") == "needs a bigger pinya"
+}
+
 // The points beside a tower in the round's list, if it's there.
 fn listed_points(page: Page, tower: Shape) -> Int? {
   row = try page.lines.last_where(
