@@ -105,6 +105,51 @@ test "towers blames an unsafe dream that's off the blackboard, but a small pinya
   expect outlook(towers, "3 de 8") == "needs a bigger pinya"
 }
 
+// Why `build` wouldn't start a tower, in the words of `towers`.
+fn obstacle(game: Game, tower: Shape, is_own: Bool) -> Text? {
+  if would_climb(game, "build {tower.name()}") { return none }
+  if game.day?.has_completed(tower) == true { return "done today" }
+  if game.club.crowd < shape.crowd_needed(tower.height) { return "needs a bigger pinya" }
+  if is_own { "your own lineup is unsafe" } else { "needs more or stronger people" }
+}
+
+const meddling: List<Text> = [
+  "swap @ @", "swap @ @", "swap @ @", "swap @ @", "swap @ @", "swap @ @", "plan #", "plan 2 7",
+  "plan 3 8", "replan", "cast @ 8", "plan dream",
+]
+
+test "each row of towers has a chance if it can be built, and otherwise the true reason" {
+  set_time_limit(300s)
+  var seen = Set<Text>()
+  for seed in 0..8 {
+    var game = Game(seed), rng = random.new(seed), own = Set<Shape>()
+    if seed % 2 == 0 { game.club.crowd = 210 }
+    for line in ["dream 4 7 2", "festival", "build 3 6", "go", "go", "down"] {
+      _ = game.respond(line)
+    }
+
+    for _ in 0..60 {
+      line = fixtures.random_line(game, meddling, edit rng)
+      if not prose(game.respond(line)).contains("On the blackboard") { continue }
+      if line.starts_with("swap") or line == "plan dream" { own.add(game.plans.current.shape) }
+      if line == "replan" { _ = own.swap_remove(game.plans.current.shape) }
+    }
+
+    (towers, round) = (game.respond("towers"), game.resumption())
+    for tower in shape.all() {
+      if obstacle(game, tower, own.has(tower)) is some(reason) {
+        expect outlook(towers, tower.name()) == reason
+        expect listed_points(round, tower) is none
+        seen.add(reason)
+      } else {
+        expect outlook(towers, tower.name()).ends_with("%")
+      }
+    }
+  }
+
+  expect seen.size == 4
+}
+
 // The points beside a tower in the round's list, if it's there.
 fn listed_points(page: Page, tower: Shape) -> Int? {
   row = try page.lines.last_where(
