@@ -57,6 +57,9 @@
 - Each tower's lineup is remembered until the winter, once it's been chalked up or listed. The game
   only changes it to make it safe, or likelier on a dry day, and never once it has a swap in it.
   `replan` starts it afresh, for better or worse, and so does each winter.
+- In place of a chance, `towers` gives the first of these that applies: "done today", "needs a bigger
+  pinya", "your own lineup is unsafe" and "needs more or stronger people". A lineup is the player's own
+  after `swap` or `plan dream`, on the blackboard or off it. The round's list leaves all such towers out.
 - There's one dream at a time, for any year from now to 30. It lasts, in saves too, until its year's
   festival ends. Its commands cost no Sunday, and are refused whenever `plan` is.
 - In a dream's forecast people grow, training fades, standing pairs gain trust each winter until

@@ -5,6 +5,7 @@ import ./festival { Day }
 import ./lineup { Lineup }
 import ./page { Page, Refusal, listed }
 import ./person { exact_kilos, kilos }
+import ./plans { Plans }
 import ./safety
 import ./shape
 import ./winter
@@ -132,7 +133,7 @@ pub fn show_loads(club: Club, tower: Lineup, states: [Wobble], edit out: Page) {
   out.columns(rows, "llrrrlr")
 }
 
-pub fn show_towers(club: Club, offers: [Lineup], day: Day?, edit out: Page) {
+pub fn show_towers(club: Club, plans: Plans, offers: [Lineup], day: Day?, edit out: Page) {
   out.heading("What you could build")
   var rows: List<List<Text>> = [["tower", "points", "climbers", "pinya", "chance"]]
   for each in shape.all() {
@@ -143,6 +144,8 @@ pub fn show_towers(club: Club, offers: [Lineup], day: Day?, edit out: Page) {
       "needs a bigger pinya"
     } else if offers.first_where(offer => offer.shape == each) is some(tower) {
       percent(wobble.odds(club, tower, day?.is_raining else false))
+    } else if plans.is_by_hand(each) {
+      "your own lineup is unsafe"
     } else {
       "needs more or stronger people"
     }

@@ -197,7 +197,7 @@ fn Game.obey(edit self, order: Command, edit out: Page) {
       chalked = @plans.current
       offers = @plans.offers(@club)
       @plans.remember(offers)
-      blackboard.show_towers(@club, offers, @day, edit out)
+      blackboard.show_towers(@club, @plans, offers, @day, edit out)
       blackboard.warn_of_lost_places(@club, chalked, @plans.current, edit out)
     }
     :plan(wanted) => {

@@ -84,6 +84,11 @@ pub fn Plans.lineup_for(self, club: Club, wanted: Shape) -> Lineup {
   better(club, touch_up(club, seen), fresh)
 }
 
+// Whether the player has had a hand in a tower's lineup.
+pub fn Plans.is_by_hand(self, wanted: Shape) -> Bool {
+  @by_hand.any(tower => tower.shape == wanted)
+}
+
 // The planner goes by a rough measure, so its changes are only taken if they really help.
 fn touch_up(club: Club, take tower: Lineup) -> Lineup {
   changed = planner.improve(club, tower)
