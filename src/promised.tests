@@ -1,6 +1,7 @@
-// Compares what `who`, `pair`, `pairs` and `advice` promise with what the winters bring.
+// Compares what `who`, `pair`, `pairs`, `advice` and `future` promise with what the winters bring.
 import random { Rng }
 import ./club { Club, Id }
+import ./fixtures { game_in_year }
 import ./game { Game }
 import ./page { Page, Refusal }
 import ./pairs
@@ -243,4 +244,14 @@ test "advice counts just the good years that come before its pair is outgrown" {
   }
 
   expect cut_short >= 3
+}
+
+test "future leaves Pilar out until she's home from her studies" {
+  var game = game_in_year(7, 2)
+  for year in 2..=4 {
+    expect not prose(game.hear("future {year}")).contains("Pilar")
+  }
+
+  expect game.hear("future 3").text().contains("  quints     Nàdia:53 Greta:54\n")
+  expect prose(game.hear("future 5")).contains(" Pilar:")
 }
