@@ -5,6 +5,7 @@ import ./fixtures { game_in_year }
 import ./game { Game }
 import ./page { Page, Refusal }
 import ./pairs
+import ./person { Standing }
 import ./reading { LifeRow, between, prose }
 
 // The answer to the last of some lines.
@@ -254,4 +255,35 @@ test "future leaves Pilar out until she's home from her studies" {
 
   expect game.hear("future 3").text().contains("  quints     Nàdia:53 Greta:54\n")
   expect prose(game.hear("future 5")).contains(" Pilar:")
+}
+
+// Whether `future` listed a student or a baby for a year.
+data Listing { id: Id, standing: Standing, year: Int, is_listed: Bool }
+
+test "future lists a student or a baby for just the years in which they turn out to be here" {
+  set_time_limit(300s)
+  var checked = Set<(Standing, Bool)>()
+  for seed in 0..6 {
+    var game = Game(seed), listings = List<Listing>()
+    while not game.is_over() {
+      awaited = game.club.with_standing(:student) + game.club.with_standing(:baby)
+      for year in game.club.year..=min(game.club.year + 7, 30) {
+        future = prose(game.hear("future {year}"))
+        for id in awaited {
+          is_listed = future.contains(" {game.club.name(id)}:")
+          listings.push(Listing { id, standing: game.club.people[id].standing, year, is_listed })
+        }
+      }
+
+      for due in listings.filter(each => each.year == game.club.year) {
+        has_come = game.club.people[due.id].standing != due.standing
+        expect due.is_listed == has_come
+        checked.add((due.standing, has_come))
+      }
+
+      _ = game.pass_a_year()
+    }
+  }
+
+  expect checked.size == 4
 }
