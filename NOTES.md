@@ -26,6 +26,7 @@
 16. No scheme, `towers` or round's list takes a restless member off the blackboard without naming them.
 17. Barring surprises and whatever the player does meanwhile, every good year that `advice` or `pairs`
     counts comes before that pair is outgrown.
+18. `future` lists no student for a year in which they'll be away.
 
 ## Other rules that a player would notice
 - Towers are 2 to 4 wide and 5 to 9 high. The top three storeys are always children.
@@ -99,7 +100,8 @@
   lineup ends, on a new line, with "Restless, and no longer in the 3 de 6: Tecla and Mariona." The names
   are in the order that `loads` had them, and a long list wraps like any prose. It leaves out anyone who
   only changes places, or whom a rehearsal, a pair or a climb has given a place this year.
-- Some go away to study at 18, for three years. Babies join at 6, trusting their parents.
+- Some go away to study at 18, for three years. Babies join at 6, trusting their parents. `future`
+  lists a student from the year that they're home, and a baby from the year that they join.
 - Lunch ends a feud. For two single people of 23 to 45, at most seven years apart and of different
   families, it makes a match, one a year at most.
 - A newcomer may have the first name of someone who has left, but only if nobody trusted or courted

@@ -90,12 +90,7 @@ fn Dream.can_count_on(self, club: Club, id: Id) -> Bool {
   claim result == will_be_climbing(club, id, @year)
 
   age = @age_then(club, id)
-  age <= winter.oldest_sure_to_stay and match club.people[id].standing {
-    :member => true
-    :student => age >= winter.homecoming_age
-    :baby => age >= person.joining_age
-    :neighbour | :rival | :gone => false
-  }
+  age <= winter.oldest_sure_to_stay and winter.will_be_member(club.people[id].standing, age)
 }
 
 // Whether someone could be given a place.

@@ -6,6 +6,7 @@ import ./page { Page, listed }
 import ./pairs
 import ./person { Debut, Person, kilos }
 import ./shape { Role }
+import ./winter
 
 pub fn show_members(club: Club, tower: Lineup, edit out: Page) {
   members = club.members()
@@ -136,15 +137,19 @@ fn best(club: Club, ids: [Id], measure: fn(Id) -> Int) -> Text {
   listed(ranked.first_items(4).map(id => "{club.name(id)} {measure(id)}"))
 }
 
+// Those who may be climbing so many years from now.
+fn climbing_in(club: Club, years: Int) -> List<Id> {
+  club.ids().filter(id => {
+    one = club.people[id]
+    winter.will_be_member(one.standing, one.age + years) and one.age + years <= 55
+  })
+}
+
 pub fn show_future(club: Club, year: Int, edit out: Page) {
   club.check_is_ahead(year)
   years = year - club.year
   out.heading("Who'll be built for what in year {year}, barring surprises")
-  climbing = club.ids().filter(id => {
-    one = club.people[id]
-    one.standing is :member | :student | :baby and person.joining_age <= one.age + years <= 55
-  })
-
+  climbing = climbing_in(club, years)
   for role in Role.all.reversed() {
     ids = climbing
       .filter(id => suited_role(club.people[id], years) == role)

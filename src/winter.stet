@@ -4,11 +4,11 @@ import ./club { Club, Id }
 import ./gossip
 import ./page { Page, listed }
 import ./pairs
-import ./person { Age, kilos }
+import ./person { Age, Standing, kilos }
 import ./shape { Role }
 
-pub const homecoming_age = person.adult_age + 3  // for a student
-pub const oldest_sure_to_stay = 52               // Anyone older may retire.
+const homecoming_age = person.adult_age + 3  // for a student
+pub const oldest_sure_to_stay = 52           // Anyone older may retire.
 
 pub fn pass(edit club: Club, edit rng: Rng, edit out: Page) {
   claim club.trust.keeps(old club.trust)
@@ -45,6 +45,16 @@ pub fn foresee(today: Club, year: Int) -> Club {
   }
 
   club
+}
+
+// Whether someone who has this standing today will be a member at that age, unless they leave.
+pub fn will_be_member(today: Standing, age: Int) -> Bool {
+  match today {
+    :member => true
+    :student => age >= homecoming_age
+    :baby => age >= person.joining_age
+    :neighbour | :rival | :gone => false
+  }
 }
 
 fn growth_spurts(edit club: Club, edit rng: Rng, edit out: Page) {
