@@ -1,4 +1,5 @@
 import unicode
+import ./fixtures { game_in_year }
 import ./reading { between }
 
 fn Game.hear(edit self, line: Str) -> Text { @respond(line).text() }
@@ -287,6 +288,33 @@ test "won, tied or lost, a day only speaks of next year if there is one" {
   text = reading.prose(game.respond("home"))
   expect text.contains("next year")
     == (text.contains("The day is Montaltiu's") and not game.is_over())
+}
+
+// Year 30, with no feud to see to and a rival who has a grudge.
+fn last_year_with_a_grudge() -> Game {
+  var game = game_in_year(1, 29)
+  expect game.hear_all("flat nil;flat rita;festival;home;lunch joan ona")
+    .ends_with("goes from 96% to 98%.\nRestless, and no longer in the 3 de 6: Elisa.\n")
+  game
+}
+
+test "in year 30 Remei skips peace, though it's still allowed" {
+  var game = last_year_with_a_grudge()
+  expect game.hear("advice").ends_with("Try `plan 3 7`, then `rehearse`.\n")
+  expect game.hear("peace").starts_with("You take the whole club over to Montaltiu")
+}
+
+test "in year 30 lunch makes no match, and costs no Sunday for trying" {
+  var game = last_year_with_a_grudge()
+  expect reading.prose(game.respond("lunch rita carles"))
+    == "Rita and Carles have no feud to mend, and there's no match to be made just now."
+  expect game.prompt().starts_with("[Year 30, 3 Sundays free")
+}
+
+test "in year 30 pair ends at their trust" {
+  var game = last_year_with_a_grudge()
+  expect reading.prose(game.respond("pair rita laia"))
+    == "Rita will stand on Laia's shoulders every Friday from now on. Their trust is 12."
 }
 
 // Plays one line, and checks the rules that must hold whatever it was.
