@@ -317,6 +317,38 @@ test "in year 30 pair ends at their trust" {
     == "Rita will stand on Laia's shoulders every Friday from now on. Their trust is 12."
 }
 
+test "a Sunday counts on the winter in every year but the last" {
+  set_time_limit(300s)
+  var game = Game(each(1..=2))
+  game.club.year = each(1..=30)
+  has_winter = game.club.year < 30
+
+  feud = game.club.feuds[0]
+  _ = game.hear("lunch {game.club.names([feud.one, feud.other])}")
+  expect game.club.feuds.is_empty()
+
+  with_no_grudge = game.hear("advice")
+  game.rival.grudge = 3
+  advised = game.hear("advice")
+  expect if has_winter { advised.ends_with("Try `peace`.\n") } else { advised == with_no_grudge }
+
+  var matches = 0
+  for one in game.club.members() {
+    for other in game.club.members().filter(each => each < one) {
+      var trial = copy game.club, lunched = Page {}, paired = Page {}
+      schemes.lunch(edit trial, one, other, edit game.rng, edit lunched) catch Refusal(_) {}
+      if trial.courting is not none { matches += 1 }
+
+      pairs.form(edit trial, one, other, edit paired) catch Refusal(_) { continue }
+      (answer, trust) = (reading.prose(paired), trial.trust.between(one, other))
+      expect answer.contains("Their trust is {trust}, and grows by 12 a year. ") == has_winter
+      expect answer.ends_with("Their trust is {trust}.") != has_winter
+    }
+  }
+
+  expect (matches > 0) == has_winter
+}
+
 // Plays one line, and checks the rules that must hold whatever it was.
 fn Game.play(edit self, line: Str) -> Page {
   before = copy self

@@ -131,6 +131,7 @@ test "pair gives the first year in which the one on top is too heavy, for any tw
     lower = if upper == one { other } else { one }
     expect prose(out).ends_with(match year_outgrown(club, upper, lower) {
       some(year) => "At this rate {club.name(upper)} will be too heavy for it in year {year}."
+      none if club.year == 30 => "Their trust is {club.trust.between(upper, lower)}."
       none => "It could last as long as they both climb."
     })
   }
