@@ -103,7 +103,7 @@
 - Some go away to study at 18, for three years. Babies join at 6, trusting their parents. `future`
   lists a student from the year that they're home, and a baby from the year that they join.
 - Lunch ends a feud. For two single people of 23 to 45, at most seven years apart and of different
-  families, it makes a match, one a year at most.
+  families, it makes a match, one a year at most, and none in year 30.
 - A newcomer may have the first name of someone who has left, but only if nobody trusted or courted
   that person.
 - The whole first name of anyone who has gone, from the club, the town or the rival's, is refused,
@@ -113,5 +113,8 @@
   lost Sunday, or the theft of someone who has no spouse or standing partner.
 - The game ends after the thirtieth festival, whether or not nine storeys were reached. A loss that
   day ends "and they stand you two", with no thought of next year.
+- Year 30 has no winter. So Remei skips `peace` for her next advice, though it's still allowed. `lunch`
+  still ends a feud, but refuses a match in its usual words. `pair` ends at "Their trust is 12.", with
+  whatever their trust is.
 - `--seed` is ignored when a saved game is resumed. If two runs share a file, the one that finds it
   changed stops with exit code 1, as does a run that can't read or write its file.

@@ -30,7 +30,7 @@ pub fn suggest(club: Club, plans: Plans, them: Rival, sundays: Int) -> Tip {
     }
   }
 
-  if them.grudge >= 3 {
+  if them.grudge >= 3 and club.has_winter_ahead() {
     return Tip { words: "They're up to something over there. Go and be nice.", commands: ["peace"] }
   }
 

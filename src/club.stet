@@ -107,6 +107,9 @@ pub fn Club.lose_crowd(edit self, count: Int) { @crowd = max(@crowd - count, fai
 
 pub fn Club.years_left(self) -> Int { last_year - @year }
 
+// The game ends with the last year's festival.
+pub fn Club.has_winter_ahead(self) -> Bool { @year < last_year }
+
 // Everyone is as much older as the years that have passed.
 pub spec fn Club.keeps_time(self, before: Club) -> Bool {
   before.people.size <= @people.size

@@ -65,10 +65,10 @@ pub fn close_day(club: Club, day: Day, season: Season, edit out: Page) {
   } else if season.ours == season.theirs {
     out.say("A tie. Both clubs claim it, and sit down to lunch together.")
   } else {
-    afterwards = if club.years_left() == 0 {
-      "they stand you two"
-    } else {
+    afterwards = if club.has_winter_ahead() {
       "start thinking about next year"
+    } else {
+      "they stand you two"
     }
 
     out.say("The day is {rival.name}'s. You stand them a vermouth, as is proper, and {afterwards}.")

@@ -25,8 +25,14 @@ pub fn form(edit club: Club, one: Id, other: Id, edit out: Page) {
 
   club.people[upper].practises_on = lower
   practise(edit club, upper, lower)
+  ending = if club.has_winter_ahead() {
+    ", and grows by {trust_a_year} a year. {outlook(club, upper, lower)}"
+  } else {
+    "."
+  }
+
   out.say(
-    "{club.name(upper)} will stand on {club.name(lower)}'s shoulders every Friday from now on. Their trust is {club.trust.between(upper, lower)}, and grows by {trust_a_year} a year. {outlook(club, upper, lower)}"
+    "{club.name(upper)} will stand on {club.name(lower)}'s shoulders every Friday from now on. Their trust is {club.trust.between(upper, lower)}{ending}"
   )
 }
 

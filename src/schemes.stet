@@ -72,7 +72,9 @@ pub fn lunch(edit club: Club, one: Id, other: Id, edit rng: Rng, edit out: Page)
       "You seat {both} together, with one porró between them. They thrash out the matter of {feud.over}. {ending}",
       :good,
     )
-  } else if gossip.could_marry(club, one, other) and club.courting is none {
+  } else if gossip.could_marry(club, one, other)
+      and club.courting is none
+      and club.has_winter_ahead() {
     club.courting = (one, other)
     out.say(
       "You seat {both} together, and are called away. They're still there when the chairs are stacked. Better air your good jacket.",
