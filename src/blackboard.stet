@@ -55,6 +55,12 @@ pub fn show_plan(club: Club, tower: Lineup, is_raining: Bool, edit out: Page) {
 
 // Ends an answer in which the game may have changed the blackboard's lineup without showing it.
 pub fn warn_of_lost_places(club: Club, before: Lineup, after: Lineup, edit out: Page) {
+  // Of those who had a place, it names just the restless who now have none.
+  claim every id in before.people {
+    (winter.is_restless(club, id) and not after.people.has(id))
+      == any Club.names(_, named) returned _ { named.has(id) }
+  }
+
   dropped =
     before.people.reversed().filter(id => winter.is_restless(club, id) and not after.people.has(id))
   if not dropped.is_empty() {

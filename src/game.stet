@@ -116,6 +116,11 @@ spec fn Game.gives_no_new_place(self, before: Game) -> Bool {
   before.dream is some(was) and now.gives_no_new_place(was)
 }
 
+// The blackboard as it was has been compared with how it's left, to warn of any lost places.
+spec fn Game.has_warned_since(self, before: Game) -> Bool {
+  blackboard.warn_of_lost_places(@club, before.plans.current, @plans.current) called
+}
+
 // Answers one line from the player.
 pub fn Game.respond(edit self, line: Str) -> Page {
   // Trust is for life.
@@ -167,6 +172,12 @@ fn Game.obey(edit self, order: Command, edit out: Page) {
 
   claim if order is :move_dream(_) { @gives_no_new_place(old self) }
   claim @keeps_right_ages(old self)
+
+  // Between winters, the blackboard only changes without that warning if the player asks it to.
+  claim @plans.current == old @plans.current
+    or @has_warned_since(old self)
+    or order is :plan(_) | :plan_dream | :replan | :swap(_, _) | :build(_)
+    or @seasons.size > old @seasons.size
 
   if @climb is not none and not order.is_allowed_in_climb() {
     fail Refusal { why: "Not with people in the air! Go `up`, or come `down`." }

@@ -94,6 +94,8 @@ pub fn pass(edit club: Club, edit out: Page) {
 
 // Those of the years that are left in which `upper` will be the right weight for the storey above.
 pub fn good_years(club: Club, upper: Id, lower: Id) -> List<Int> {
+  claim every year in result { club.year <= year <= club.year + club.years_left() }
+
   (top, bottom) = (club.people[upper], club.people[lower])
   var good = List<Int>()
   for years in 0..=club.years_left() {
@@ -106,6 +108,15 @@ pub fn good_years(club: Club, upper: Id, lower: Id) -> List<Int> {
 
 // The good years that they'd have as a standing pair, which ends when it's first outgrown.
 pub fn good_years_together(club: Club, upper: Id, lower: Id) -> List<Int> {
+  // A good year counts just if they'll still fit after every winter until then.
+  claim every year in result {
+    every years in 1..=year - club.year { fits(club, upper, lower, years) }
+  }
+
+  claim every year in good_years(club, upper, lower) {
+    result.has(year) or any years in 1..=year - club.year { not fits(club, upper, lower, years) }
+  }
+
   good = good_years(club, upper, lower)
   parting = parting_year(club, upper, lower) else return good
   good.filter(year => year < parting)

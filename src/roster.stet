@@ -139,6 +139,11 @@ fn best(club: Club, ids: [Id], measure: fn(Id) -> Int) -> Text {
 
 // Those who may be climbing so many years from now.
 fn climbing_in(club: Club, years: Int) -> List<Id> {
+  // A student is away until they're 21.
+  claim every id in result {
+    if club.people[id].standing == :student { club.people[id].age + years >= 21 }
+  }
+
   club.ids().filter(id => {
     one = club.people[id]
     winter.will_be_member(one.standing, one.age + years) and one.age + years <= 55
