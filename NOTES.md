@@ -15,18 +15,21 @@
    adds just what was offered.
 10. The player's swaps stay until the winter, unless they change them, `replan`, or put the dream in
     that tower's place with `plan dream`.
-11. The dream tells the truth. Barring surprises and whatever the player does meanwhile, its people's
-    weights and trust, and their loads if nobody's missing, are exactly what's found in its year.
+11. Forecasts tell the truth, barring surprises and whatever the player does meanwhile.
+    - The dream's weights and trust, and its loads if nobody's missing, are exactly what's found in
+      its year.
+    - So are the weight and strength that `who` gives for a later year.
+    - Every good year that `advice` or `pairs` counts comes before that pair is outgrown.
+    - `future` lists no student for a year in which they'll be away.
 12. `dream`, in any form, and `cast` change nothing but the dream: nobody, no Sunday, no lineup and
     no luck.
 13. Nobody has two places in the dream, or one that's wrong for their age then.
-14. `who` tells the truth. Barring surprises and whatever the player does meanwhile, the weight and
-    strength that it gives for a later year are exactly what's found in that year.
-15. Moving the dream never gives anyone a place that they didn't have.
-16. No scheme, `towers` or round's list takes a restless member off the blackboard without naming them.
-17. Barring surprises and whatever the player does meanwhile, every good year that `advice` or `pairs`
-    counts comes before that pair is outgrown.
-18. `future` lists no student for a year in which they'll be away.
+14. Moving the dream never gives anyone a place that they didn't have.
+15. No scheme, `towers` or round's list takes a restless member off the blackboard without naming them.
+    Its answer ends, on a new line, with "Restless, and no longer in the 3 de 6: Tecla and Mariona." The
+    names are in the order that `loads` had them, and a long list wraps like any prose. It leaves out
+    anyone who only changes places, or whom a rehearsal, a pair or a climb has given a place this year.
+    `plan` and `build` give no such warning.
 
 ## Other rules that a player would notice
 - Towers are 2 to 4 wide and 5 to 9 high. The top three storeys are always children.
@@ -48,13 +51,13 @@
 - A good year is one, from now to 30, in which the one on top is 3 to 16 kg lighter and neither is over
   52. `who` counts them all. `advice` and `pairs` count only those before the year that `pair` gives, and
   Remei chooses her pair by that count.
- thrown afresh for each attempt, and are revealed as each person takes their place.
+- Nerves are thrown afresh for each attempt, and are revealed as each person takes their place.
   `steady` removes one person's, once a tower. A fall adds some for the rest of the day, which
   `steady` can't remove.
 - Each kind of tower scores once a day, for its best attempt. Once it's safely down, it can't be
   tried again that day, even by `top`. One that's called down earns one more try in that round.
 - Once a tower has earned its half, the round's list, the `up:` and `top:` lines and the result give
-  only what it adds. The list is still in order of full worth, which `towers` and the blackboard give.
+  only what it adds. The list is in order of full worth, which `towers` and the blackboard give.
 - Each tower's lineup is remembered until the winter, once it's been chalked up or listed. The game
   only changes it to make it safe, or likelier on a dry day, and never once it has a swap in it.
   `replan` starts it afresh, for better or worse, and so does each winter.
@@ -88,22 +91,18 @@
 - `plan dream` gives each member who's the right age today their place, and fills the rest without
   moving them, or else refuses and names a storey that's short. The lineup counts as the player's
   swaps, even if it's unsafe. After that, `swap` doesn't change the dream, nor `cast` the blackboard.
-- Every success gets a poster, and the first of each tower a bigger one. That says "never before seen
-  in this town" for eight and nine storeys, and "the first under your whistle" for five to seven.
-- Likewise, the album and the ending say "the first" and "first brought down" for eight and nine
-  storeys, and "your first" and "which you first brought down" for five to seven.
+- Every success gets a poster, and the first of each tower a bigger one. For eight and nine storeys
+  that first is the town's: the poster says "never before seen in this town", the album "the first" and
+  the ending "first brought down". For five to seven it's the player's: "the first under your whistle",
+  "your first" and "which you first brought down".
 - Rain gives a baix "wet cobbles to stand on", and everyone above "wet shirts".
 - Unused Sundays are lost.
 - Someone of 11 or more who has had no place for two years is named as restless, and may leave after
   a third. A rehearsal or a standing pair counts as a place. People retire from 53. Laia never leaves.
-- A scheme, `towers` or a round's list that takes anyone who's still restless out of the blackboard's
-  lineup ends, on a new line, with "Restless, and no longer in the 3 de 6: Tecla and Mariona." The names
-  are in the order that `loads` had them, and a long list wraps like any prose. It leaves out anyone who
-  only changes places, or whom a rehearsal, a pair or a climb has given a place this year.
 - Some go away to study at 18, for three years. Babies join at 6, trusting their parents. `future`
   lists a student from the year that they're home, and a baby from the year that they join.
 - Lunch ends a feud. For two single people of 23 to 45, at most seven years apart and of different
-  families, it makes a match, one a year at most, and none in year 30.
+  families, it makes a match, one a year at most. In year 30 it refuses a match, in its usual words.
 - A newcomer may have the first name of someone who has left, but only if nobody trusted or courted
   that person.
 - The whole first name of anyone who has gone, from the club, the town or the rival's, is refused,
@@ -111,10 +110,9 @@
 - "on", "and", "de", "of" and "with" are skipped in a command, and never read as names.
 - Poaching angers the rival, and so may beating them. Their revenge is a feud, a smaller pinya, a
   lost Sunday, or the theft of someone who has no spouse or standing partner.
-- The game ends after the thirtieth festival, whether or not nine storeys were reached. A loss that
-  day ends "and they stand you two", with no thought of next year.
-- Year 30 has no winter. So Remei skips `peace` for her next advice, though it's still allowed. `lunch`
-  still ends a feud, but refuses a match in its usual words. `pair` ends at "Their trust is 12.", with
-  whatever their trust is.
+- The game ends after the thirtieth festival, whether or not nine storeys were reached, so year 30 has
+  no winter. Remei skips `peace` for her next advice, though it's allowed. `pair` ends at "Their trust
+  is 12.", with whatever their trust is, and a loss that day ends "and they stand you two". The news
+  that opens year 30 names the restless, as in any other year.
 - `--seed` is ignored when a saved game is resumed. If two runs share a file, the one that finds it
   changed stops with exit code 1, as does a run that can't read or write its file.
