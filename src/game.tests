@@ -1,135 +1,138 @@
 import unicode
 import ./fixtures { game_in_year }
+import ./playing { hear, play }
 import ./reading { between }
-
-fn Game.hear(edit self, line: Str) -> Text { @respond(line).text() }
 
 test "a tower can be planned, changed and explained" {
   var game = Game(1)
-  expect game.hear("towers").contains("needs a bigger pinya")
-  expect game.hear("plan 3 de 7").contains("3 de 7, for 250 points")
-  expect game.hear("plan 3 8").contains("it can only be rehearsed")
+  expect hear(edit game, "towers").contains("needs a bigger pinya")
+  expect hear(edit game, "plan 3 de 7").contains("3 de 7, for 250 points")
+  expect hear(edit game, "plan 3 8").contains("it can only be rehearsed")
   tower = game.plans.current
   (first, second) = (game.club.name(tower.people[0]), game.club.name(tower.people[1]))
-  _ = game.hear("swap {first} and {second}")
+  _ = play(edit game, "swap {first} and {second}")
   expect game.plans.current.people[0] == tower.people[1]
-  expect game.hear("why {first}").starts_with("{first}, a baix, carries")
-  expect game.hear("loads").contains(second)
+  expect hear(edit game, "why {first}").starts_with("{first}, a baix, carries")
+  expect hear(edit game, "loads").contains(second)
 }
 
 test "a feast doesn't undo a swap, even a poor one" {
   var game = Game(1)
-  proposed = game.hear("plan 3 7")
-  expect game.hear("swap laia marina") != proposed
+  proposed = hear(edit game, "plan 3 7")
+  expect hear(edit game, "swap laia marina") != proposed
   swapped = game.plans.current
-  _ = game.hear_all("feast;plan")
+  _ = play(edit game, "feast;plan")
   expect game.plans.current == swapped
 }
 
 test "a club with just enough people for a tower can plan it" {
   var game = Game(105)
-  _ = game.hear_all("festival;home")
+  _ = play(edit game, "festival;home")
   ages = game.club.members().map(id => game.club.people[id].age).sorted()
   expect ages.size == 25 and ages[..6] == [6, 7, 8, 9, 10, 12]
-  expect game.hear("plan 4 8").contains("On the blackboard: 4 de 8")
+  expect hear(edit game, "plan 4 8").contains("On the blackboard: 4 de 8")
 }
 
 test "a command with the wrong words gets a hint" {
   var game = Game(1)
-  expect game.hear("swap").starts_with("Try `swap NAME NAME`")
-  expect game.hear("plan 3 99999999999999999999").starts_with("A tower is 2, 3 or 4 wide")
-}
-
-fn Game.hear_all(edit self, lines: Str) -> Text {
-  lines.split(';').map(line => @hear(line)).join("")
+  expect hear(edit game, "swap").starts_with("Try `swap NAME NAME`")
+  expect hear(edit game, "plan 3 99999999999999999999").starts_with("A tower is 2, 3 or 4 wide")
 }
 
 test "once Martí has left, his name doesn't mean Martina" {
   var game = Game(18)
-  for _ in 0..3 { _ = game.hear_all("festival;home") }
+  for _ in 0..3 { _ = play(edit game, "festival;home") }
   for line in ["pair marti laia", "who MARTÍ"] {
-    expect game.hear(line) == "Martí isn't about any more. `club` lists everyone.\n"
+    expect hear(edit game, line) == "Martí isn't about any more. `club` lists everyone.\n"
   }
 
   expect game.prompt().starts_with("[Year 4, 4 Sundays free")
-  expect game.hear("pair martin laia").starts_with("Laia will stand on Martina's shoulders")
+  expect hear(edit game, "pair martin laia").starts_with("Laia will stand on Martina's shoulders")
 }
 
 test "a tower goes up a storey at a time, and scores only when it's down" {
   var game = Game(1)
-  expect game.hear("build").starts_with("That's for the day itself")
-  expect not game.hear_all("festival;build 3 5").contains("segons")
-  expect game.hear("up").contains("segons")
-  expect game.hear("home").starts_with("Not with people in the air")
-  expect game.hear("go").contains("aleta") and game.day?.attempts == []
-  expect game.hear("down").contains("Descarregat")
+  expect hear(edit game, "build").starts_with("That's for the day itself")
+  for line in ["festival", "build 3 5"] { expect not hear(edit game, line).contains("segons") }
+  expect hear(edit game, "up").contains("segons")
+  expect hear(edit game, "home").starts_with("Not with people in the air")
+  expect hear(edit game, "go").contains("aleta") and game.day?.attempts == []
+  expect hear(edit game, "down").contains("Descarregat")
   expect game.prompt().starts_with("[Round 2, 40 to ")
-  expect game.hear("build 3 5").starts_with("You've done the 3 de 5 today")
-  expect game.hear_all("build 3 6;up;top").contains("You've done the 3 de 5 today")
+  expect hear(edit game, "build 3 5").starts_with("You've done the 3 de 5 today")
+  expect hear(edit game, "build 3 6;up;top").contains("You've done the 3 de 5 today")
 }
 
 test "a tower that's been done today isn't offered again" {
   var game = Game(1)
-  _ = game.hear_all("festival;build 3 5;go;down")
-  towers = game.hear("towers")
-  expect not game.hear_all("build 3 6;up").contains("top:")
+  _ = play(edit game, "festival;build 3 5;go;down")
+  towers = hear(edit game, "towers")
+  for line in ["build 3 6", "up"] { expect not hear(edit game, line).contains("top:") }
   expect not game.prompt().contains("top")
   expect between(towers, "3 de 5", "\n").ends_with(" done today")
 }
 
 test "a tower that's crowned and falls twice is only promised its half once" {
   var game = Game(25)
-  first = game.hear_all("festival;build 2 7;go;down")
+  first = hear(edit game, "festival;build 2 7;go;down")
   expect first.contains("It was crowned, so it counts for half: 200 points.\n")
   expect first.contains("  build 4 7     300     67%\n  build 2 7     200     29%\n")
-  expect game.hear("build 2 7").ends_with("  up: 30% to finish the 2 de 7, for 200 more\n")
-  second = game.hear_all("go;down")
+  expect hear(edit game, "build 2 7").ends_with("  up: 30% to finish the 2 de 7, for 200 more\n")
+  second = hear(edit game, "go;down")
   expect second.contains("\nIt was crowned, but you have that half already: no more points.\n")
   expect game.prompt().starts_with("[Round 3, 200 to ")
 }
 
 test "a tower that has its half earns the rest when it's down, and is still chalked up in full" {
   var game = Game(33)
-  _ = game.hear_all("festival;build 2 7;go;down")
-  expect between(game.hear("towers"), "2 de 7", "\n").words().first() == "400"
-  expect game.hear("plan 2 7").contains("2 de 7, for 400 points")
+  _ = play(edit game, "festival;build 2 7;go;down")
+  expect between(hear(edit game, "towers"), "2 de 7", "\n").words().first() == "400"
+  expect hear(edit game, "plan 2 7").contains("2 de 7, for 400 points")
   expect game.resumption().text().ends_with("  build 2 7     200     46%\n")
-  expect game.hear_all("build 2 7;go;down")
+  expect hear(edit game, "build 2 7;go;down")
     .contains("\nDescarregat! The 2 de 7 is safely down, for 200 more points: 400 in all.\n")
   expect game.prompt().starts_with("[Round 3, 400 to ")
 }
 
 test "a slip of the fingers for down doesn't send a storey up" {
   var game = Game(1)
-  _ = game.hear_all("festival;build 3 6")
-  expect game.hear("de").starts_with("I didn't follow that")
+  _ = play(edit game, "festival;build 3 6")
+  expect hear(edit game, "de").starts_with("I didn't follow that")
   expect game.prompt().starts_with("[1 of 6 storeys]")
 }
 
 test "three rounds make a day, and then it's next year" {
   var game = Game(1)
-  _ = game.hear("festival")
-  for _ in 0..5 { _ = game.hear_all("build;down") }
+  _ = play(edit game, "festival")
+  for _ in 0..5 { _ = play(edit game, "build;down") }
   expect game.club.year == 1
-  expect game.hear_all("build;down").contains("The day's tally")
+  expect hear(edit game, "build;down").contains("The day's tally")
   expect game.club.year == 2 and game.day is none
 }
 
 test "a success gets a poster, and the first of its kind is kept" {
   var game = Game(1)
-  expect not game.hear_all("festival;build 3 5;go").contains("PRESENT THE STUPENDOUS")
-  expect game.hear("down").contains("THE FIRST UNDER")
-  first = game.hear("poster 3 5")
-  again = game.hear_all("home;festival;build 3 5;go;down")
+  for line in ["festival", "build 3 5", "go"] {
+    expect not hear(edit game, line).contains("PRESENT THE STUPENDOUS")
+  }
+
+  expect hear(edit game, "down").contains("THE FIRST UNDER")
+  first = hear(edit game, "poster 3 5")
+  for line in ["home", "festival", "build 3 5", "go"] {
+    expect not hear(edit game, line).contains("THE FIRST UNDER")
+  }
+
+  again = hear(edit game, "down")
   expect again.contains("PRESENT THE STUPENDOUS") and not again.contains("THE FIRST UNDER")
-  expect game.hear("poster 3 5") == first and game.hear("album").contains("your first 3 de 5")
+  expect hear(edit game, "poster 3 5") == first
+    and hear(edit game, "album").contains("your first 3 de 5")
 }
 
 // A game in its first round.
 fn festival_day(is_raining: Bool) -> Game {
   for seed in 0..100 {
     var game = Game(seed)
-    _ = game.hear("festival")
+    _ = play(edit game, "festival")
     if game.is_raining() == is_raining { return game }
   }
 
@@ -139,88 +142,88 @@ fn festival_day(is_raining: Bool) -> Game {
 test "every page gives the odds for today's weather, and that's what the tower is built in" {
   is_raining = each(true, false)
   var game = festival_day(is_raining)
-  plan = game.hear("plan 3 7")
+  plan = hear(edit game, "plan 3 7")
   odds = percent(wobble.odds(game.club, game.plans.current, is_raining))
   expect odds != percent(wobble.odds(game.club, game.plans.current, not is_raining))
   expect between(plan, "safely down: ", ".") == odds
-  expect between(game.hear("towers"), "3 de 7", "\n").ends_with(" {odds}")
+  expect between(hear(edit game, "towers"), "3 de 7", "\n").ends_with(" {odds}")
   expect between(game.resumption().text(), "build 3 7", "\n").ends_with(" {odds}")
 
-  _ = game.hear("build")
+  _ = play(edit game, "build")
   baix = game.club.name(game.plans.current.people[0])
-  expect game.hear("why {baix}").contains("wet cobbles") == is_raining
+  expect hear(edit game, "why {baix}").contains("wet cobbles") == is_raining
 }
 
 test "in the rain, a baix has wet cobbles to stand on, and a segon wet shirts" {
   var game = Game(1)
-  _ = game.hear_all("festival;build 3 6;up")
-  expect game.hear("why roc").contains("    3  wet cobbles to stand on\n")
-  expect game.hear("why arnau").contains("    4  wet shirts to stand on\n")
+  _ = play(edit game, "festival;build 3 6;up")
+  expect hear(edit game, "why roc").contains("    3  wet cobbles to stand on\n")
+  expect hear(edit game, "why arnau").contains("    4  wet shirts to stand on\n")
 }
 
 test "a rehearsed tower is no worse for warming up with another" {
   var game = Game(2)
-  _ = game.hear_all("plan 2 7;rehearse;rehearse;rehearse;rehearse")
-  expect between(game.hear("festival"), "build 2 7", "%").ends_with(" 74")
-  warmed_up = game.hear_all("build 3 5;go;down")
+  _ = play(edit game, "plan 2 7;rehearse;rehearse;rehearse;rehearse")
+  expect between(hear(edit game, "festival"), "build 2 7", "%").ends_with(" 74")
+  warmed_up = hear(edit game, "build 3 5;go;down")
   expect warmed_up.contains("Descarregat")
   expect reading.number(between(warmed_up, "build 2 7", "%").last_bytes(2)) >= 74
 }
 
 test "a recruit doesn't make the planned tower less likely" {
   var game = Game(2)
-  expect game.hear("plan 3 7").contains("safely down: 91%")
-  expect reading.number(between(game.hear_all("invite Andreu;plan"), "safely down: ", "%")) >= 91
+  expect hear(edit game, "plan 3 7").contains("safely down: 91%")
+  expect reading.number(between(hear(edit game, "invite Andreu;plan"), "safely down: ", "%")) >= 91
 }
 
 test "waiting costs a round, and is only for rain" {
   is_raining = each(true, false)
   var game = festival_day(is_raining)
-  _ = game.hear("wait")
+  _ = play(edit game, "wait")
   expect game.prompt().starts_with(if is_raining { "[Round 2, 0 to" } else { "[Round 1, 0 to" })
 }
 
 // What `why` puts down to someone's nerves.
 fn Game.nerves_of(edit self, name: Str) -> Int {
-  why = reading.account(@respond("why {name}"))
+  why = reading.account(play(edit self, "why {name}"))
   why.causes.filter(cause => cause.1.starts_with("nerves")).sum(cause => cause.0)
 }
 
 test "a quiet word takes away one person's nerves, once a tower" {
   var game = festival_day(false)
-  _ = game.hear_all("build 3 6;up;up")
+  _ = play(edit game, "build 3 6;up;up")
   names = game.plans.current.people[..9].map(id => game.club.name(id))
   var nervous = List<Text>()
   for name in names {
     if game.nerves_of(name) > 0 { nervous.push(name) }
   }
 
-  _ = game.hear("steady {nervous[0]}")
-  expect game.hear("steady {nervous[1]}").starts_with("One quiet word")
+  _ = play(edit game, "steady {nervous[0]}")
+  expect hear(edit game, "steady {nervous[1]}").starts_with("One quiet word")
   expect game.nerves_of(nervous[0]) == 0 and game.nerves_of(nervous[1]) > 0
 }
 
 test "a fall adds to people's nerves for the rest of the day, and no longer" {
   var game = festival_day(false)
-  _ = game.hear("plan 2 7")
+  _ = play(edit game, "plan 2 7")
   baix = game.plans.current.people[0]
   name = game.club.name(baix)
   usual = game.nerves_of(name)
   for edit one in game.club.people { one.balance = 0 }
-  _ = game.hear("build")
-  while game.climb is not none { _ = game.hear("") }
+  _ = play(edit game, "build")
+  while game.climb is not none { _ = play(edit game, "") }
   expect game.nerves_of(name) == usual + 6
-  _ = game.hear("home")
+  _ = play(edit game, "home")
   expect game.club.people.all(one => not one.is_shaken)
 }
 
 test "there are four Sundays a year, and a refused scheme doesn't use one" {
   var game = Game(1)
-  _ = game.hear_all("feast;lunch laia laia;rehearse;train")
+  _ = play(edit game, "feast;lunch laia laia;rehearse;train")
   expect game.prompt().starts_with("[Year 1, 1 Sunday free")
-  expect game.hear_all("feast;feast").contains("no Sundays left")
-  expect game.hear_all("festival;feast").contains("too late")
-  _ = game.hear("home")
+  expect hear(edit game, "feast;feast").contains("no Sundays left")
+  expect hear(edit game, "festival;feast").contains("too late")
+  _ = play(edit game, "home")
   expect game.prompt().starts_with("[Year 2, 4 Sundays free")
 }
 
@@ -228,47 +231,47 @@ test "a neighbour costs one Sunday, and a rival's climber two" {
   var game = Game(1)
   neighbour = game.club.name(game.club.with_standing(:neighbour)[0])
   theirs = game.club.with_standing(:rival).map(id => game.club.name(id))
-  expect game.hear("town").contains(neighbour)
-  expect game.hear("invite {theirs[0]}").contains("isn't waiting to be asked")
-  _ = game.hear_all("invite {neighbour};flat {theirs[0]}")
-  expect game.hear("flat {theirs[1]}") == "That takes 2 Sundays, and you have 1.\n"
+  expect hear(edit game, "town").contains(neighbour)
+  expect hear(edit game, "invite {theirs[0]}").contains("isn't waiting to be asked")
+  _ = play(edit game, "invite {neighbour};flat {theirs[0]}")
+  expect hear(edit game, "flat {theirs[1]}") == "That takes 2 Sundays, and you have 1.\n"
   expect game.club.members().size == 25 and game.club.crowd == 78
 }
 
 test "the rival has all three rounds, even if you go home early" {
   var game = Game(1)
-  expect game.hear_all("festival;home").contains("The day is Montaltiu's")
+  expect hear(edit game, "festival;home").contains("The day is Montaltiu's")
   expect game.seasons[0].ours == 0 and game.seasons[0].theirs > 300
 }
 
 test "the game ends after the thirtieth festival, and the album stays open" {
   var game = Game(1)
-  _ = game.hear_all("festival;build 3 5;go;down;home")
-  for _ in 2..30 { _ = game.hear_all("festival;home") }
+  _ = play(edit game, "festival;build 3 5;go;down;home")
+  for _ in 2..30 { _ = play(edit game, "festival;home") }
   expect game.club.year == 30 and not game.is_over()
-  ending = game.hear_all("festival;home")
+  ending = hear(edit game, "festival;home")
   expect ending.contains("You won 0 of 30 festivals, with 40 points")
     and ending.contains("Laia is 35")
-  expect game.hear(each("festival", "feast")).starts_with("Your thirty years are done")
-  expect game.hear("album").contains("3 de 5")
+  expect hear(edit game, each("festival", "feast")).starts_with("Your thirty years are done")
+  expect hear(edit game, "album").contains("3 de 5")
 }
 
 test "neither the album nor the ending takes the credit for six storeys, which Remei built" {
   var game = Game(2)
   line = "\n  Year  1  your first 3 de 6, crowned by Alba Riera\n"
-  expect game.hear_all("festival;build 3 6;go;down;album").ends_with(line)
-  _ = game.hear("home")
-  for _ in 2..30 { _ = game.hear_all("festival;home") }
-  expect game.hear_all("festival;home")
+  expect hear(edit game, "festival;build 3 6;go;down;album").ends_with(line)
+  _ = play(edit game, "home")
+  for _ in 2..30 { _ = play(edit game, "festival;home") }
+  expect hear(edit game, "festival;home")
     .contains("\n  • Your finest tower was the 3 de 6, which you first brought down in year 1.\n")
-  expect game.hear("album").ends_with(line)
+  expect hear(edit game, "album").ends_with(line)
 }
 
 test "a loss in year 30 ends with vermouth all round" {
   var game = Game(1)
-  for _ in 1..30 { _ = game.hear_all("festival;home") }
-  _ = game.hear("festival")
-  expect reading.prose(game.respond("home")).contains(
+  for _ in 1..30 { _ = play(edit game, "festival;home") }
+  _ = play(edit game, "festival")
+  expect reading.prose(play(edit game, "home")).contains(
     "The day is Montaltiu's. You stand them a vermouth, as is proper, and they stand you two. ── Thirty years"
   )
 }
@@ -285,7 +288,7 @@ test "won, tied or lost, a day only speaks of next year if there is one" {
     rivals: List.filled(3, Attempt { shape: tower, outcome: theirs }),
   }
 
-  text = reading.prose(game.respond("home"))
+  text = reading.prose(play(edit game, "home"))
   expect text.contains("next year")
     == (text.contains("The day is Montaltiu's") and not game.is_over())
 }
@@ -293,27 +296,27 @@ test "won, tied or lost, a day only speaks of next year if there is one" {
 // Year 30, with no feud to see to and a rival who has a grudge.
 fn last_year_with_a_grudge() -> Game {
   var game = game_in_year(1, 29)
-  expect game.hear_all("flat nil;flat rita;festival;home;lunch joan ona")
+  expect hear(edit game, "flat nil;flat rita;festival;home;lunch joan ona")
     .ends_with("goes from 96% to 98%.\nRestless, and no longer in the 3 de 6: Elisa.\n")
   game
 }
 
 test "in year 30 Remei skips peace, though it's still allowed" {
   var game = last_year_with_a_grudge()
-  expect game.hear("advice").ends_with("Try `plan 3 7`, then `rehearse`.\n")
-  expect game.hear("peace").starts_with("You take the whole club over to Montaltiu")
+  expect hear(edit game, "advice").ends_with("Try `plan 3 7`, then `rehearse`.\n")
+  expect hear(edit game, "peace").starts_with("You take the whole club over to Montaltiu")
 }
 
 test "in year 30 lunch makes no match, and costs no Sunday for trying" {
   var game = last_year_with_a_grudge()
-  expect reading.prose(game.respond("lunch rita carles"))
+  expect reading.prose(play(edit game, "lunch rita carles"))
     == "Rita and Carles have no feud to mend, and there's no match to be made just now."
   expect game.prompt().starts_with("[Year 30, 3 Sundays free")
 }
 
 test "in year 30 pair ends at their trust" {
   var game = last_year_with_a_grudge()
-  expect reading.prose(game.respond("pair rita laia"))
+  expect reading.prose(play(edit game, "pair rita laia"))
     == "Rita will stand on Laia's shoulders every Friday from now on. Their trust is 12."
 }
 
@@ -324,12 +327,12 @@ test "a Sunday counts on the winter in every year but the last" {
   has_winter = game.club.year < 30
 
   feud = game.club.feuds[0]
-  _ = game.hear("lunch {game.club.names([feud.one, feud.other])}")
+  _ = play(edit game, "lunch {game.club.names([feud.one, feud.other])}")
   expect game.club.feuds.is_empty()
 
-  with_no_grudge = game.hear("advice")
+  with_no_grudge = hear(edit game, "advice")
   game.rival.grudge = 3
-  advised = game.hear("advice")
+  advised = hear(edit game, "advice")
   expect if has_winter { advised.ends_with("Try `peace`.\n") } else { advised == with_no_grudge }
 
   var matches = 0
@@ -350,9 +353,9 @@ test "a Sunday counts on the winter in every year but the last" {
 }
 
 // Plays one line, and checks the rules that must hold whatever it was.
-fn Game.play(edit self, line: Str) -> Page {
+fn Game.play_and_check(edit self, line: Str) -> Page {
   before = copy self
-  out = @respond(line)
+  out = play(edit self, line)
   expect out.lines.all(each => unicode.display_width(each.text) <= 80)
   for (one, other) in before.club.trust.strongest() {
     expect @club.trust.between(one, other) >= before.club.trust.between(one, other)
@@ -380,17 +383,20 @@ fn Game.play(edit self, line: Str) -> Page {
 fn Game.follow_advice(edit self) {
   while @sundays > 0 {
     before = @sundays
-    for line in advice.suggest(@club, @plans, @rival, @sundays).commands { _ = @play(line) }
+    for line in advice.suggest(@club, @plans, @rival, @sundays).commands {
+      _ = @play_and_check(line)
+    }
+
     expect @sundays < before
   }
 }
 
 // Always tries the tower that's worth the most on average, and never calls one down.
 fn Game.play_festival(edit self) {
-  _ = @play("festival")
+  _ = @play_and_check("festival")
   while @day is some(day) {
     if @climb is some(attempt) {
-      _ = @play(if attempt.is_crowned { "down" } else { "go" })
+      _ = @play_and_check(if attempt.is_crowned { "down" } else { "go" })
       continue
     }
 
@@ -399,7 +405,7 @@ fn Game.play_festival(edit self) {
     best = towers.find_max_by(
       tower => wobble.odds(@club, tower, day.is_raining) * F64(tower.shape.points())
     )
-    _ = @play(if best is some(at) { "build {towers[at].shape.name()}" } else { "home" })
+    _ = @play_and_check(if best is some(at) { "build {towers[at].shape.name()}" } else { "home" })
   }
 }
 
@@ -464,7 +470,7 @@ test "a monkey can't break the rules, and a refused command changes nothing" {
       expect trial.is_same_as(game) and out.lines.is_empty()
     }
 
-    _ = game.play(line)
+    _ = game.play_and_check(line)
   }
 
   expect game.club.year > 3
