@@ -1,13 +1,7 @@
 // A player dreams of a tower, and reads what the game has to say about it.
 import ./dream { Dream }
 import ./game { Game }
-
-// The answer to the last of some lines, without the blank lines around it.
-fn Game.hear(edit self, lines: Str) -> Text {
-  var answer = ""
-  for line in lines.split(';') { answer = @respond(line).text() }
-  answer.trim()
-}
+import ./playing { hear, play }
 
 fn Game.dreamt_of(self) -> Dream { @dream else panic("there's a dream") }
 
@@ -15,9 +9,10 @@ const no_dream = "You have no dream. Try `dream 3 9 30`."
 
 test "a dream is sketched from those who can be counted on, and costs no Sunday" {
   var game = Game(1)
-  expect game.hear(each("dream", "dream 17", "dream 31", "cast laia 1", "plan dream")) == no_dream
-  sketched = game.hear("dream 3 9 15")
-  expect sketched == """
+  expect hear(edit game, each("dream", "dream 17", "dream 31", "cast laia 1", "plan dream")).trim()
+    == no_dream
+  sketched = hear(edit game, "dream 3 9 15")
+  expect sketched.trim() == """
     ── The dream: a 3 de 9 in year 15, barring surprises ─────────────────────────
                               weighs  carries  good for  stands on (trust)
        1  enxaneta   ?          23.0      0.0            ?
@@ -44,12 +39,12 @@ test "a dream is sketched from those who can be counted on, and costs no Sunday"
       22  baixos     ?          90.0    388.9
     Try `pair Marina Cinta`, for a trust of 100 by then.
     """
-  expect game.hear("dream") == sketched and game.sundays == 4
+  expect hear(edit game, "dream") == sketched and game.sundays == 4
 }
 
 test "a dream allows for training that fades" {
   var game = Game(1)
-  expect game.hear("train;train;pair amadeu roc;dream 2 6 8") == """
+  expect hear(edit game, "train;train;pair amadeu roc;dream 2 6 8").trim() == """
     ── The dream: a 2 de 6 in year 8, barring surprises ──────────────────────────
                              weighs  carries  good for  stands on (trust)
        1  enxaneta   ?         23.0      0.0            ?
@@ -68,31 +63,35 @@ test "a dream allows for training that fades" {
 
 test "a pair that's suggested comes to the trust that was promised, and then there's another" {
   var game = Game(1)
-  page = game.hear("dream 3 9 15;pair marina cinta;dream")
+  page = hear(edit game, "dream 3 9 15;pair marina cinta;dream")
   expect page.contains("   8  quints     Marina     49.7     80.7        92  Cinta 100\n")
-  expect page.ends_with("\nTry `pair Neus Júlia`, for a trust of 100 by then.")
+  expect page.trim().ends_with("\nTry `pair Neus Júlia`, for a trust of 100 by then.")
 }
 
 test "no pair is suggested once none would help" {
   var game = Game(1)
-  _ = game.hear("dream 2 5 20")
+  _ = play(edit game, "dream 2 5 20")
   for (upper, lower) in game.dreamt_of().joints() { game.club.trust.build(upper, lower, 100) }
-  expect game.hear("dream").ends_with("\nNo new pair would help.")
+  expect hear(edit game, "dream").trim().ends_with("\nNo new pair would help.")
 }
 
 test "a pair is suggested even when there's no Sunday for it" {
   var game = Game(1)
-  page = game.hear("dream 3 9 15")
-  expect game.hear(each("feast;feast;feast;feast;dream", "festival;dream")) == page
+  page = hear(edit game, "dream 3 9 15")
+  expect hear(edit game, each("feast;feast;feast;feast;dream", "festival;dream")) == page
 }
 
 test "whoever was in a place takes the newcomer's old one, or else drops out" {
   var game = Game(1)
-  expect game.hear("dream 3 7 6").ends_with("\nTry `pair Marina Bilal`, for a trust of 92 by then.")
-  expect game.hear("cast laia 3").ends_with("\nTry `pair Laia Bilal`, for a trust of 72 by then.")
+  expect hear(edit game, "dream 3 7 6")
+    .trim()
+    .ends_with("\nTry `pair Marina Bilal`, for a trust of 92 by then.")
+  expect hear(edit game, "cast laia 3")
+    .trim()
+    .ends_with("\nTry `pair Laia Bilal`, for a trust of 72 by then.")
 
   // Neus and Vicenç have changed places. Pilar had none to give Júlia.
-  expect game.hear("cast iu 4;cast neus 16;cast pilar 8") == """
+  expect hear(edit game, "cast iu 4;cast neus 16;cast pilar 8").trim() == """
     ── The dream: a 3 de 7 in year 6, barring surprises ──────────────────────────
                               weighs  carries  good for  stands on (trust)
        1  enxaneta   ?          23.0      0.0            ?
@@ -116,7 +115,7 @@ test "whoever was in a place takes the newcomer's old one, or else drops out" {
     """
 
   // Vicenç is too old for Laia's place.
-  expect game.hear("cast laia 7") == """
+  expect hear(edit game, "cast laia 7").trim() == """
     ── The dream: a 3 de 7 in year 6, barring surprises ──────────────────────────
                               weighs  carries  good for  stands on (trust)
        1  enxaneta   ?          23.0      0.0            ?
@@ -141,7 +140,7 @@ test "whoever was in a place takes the newcomer's old one, or else drops out" {
 
 test "cast refuses a place that doesn't exist, then someone who won't be there, then the wrong age" {
   var game = Game(1)
-  page = game.hear("dream 3 7 6")
+  page = hear(edit game, "dream 3 7 6")
   (line, refusal) = each(
     ("cast laia 17", "Choose a place from 1 to 16."),
     ("cast vinyet 0", "Choose a place from 1 to 16."),
@@ -153,63 +152,70 @@ test "cast refuses a place that doesn't exist, then someone who won't be there, 
     ("cast laia", "Try `cast NAME 17`: put someone in place 17 of the dream."),
   )
 
-  expect game.hear(line) == refusal and game.hear("dream") == page
+  expect hear(edit game, line).trim() == refusal and hear(edit game, "dream") == page
 }
 
 test "casting someone in their own place changes nothing" {
   var game = Game(1)
-  page = game.hear("dream 3 7 6")
-  expect game.hear("cast laia 5") == page
+  page = hear(edit game, "dream 3 7 6")
+  expect hear(edit game, "cast laia 5") == page
 }
 
 test "a match that's made at lunch is no surprise" {
   var game = Game(1)
-  expect game.hear("dream 3 7 6").contains("Júlia      56.1     72.2       119  Arnau 20\n")
-  expect game.hear("lunch julia arnau;dream").contains("119  Arnau 45\n")
-  expect game.hear("festival;home").contains("Their trust is now 45")
-  expect game.hear("dream").contains("119  Arnau 45\n")
+  expect hear(edit game, "dream 3 7 6").contains("Júlia      56.1     72.2       119  Arnau 20\n")
+  expect hear(edit game, "lunch julia arnau;dream").contains("119  Arnau 45\n")
+  expect hear(edit game, "festival;home").contains("Their trust is now 45")
+  expect hear(edit game, "dream").contains("119  Arnau 45\n")
 }
 
 test "a pair gains no trust once it's outgrown" {
   var game = Game(1)
-  expect game.hear("train;train;pair amadeu roc;dream 2 6 8;cast amadeu 7;cast roc 9") == """
-    ── The dream: a 2 de 6 in year 8, barring surprises ──────────────────────────
-                             weighs  carries  good for  stands on (trust)
-       1  enxaneta   ?         23.0      0.0            ?
-       2  acotxador  ?         28.0     23.0            ?, ?
-       3  dosos      ?         38.0     25.5            Marina
-       4  dosos      ?         38.0     25.5            Laia
-       5  terços     Marina    43.0     63.5        66  Amadeu 0
-       6  terços     Laia      52.3     63.5        97  Neus 0
-       7  segons     Amadeu    76.2    106.5       148  Roc 60
-       8  segons     Neus      54.6    115.8       144  Júlia 0
-       9  baixos     Roc       70.3    182.7       231
-      10  baixos     Júlia     56.8    170.4       184
-    Try `pair Marina Amadeu`, for a trust of 96 by then.
-    """
+  expect hear(edit game, "train;train;pair amadeu roc;dream 2 6 8;cast amadeu 7;cast roc 9").trim()
+    == """
+      ── The dream: a 2 de 6 in year 8, barring surprises ──────────────────────────
+                               weighs  carries  good for  stands on (trust)
+         1  enxaneta   ?         23.0      0.0            ?
+         2  acotxador  ?         28.0     23.0            ?, ?
+         3  dosos      ?         38.0     25.5            Marina
+         4  dosos      ?         38.0     25.5            Laia
+         5  terços     Marina    43.0     63.5        66  Amadeu 0
+         6  terços     Laia      52.3     63.5        97  Neus 0
+         7  segons     Amadeu    76.2    106.5       148  Roc 60
+         8  segons     Neus      54.6    115.8       144  Júlia 0
+         9  baixos     Roc       70.3    182.7       231
+        10  baixos     Júlia     56.8    170.4       184
+      Try `pair Marina Amadeu`, for a trust of 96 by then.
+      """
 }
 
 test "a new dream replaces the last, unless it's refused" {
   var game = Game(1)
-  first = game.hear("dream 3 7 6")
-  expect game.hear("dream 3 9 {each(31, 0, -1)}") == "Choose a year from 1 to 30."
-  expect game.hear("dream 5 9 15").starts_with("A tower is 2, 3 or 4 wide")
-  expect game.hear("dream 3 9").starts_with("Try `dream 3 9 15`")
-  expect game.hear("dream") == first
-  expect game.hear("dream 4 de 5 1;dream").starts_with("── The dream: a 4 de 5 in year 1,")
+  first = hear(edit game, "dream 3 7 6")
+  expect hear(edit game, "dream 3 9 {each(31, 0, -1)}").trim() == "Choose a year from 1 to 30."
+  expect hear(edit game, "dream 5 9 15").starts_with("A tower is 2, 3 or 4 wide")
+  expect hear(edit game, "dream 3 9").starts_with("Try `dream 3 9 15`")
+  expect hear(edit game, "dream") == first
+  expect hear(edit game, "dream 4 de 5 1;dream")
+    .trim()
+    .starts_with("── The dream: a 4 de 5 in year 1,")
 }
 
 test "those who drift away leave vacancies, and students who'll be home keep their places" {
   var game = Game(32)
-  _ = game.hear("dream 3 7 10")
-  for _ in 0..2 { expect not game.hear("festival;home").contains("dream") }
-  expect game.hear("festival;home")
+  _ = play(edit game, "dream 3 7 10")
+  for _ in 0..2 {
+    expect not hear(edit game, "festival;home").contains("dream")
+  }
+
+  expect hear(edit game, "festival;home")
+    .trim()
     .ends_with("Esteve.\n  • The dream has lost Jan, Robert, Eloi, Quim and Jaume.")
 
   // Zenó and Roger are in Barcelona, and Ulisses and Marina are babies.
-  expect game.hear("cast ulisses 2;cast marina 3")
+  expect hear(edit game, "cast ulisses 2;cast marina 3").trim()
     == "Marina will be 6, and to be a dos you must be at least 7."
-  expect game.hear("cast marina 1") == """
+  expect hear(edit game, "cast marina 1").trim() == """
     ── The dream: a 3 de 7 in year 10, barring surprises ─────────────────────────
                               weighs  carries  good for  stands on (trust)
        1  enxaneta   Marina     20.5      0.0        21  Ulisses 0
@@ -231,7 +237,7 @@ test "those who drift away leave vacancies, and students who'll be home keep the
     Try `pair Mar Laia`, for a trust of 100 by then.
     """
 
-  expect game.hear("dream 2 5 5") == """
+  expect hear(edit game, "dream 2 5 5").trim() == """
     ── The dream: a 2 de 5 in year 5, barring surprises ──────────────────────────
                              weighs  carries  good for  stands on (trust)
       1  enxaneta   Júlia      19.8      0.0        24  Mariona 0
@@ -245,21 +251,25 @@ test "those who drift away leave vacancies, and students who'll be home keep the
     Try `pair Júlia Mariona`, for a trust of 24 by then.
     """
 
-  expect game.hear("cast roger 7") == "Roger won't be climbing with you in year 5."
+  expect hear(edit game, "cast roger 7").trim() == "Roger won't be climbing with you in year 5."
 }
 
 test "a student who won't be home in time is lost, and that comes before the reminder" {
   var game = Game(32)
-  expect game.hear("dream 3 7 2;cast zeno 14").contains("Zenó")
-  expect game.hear("festival;home").ends_with(
-    "\n  • The dream has lost Zenó.\n  • This is the year of your dream. `plan dream` chalks it up."
-  )
+  expect hear(edit game, "dream 3 7 2;cast zeno 14").contains("Zenó")
+  expect hear(edit game, "festival;home")
+    .trim()
+    .ends_with(
+      "\n  • The dream has lost Zenó.\n  • This is the year of your dream. `plan dream` chalks it up."
+    )
 }
 
 test "in its year, the dream goes on the blackboard just as it was foreseen" {
   var game = Game(4)
-  expect game.hear("dream 3 6 2").ends_with("\nTry `pair Raquel Laia`, for a trust of 44 by then.")
-  expect game.hear("pair raquel laia;dream") == """
+  expect hear(edit game, "dream 3 6 2")
+    .trim()
+    .ends_with("\nTry `pair Raquel Laia`, for a trust of 44 by then.")
+  expect hear(edit game, "pair raquel laia;dream").trim() == """
     ── The dream: a 3 de 6 in year 2, barring surprises ──────────────────────────
                               weighs  carries  good for  stands on (trust)
        1  enxaneta   Raquel     20.4      0.0        29  Laia 44
@@ -278,11 +288,14 @@ test "in its year, the dream goes on the blackboard just as it was foreseen" {
     Try `pair Laia Aniol`, for a trust of 24 by then.
     """
 
-  expect game.hear("festival;home")
+  expect hear(edit game, "festival;home")
+    .trim()
     .ends_with("\n  • This is the year of your dream. `plan dream` chalks it up.")
-  expect game.hear("plan dream").starts_with("── On the blackboard: 3 de 6, for 100 points")
+  expect hear(edit game, "plan dream")
+    .trim()
+    .starts_with("── On the blackboard: 3 de 6, for 100 points")
   chalked = game.plans.current
-  expect game.hear("loads") == """
+  expect hear(edit game, "loads").trim() == """
     ── Who carries what in the 3 de 6 ────────────────────────────────────────────
                           weighs  carries  good for  stands on (trust)   wobble
       enxaneta   Raquel     20.4      0.0        29  Laia 44                 10
@@ -300,83 +313,85 @@ test "in its year, the dream goes on the blackboard just as it was foreseen" {
       baixos     Robert     66.0    179.8       227                           7
     """
 
-  _ = game.hear("feast;festival;build")
+  _ = play(edit game, "feast;festival;build")
   expect game.climb?.tower == chalked
 }
 
 test "years early, those who are the right age take their places, and others stand in" {
   var game = Game(1)
-  _ = game.hear("dream 3 7 6;plan dream")
+  _ = play(edit game, "dream 3 7 6;plan dream")
   chalked = game.plans.current.people.map(id => game.club.name(id)).reversed()
   expect chalked[2] == "Marina" and chalked[6] == "Neus" and chalked[15] == "Vicenç"
 
   // These two will be quarts, but are only six and eight.
   expect chalked[4] != "Laia" and chalked[5] != "Bilal" and game.sundays == 4
-  expect game.hear("rehearse").starts_with("You rehearse the 3 de 7")
+  expect hear(edit game, "rehearse").starts_with("You rehearse the 3 de 7")
 }
 
 test "students and babies have stand-ins until they're members" {
   var game = Game(32)
-  _ = game.hear("dream 3 7 10;festival;home;festival;home;festival;home;cast ulisses 2")
-  expect game.hear("plan dream").contains("On the blackboard: 3 de 7")
+  _ = play(edit game, "dream 3 7 10;festival;home;festival;home;festival;home;cast ulisses 2")
+  expect hear(edit game, "plan dream").contains("On the blackboard: 3 de 7")
   expect game.plans.current.people.all(id => game.club.members().has(id))
 }
 
 test "a dream that can't be filled today is refused, and names a storey that's short" {
   var game = Game(1)
   before = game.plans
-  expect game.hear("dream 4 9 15;plan dream")
+  expect hear(edit game, "dream 4 9 15;plan dream")
     .starts_with("There aren't enough people for a 4 de 9: nobody is left to be a ")
   expect game.plans == before
 }
 
 test "an overloaded dream is chalked up, but faces the safety check" {
   var game = Game(1)
-  expect game.hear("dream 2 7 1;cast pilar 7;plan dream")
+  expect hear(edit game, "dream 2 7 1;cast pilar 7;plan dream")
     .contains("It can't be built yet. Pilar would be under")
-  expect game.hear("rehearse").starts_with("Pilar would be under")
+  expect hear(edit game, "rehearse").starts_with("Pilar would be under")
 }
 
 test "the dream replaces the swaps in its own tower, and leaves the other lineups alone" {
   var game = Game(1)
-  _ = game.hear("plan 3 7;swap laia marina")
+  _ = play(edit game, "plan 3 7;swap laia marina")
   replaced = game.plans.current
-  other = game.hear("plan 3 6;swap laia marina")
-  chalked = game.hear("dream 3 7 6;plan dream")
+  other = hear(edit game, "plan 3 6;swap laia marina")
+  chalked = hear(edit game, "dream 3 7 6;plan dream")
   expect game.plans.current.shape == replaced.shape and game.plans.current != replaced
-  expect game.hear("plan 3 6") == other and game.hear("plan 3 7") == chalked
+  expect hear(edit game, "plan 3 6") == other and hear(edit game, "plan 3 7") == chalked
 }
 
 test "once it's chalked up, swap doesn't change the dream, nor cast the blackboard" {
   var game = Game(1)
-  page = game.hear("dream 3 7 6")
-  chalked = game.hear("plan dream")
-  swapped = game.hear("swap miquel vicenc")
-  expect swapped != chalked and swapped.contains("On the blackboard") and game.hear("dream") == page
-  expect game.hear("cast neus 16") != page and game.hear("plan") == swapped
+  page = hear(edit game, "dream 3 7 6")
+  chalked = hear(edit game, "plan dream")
+  swapped = hear(edit game, "swap miquel vicenc")
+  expect swapped != chalked
+    and swapped.contains("On the blackboard")
+    and hear(edit game, "dream") == page
+  expect hear(edit game, "cast neus 16") != page and hear(edit game, "plan") == swapped
 }
 
 test "a dream lasts until its year's festival ends" {
   var game = Game(4)
-  expect game.hear("dream 3 6 2;festival;home;festival;dream").contains("a 3 de 6 in year 2")
-  expect game.hear("home;dream") == no_dream
-  expect game.hear("dream 3 6 2") == "Choose a year from 3 to 30."
+  expect hear(edit game, "dream 3 6 2;festival;home;festival;dream").contains("a 3 de 6 in year 2")
+  expect hear(edit game, "home;dream").trim() == no_dream
+  expect hear(edit game, "dream 3 6 2").trim() == "Choose a year from 3 to 30."
 }
 
 test "there's no dreaming with people in the air, or after the end" {
   line = each("dream", "dream 3 9 30", "dream 30", "cast laia 13", "plan dream")
   var game = Game(4)
-  _ = game.hear("dream 3 6 30;festival;build")
-  expect game.hear(line) == "Not with people in the air! Go `up`, or come `down`."
-  _ = game.hear("down")
-  while not game.is_over() { _ = game.hear("festival;home") }
-  expect game.hear(line).starts_with("Your thirty years are done")
+  _ = play(edit game, "dream 3 6 30;festival;build")
+  expect hear(edit game, line).trim() == "Not with people in the air! Go `up`, or come `down`."
+  _ = play(edit game, "down")
+  while not game.is_over() { _ = play(edit game, "festival;home") }
+  expect hear(edit game, line).starts_with("Your thirty years are done")
 }
 
 test "a dream that's moved keeps its people, its casting and its vacancies" {
   var game = Game(1)
-  moved = game.hear("dream 3 9 15;cast laia 22;dream 17")
-  expect moved == """
+  moved = hear(edit game, "dream 3 9 15;cast laia 22;dream 17")
+  expect moved.trim() == """
     ── The dream: a 3 de 9 in year 17, barring surprises ─────────────────────────
                               weighs  carries  good for  stands on (trust)
        1  enxaneta   ?          23.0      0.0            ?
@@ -403,14 +418,16 @@ test "a dream that's moved keeps its people, its casting and its vacancies" {
       22  baixos     Laia       77.0    389.7       320
     Try `pair Marina Cinta`, for a trust of 100 by then.
     """
-  expect game.hear("dream {each(31, 0, -1, Int.min_value(), Int.max_value())}")
+  expect hear(edit game, "dream {each(31, 0, -1, Int.min_value(), Int.max_value())}").trim()
     == "Choose a year from 1 to 30."
-  expect game.hear("dream") == moved and game.hear("dream 17") == moved and game.sundays == 4
+  expect hear(edit game, "dream") == moved
+    and hear(edit game, "dream 17") == moved
+    and game.sundays == 4
 }
 
 test "someone who might have retired by the new year is lost, and moving back doesn't help" {
   var game = Game(1)
-  expect game.hear("pair marina laia;dream 3 7 1;cast iu 2;dream 3") == """
+  expect hear(edit game, "pair marina laia;dream 3 7 1;cast iu 2;dream 3").trim() == """
     The dream has lost Arlet.
 
     ── The dream: a 3 de 7 in year 3, barring surprises ──────────────────────────
@@ -433,15 +450,15 @@ test "someone who might have retired by the new year is lost, and moving back do
       16  baixos     Andreu    92.4    258.7       233
     Try `pair Marina Iu`, for a trust of 36 by then.
     """
-  back = game.hear("dream 2")
-  expect back.starts_with("── The dream: a 3 de 7 in year 2,") and not back.contains("Arlet")
+  back = hear(edit game, "dream 2")
+  expect back.trim().starts_with("── The dream: a 3 de 7 in year 2,") and not back.contains("Arlet")
 }
 
 test "a dream that's brought forward loses the baby and the student who won't be there yet" {
   var game = Game(32)
-  _ = game.hear("festival;home;festival;home;festival;home;dream 3 6 9")
-  expect game.hear("dream 3") == "Choose a year from 4 to 30."
-  expect game.hear("dream 6") == """
+  _ = play(edit game, "festival;home;festival;home;festival;home;dream 3 6 9")
+  expect hear(edit game, "dream 3").trim() == "Choose a year from 4 to 30."
+  expect hear(edit game, "dream 6").trim() == """
     The dream has lost Ulisses and Roger.
 
     ── The dream: a 3 de 6 in year 6, barring surprises ──────────────────────────
@@ -462,7 +479,7 @@ test "a dream that's brought forward loses the baby and the student who won't be
     Try `pair Júlia Clara`, for a trust of 36 by then.
     """
   left = game.dreamt_of().people
-  expect game.hear("dream 9").starts_with("── The dream: a 3 de 6 in year 9,")
+  expect hear(edit game, "dream 9").trim().starts_with("── The dream: a 3 de 6 in year 9,")
   expect game.dreamt_of().people == left
 }
 
@@ -470,42 +487,45 @@ test "a child who'd be too old for their place in the new year is lost" {
   var game = Game(1)
 
   // Today Marina, the enxaneta, is 9, and Laia, the acotxador, is 6. The dosos are 7 and 8.
-  expect game.hear("dream 2 6 1;dream 4").contains("enxaneta   Marina")
-  expect game.hear("dream 5").starts_with("The dream has lost Marina.\n\n──")
-  expect game.hear("dream 9").starts_with("The dream has lost Laia and Bilal.\n\n──")
-  expect game.hear("dream").contains("dosos      Iu")
+  expect hear(edit game, "dream 2 6 1;dream 4").contains("enxaneta   Marina")
+  expect hear(edit game, "dream 5").starts_with("The dream has lost Marina.\n\n──")
+  expect hear(edit game, "dream 9").starts_with("The dream has lost Laia and Bilal.\n\n──")
+  expect hear(edit game, "dream").contains("dosos      Iu")
 }
 
 test "someone who'd be too young for their place in the new year is lost" {
   var game = Game(1)
-  expect game.hear("dream 3 9 15;cast laia 22;dream 13").contains("baixos     Laia")
-  expect game.hear("dream 12").starts_with("The dream has lost Laia.\n\n──")
+  expect hear(edit game, "dream 3 9 15;cast laia 22;dream 13").contains("baixos     Laia")
+  expect hear(edit game, "dream 12").starts_with("The dream has lost Laia.\n\n──")
 }
 
 test "a dream can be put off on its own festival day, and the blackboard stays as it was" {
   var game = Game(1)
-  _ = game.hear("dream 2 6 1;plan dream;festival;build;down")
+  _ = play(edit game, "dream 2 6 1;plan dream;festival;build;down")
   before = game.plans
-  moved = game.hear("dream 2")
-  expect moved.starts_with("── The dream: a 2 de 6 in year 2,") and game.plans == before
-  expect game.hear("home")
+  moved = hear(edit game, "dream 2")
+  expect moved.trim().starts_with("── The dream: a 2 de 6 in year 2,") and game.plans == before
+  expect hear(edit game, "home")
+    .trim()
     .ends_with("\n  • This is the year of your dream. `plan dream` chalks it up.")
 
   // A pair that's formed now has one winter less to gain trust in.
-  expect game.hear("dream") == moved.replace("a trust of 44", "a trust of 32")
+  expect hear(edit game, "dream") == moved.replace("a trust of 44", "a trust of 32")
 }
 
 test "a dream that's moved to this year ends with this year's festival" {
   var game = Game(1)
-  expect game.hear("dream 2 6 2;dream 1").starts_with("── The dream: a 2 de 6 in year 1,")
-  expect not game.hear("festival;home").contains("dream")
-  expect game.hear(each("dream", "dream 3")) == no_dream
+  expect hear(edit game, "dream 2 6 2;dream 1")
+    .trim()
+    .starts_with("── The dream: a 2 de 6 in year 1,")
+  expect not hear(edit game, "festival;home").contains("dream")
+  expect hear(edit game, each("dream", "dream 3")).trim() == no_dream
 }
 
 test "help lists moving the dream under sketching it, and the hint is still for sketching" {
   var game = Game(1)
-  expect game.hear("help").contains(
+  expect hear(edit game, "help").contains(
     "(`dream` shows it again)\n  dream 17         move the dream to year 17, with the same people\n"
   )
-  expect game.hear(each("dream soon", "dream 3 9")).starts_with("Try `dream 3 9 15`")
+  expect hear(edit game, each("dream soon", "dream 3 9")).starts_with("Try `dream 3 9 15`")
 }
