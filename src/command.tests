@@ -2,6 +2,7 @@ import random
 import ./fixtures { small_club }
 import ./game { Game }
 import ./names
+import ./playing { play }
 
 test "only a blank line carries on, and nothing is done without a verb" {
   words: List<Text> = fillers + ["", " \t", "pau", "3"]
@@ -33,7 +34,7 @@ test "in every command, a whole name means its bearer who's about, or is refused
   set_time_limit(120s)
   var game = Game(seed), rng = random.new(seed)
   for _ in 0..rng.between(1, 12) {
-    for line in ["festival", "home"] { _ = game.respond(line) }
+    for line in ["festival", "home"] { _ = play(edit game, line) }
   }
 
   for one in game.club.people {

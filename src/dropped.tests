@@ -3,29 +3,30 @@ import random { Rng }
 import ./fixtures { game_in_year }
 import ./game { Game }
 import ./page { Page, listed }
+import ./playing { hear, play }
 import ./reading { prose }
 
 fn last_line(page: Page) -> Text { page.lines.last()?.text else panic("there's an answer") }
 
 test "a feast that takes Salva's place says so, and he can be swapped back for good" {
   var game = game_in_year(47, 3)
-  expect game.respond("plan 3 6").text().contains("Salva")
-  expect last_line(game.respond("feast")) == "Restless, and no longer in the 3 de 6: Salva."
-  _ = game.respond("swap eva salva")
-  expect not game.respond("feast").text().contains("Restless")
-  expect game.respond("plan").text().contains("Salva")
+  expect hear(edit game, "plan 3 6").contains("Salva")
+  expect last_line(play(edit game, "feast")) == "Restless, and no longer in the 3 de 6: Salva."
+  _ = play(edit game, "swap eva salva")
+  expect not hear(edit game, "feast").contains("Restless")
+  expect hear(edit game, "plan").contains("Salva")
 }
 
 test "two who lose their places are named in the order that loads had them" {
   var game = game_in_year(61, 3)
-  expect last_line(game.respond("train"))
+  expect last_line(play(edit game, "train"))
     == "Restless, and no longer in the 3 de 6: Tecla and Mariona."
 }
 
 // Who's on the blackboard, in the order that `loads` has them.
 fn chalked_names(game: Game) -> List<Text> {
   var trial = Game { ..game, climb: none }
-  reading.loads_table(trial.respond("loads")).reversed().map(row => row.name)
+  reading.loads_table(play(edit trial, "loads")).reversed().map(row => row.name)
 }
 
 // Those whom an answer shows to have had a place, in a rehearsal, a pair or a climb.
@@ -71,7 +72,7 @@ fn check_a_year(seed: Int) -> List<Text> {
     line = next_line(game, edit rng)
     verb = line.cut(' ').0
     before = chalked_names(game)
-    answer = game.respond(line)
+    answer = play(edit game, line)
     if game.club.year > 1 { break }
 
     placed = given_a_place(line, answer, before)

@@ -7,6 +7,7 @@ import ./names
 import ./page { Page, Refusal }
 import ./pairs
 import ./person { Person, kilos }
+import ./playing { play }
 import ./reading { DreamRow, prose }
 
 // A dream, with its places listed from the top as the page has them.
@@ -219,17 +220,17 @@ fn Model.pass_winter(edit self, club: Club, news: Str) {
 fn scheme(edit game: Game, joints: [(Id, Id)], edit rng: Rng) {
   for verb in ["pair", "lunch", "pair", "lunch"] {
     (one, other) = rng.choice(joints) else break
-    _ = game.respond("{verb} {game.club.name(one)} {game.club.name(other)}")
+    _ = play(edit game, "{verb} {game.club.name(one)} {game.club.name(other)}")
   }
 
-  _ = game.respond("train")
+  _ = play(edit game, "train")
 }
 
 fn dream_at_random(edit game: Game, most_years: Int, edit rng: Rng) -> Model {
   year = game.club.year + rng.between(0, most_years)
   var model = Model { width: rng.between(2, 4), height: rng.between(5, 9), year }
   model.sketch(game.club)
-  shown = game.respond("dream {model.width} {model.height} {year}")
+  shown = play(edit game, "dream {model.width} {model.height} {year}")
   model.check_page(game, shown)
   model
 }
@@ -245,7 +246,7 @@ test "over the years, the dream's pages and news follow its rules" {
       about = game.club.ids().filter(id => game.club.people[id].standing != :gone)
       (id, at) = (about[rng.below(about.size)], rng.below(model.people.size + 1))
       before = copy game
-      answer = game.respond("cast {game.club.name(id)} {at + 1}")
+      answer = play(edit game, "cast {game.club.name(id)} {at + 1}")
       if model.cast(game.club, id, at) {
         model.check_page(game, answer)
       } else {
@@ -256,15 +257,15 @@ test "over the years, the dream's pages and news follow its rules" {
     }
 
     game.rival.grudge = 4
-    _ = game.respond("festival")
-    news = prose(game.respond("home"))
+    _ = play(edit game, "festival")
+    news = prose(play(edit game, "home"))
     if model.year >= game.club.year {
       model.pass_winter(game.club, news)
-      shown = game.respond("dream")
+      shown = play(edit game, "dream")
       model.check_page(game, shown)
     } else {
       expect not news.contains("dream")
-        and prose(game.respond("dream")).starts_with("You have no dream")
+        and prose(play(edit game, "dream")).starts_with("You have no dream")
     }
 
     if model.year < game.club.year or rng.chance(0.3) {
@@ -283,13 +284,13 @@ test "a dream that's moved back and forth follows its rules, and the winters go 
     for line in ["festival", "home"] {
       year = (model.year + rng.between(-4, 4)).clamp(game.club.year, 30)
       lost = model.move_to(game.club, year)
-      answer = game.respond("dream {year}")
+      answer = play(edit game, "dream {year}")
       loss = if lost.is_empty() { "" } else { "The dream has lost {game.club.names(lost)}. " }
       expect prose(answer)
         .starts_with("{loss}── The dream: a {model.width} de {model.height} in year {year},")
       model.check_page(game, answer)
 
-      news = prose(game.respond(line))
+      news = prose(play(edit game, line))
       if line == "home" and year >= game.club.year { model.pass_winter(game.club, news) }
     }
 
@@ -301,7 +302,7 @@ test "a dream that's moved back and forth follows its rules, and the winters go 
 test "between two who are alike, the sketch goes alphabetically, ignoring accents" {
   var game = Game { ..Game(1), club: fixtures.small_club() }
   game.club.people[game.club.find("Ona")].name = "Àgata"
-  rows = reading.dream_table(game.respond("dream 3 6 1"))
+  rows = reading.dream_table(play(edit game, "dream 3 6 1"))
   expect rows.map(row => row.name)[2..]
     == ["Eva", "Berta", "Àgata", "Aina", "Neus", "Biel", "Nil", "Pol", "Jordi", "Pau", "Quim"]
 }
@@ -321,7 +322,7 @@ fn fill_vacancies(edit game: Game) {
     people = game.dream?.people else panic("there's a dream")
     vacant = people.find_last_where(holder => holder is none) else return
     if not people.has(id) {
-      _ = game.respond("cast {game.club.name(id)} {people.size - vacant}")
+      _ = play(edit game, "cast {game.club.name(id)} {people.size - vacant}")
     }
   }
 }
@@ -332,15 +333,15 @@ test "barring surprises, what the dream said is what loads says in its year" {
   for seed in 0..24 {
     var game = Game(seed), rng = random.new(seed)
     year = 2 + seed % 3
-    _ = game.respond("dream 2 {5 + seed % 2} {year}")
+    _ = play(edit game, "dream 2 {5 + seed % 2} {year}")
     fill_vacancies(edit game)
     scheme(edit game, game.dream?.joints() else [], edit rng)
-    foretold = reading.dream_table(game.respond("dream"))
+    foretold = reading.dream_table(play(edit game, "dream"))
     before = copy game.club
     while game.club.year < year {
       // Nobody is restless, since to give them places would add to their trust.
       for edit one in game.club.people { one.last_placed = game.club.year }
-      for line in ["festival", "home"] { _ = game.respond(line) }
+      for line in ["festival", "home"] { _ = play(edit game, line) }
     }
 
     if foretold.any(
@@ -349,8 +350,8 @@ test "barring surprises, what the dream said is what loads says in its year" {
       continue
     }
 
-    _ = game.respond("plan dream")
-    found = reading.loads_table(game.respond("loads")).reversed()
+    _ = play(edit game, "plan dream")
+    found = reading.loads_table(play(edit game, "loads")).reversed()
     expect found.map(row => (row.name, row.weighs, row.carries))
       == foretold.map(row => (row.name, row.weighs, row.carries))
     expect found.map(row => row.stands_on.map(((name, trust)) => "{name} {trust}").join(", "))

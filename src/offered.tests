@@ -4,6 +4,7 @@ import ./club
 import ./fixtures { big_game }
 import ./game { Game }
 import ./page { Page }
+import ./playing { play }
 import ./reading { between, prose }
 import ./shape { Shape }
 
@@ -41,7 +42,7 @@ test "on a dry day, no tower's chance drops without a swap, a fall or a winter" 
   lines.append(["festival", "build 3 5", "go", "down", "build #", "down", "plan #", "towers"])
   for line in lines {
     tower = "{rng.between(2, 4)} {rng.between(7, 8)}"
-    page = game.respond(line.replace("#", tower).replace("@", club.pick(edit rng, neighbours)))
+    page = play(edit game, line.replace("#", tower).replace("@", club.pick(edit rng, neighbours)))
     if prose(page).contains("in the rain") or prose(page).contains("folds softly") { break }
     for (name, chance) in chances(page) {
       expect chance >= (promised.get(name) else 0)
@@ -55,25 +56,25 @@ test "on a dry day, no tower's chance drops without a swap, a fall or a winter" 
 // Whether a line would send anyone up.
 fn would_climb(game: Game, line: Str) -> Bool {
   var trial = copy game
-  not reading.drawn_tower(trial.respond(line)).is_empty()
+  not reading.drawn_tower(play(edit trial, line)).is_empty()
 }
 
 test "every tower that's listed can be started, and top is offered just when it can be called" {
   set_time_limit(300s)
   var game = Game(each(0..4)), rng = random.new(each(0..2))
-  var page = game.respond("festival")
+  var page = play(edit game, "festival")
   while game.day is not none {
     if game.climb is none {
-      for (name, _) in Set.of(chances(page) + chances(game.respond("towers"))) {
+      for (name, _) in Set.of(chances(page) + chances(play(edit game, "towers"))) {
         expect would_climb(game, "build {name}")
       }
 
-      page = game.respond("build 3 {rng.between(5, 7)}")
+      page = play(edit game, "build 3 {rng.between(5, 7)}")
     } else {
       can_top = would_climb(game, "top")
       expect game.prompt().contains("top") == can_top
       for shown in [page, game.resumption()] { expect prose(shown).contains(" top: ") == can_top }
-      page = game.respond("")
+      page = play(edit game, "")
     }
   }
 }
@@ -85,22 +86,17 @@ fn outlook(towers: Page, name: Str) -> Text {
 
 test "towers puts an unsafe swap down to the player, until they replan" {
   var game = Game(1)
-  for line in ["swap marina jana", "swap laia amadeu"] { _ = game.respond(line) }
-  expect outlook(game.respond("towers"), "3 de 6") == "your own lineup is unsafe"
-  _ = game.respond("replan")
-  expect outlook(game.respond("towers"), "3 de 6") == "99%"
+  _ = play(edit game, "swap marina jana;swap laia amadeu")
+  expect outlook(play(edit game, "towers"), "3 de 6") == "your own lineup is unsafe"
+  _ = play(edit game, "replan")
+  expect outlook(play(edit game, "towers"), "3 de 6") == "99%"
 }
 
 test "towers blames an unsafe dream that's off the blackboard, but a small pinya comes first" {
   var game = Game(1)
-  for line in [
-    "plan 3 8", "swap pilar arnau", "dream 2 6 1", "cast amadeu 2", "cast jana 1", "cast marina 3",
-    "plan dream", "plan 3 6",
-  ] {
-    _ = game.respond(line)
-  }
-
-  towers = game.respond("towers")
+  _ = play(edit game, "plan 3 8;swap pilar arnau")
+  _ = play(edit game, "dream 2 6 1;cast amadeu 2;cast jana 1;cast marina 3;plan dream")
+  towers = play(edit game, "plan 3 6;towers")
   expect outlook(towers, "2 de 6") == "your own lineup is unsafe"
   expect outlook(towers, "3 de 8") == "needs a bigger pinya"
 }
@@ -124,18 +120,15 @@ test "each row of towers has a chance if it can be built, and otherwise the true
   for seed in 0..8 {
     var game = Game(seed), rng = random.new(seed), own = Set<Shape>()
     if seed % 2 == 0 { game.club.crowd = 210 }
-    for line in ["dream 4 7 2", "festival", "build 3 6", "go", "go", "down"] {
-      _ = game.respond(line)
-    }
-
+    _ = play(edit game, "dream 4 7 2;festival;build 3 6;go;go;down")
     for _ in 0..60 {
       line = fixtures.random_line(game, meddling, edit rng)
-      if not prose(game.respond(line)).contains("On the blackboard") { continue }
+      if not prose(play(edit game, line)).contains("On the blackboard") { continue }
       if line.starts_with("swap") or line == "plan dream" { own.add(game.plans.current.shape) }
       if line == "replan" { _ = own.swap_remove(game.plans.current.shape) }
     }
 
-    (towers, round) = (game.respond("towers"), game.resumption())
+    (towers, round) = (play(edit game, "towers"), game.resumption())
     for tower in shape.all() {
       if obstacle(game, tower, own.has(tower)) is some(reason) {
         expect outlook(towers, tower.name()) == reason
@@ -177,17 +170,17 @@ fn points_told(page: Page) -> Int {
 // Tries for one tower all day, by `up` or by `top`. Returns how each attempt ended that was made
 // after the tower had earned something.
 fn try_all_day(edit game: Game, goal: Shape, edit rng: random.Rng) -> List<Text> {
-  var page = game.respond("festival"), told = 0, repeats = List<Text>()
+  var page = play(edit game, "festival"), told = 0, repeats = List<Text>()
   while game.day is some(day) and not day.has_completed(goal) {
     listed = listed_points(page, goal)
     taller = "build {goal.width} {goal.height + 1}"
     is_by_top = rng.chance(0.5) and would_climb(game, taller)
-    page = game.respond(if is_by_top { taller } else { "build {goal.name()}" })
+    page = play(edit game, if is_by_top { taller } else { "build {goal.name()}" })
     var offers = List<Text>()
     while game.climb is some(attempt) {
       if offer(page, goal) is some(points) { offers.push(points) }
       is_time_to_top = is_by_top and attempt.standing == goal.trunk()
-      page = game.respond(if is_time_to_top { "top" } else { "" })
+      page = play(edit game, if is_time_to_top { "top" } else { "" })
     }
 
     added = points_told(page)
@@ -209,7 +202,7 @@ fn try_all_day(edit game: Game, goal: Shape, edit rng: random.Rng) -> List<Text>
     if game.day is not none { expect between(game.prompt(), ", ", " to ") == "{told}" }
   }
 
-  if game.day is not none { page = game.respond("home") }
+  if game.day is not none { page = play(edit game, "home") }
   expect page.lines.any(line => line.text.starts_with("  {told} points "))
   repeats
 }

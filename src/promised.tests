@@ -6,14 +6,8 @@ import ./game { Game }
 import ./page { Page, Refusal }
 import ./pairs
 import ./person { Standing }
+import ./playing { hear, play }
 import ./reading { LifeRow, between, prose }
-
-// The answer to the last of some lines.
-fn Game.hear(edit self, lines: Str) -> Page {
-  var answer = Page {}
-  for line in lines.split(';') { answer = @respond(line) }
-  answer
-}
 
 // What the page of `who` says that someone carries, as (year, kilos).
 fn carried(page: Page) -> List<(Int, Int)> {
@@ -22,39 +16,40 @@ fn carried(page: Page) -> List<(Int, Int)> {
 
 test "who allows for training that fades" {
   var game = Game(1)
-  expect carried(game.hear("train;train;train;train;who roc"))
+  expect carried(play(edit game, "train;train;train;train;who roc"))
     == [(1, 184), (3, 183), (6, 182), (11, 162), (16, 142), (21, 122)]
-  expect carried(game.hear("festival;home;festival;home;who roc"))
+  expect carried(play(edit game, "festival;home;festival;home;who roc"))
     == [(3, 183), (5, 183), (8, 174), (13, 154), (18, 134), (23, 114)]
 }
 
 test "who allows for a little training, and for some that has begun to fade" {
   var once = Game(1), thrice = Game(1)
-  expect carried(once.hear("train;who roc"))
+  expect carried(play(edit once, "train;who roc"))
     == [(1, 160), (3, 159), (6, 157), (11, 144), (16, 132), (21, 118)]
-  expect carried(thrice.hear("train;train;festival;home;train;who roc"))
+  expect carried(play(edit thrice, "train;train;festival;home;train;who roc"))
     == [(2, 175), (4, 175), (7, 170), (12, 150), (17, 131), (22, 115)]
 }
 
 test "pair allows for training that fades" {
   var game = Game(2)
   (upper, lower, year) = each(("Laia", "Esteve", 18), ("Montse", "Pau", 22))
-  expect prose(game.hear("train;train;train;pair {upper} {lower}"))
+  expect prose(play(edit game, "train;train;train;pair {upper} {lower}"))
     .ends_with("At this rate {upper} will be too heavy for it in year {year}.")
 }
 
 test "Remei passes over a pair that would part before its good years" {
   var game = Game(887)
-  expect prose(game.hear("lunch ramon jordi;advice"))
+  expect prose(play(edit game, "lunch ramon jordi;advice"))
     .contains("Ricard will be the right weight for Zenó for 17 years.")
 }
 
 test "pairs counts no good year after the parting, though who does" {
   var game = Game(887)
-  expect prose(game.hear("lunch ramon jordi;pair blanca ariadna")).ends_with("for it in year 3.")
-  expect prose(game.hear("pair ricard zeno;pairs"))
+  expect prose(play(edit game, "lunch ramon jordi;pair blanca ariadna"))
+    .ends_with("for it in year 3.")
+  expect prose(play(edit game, "pair ricard zeno;pairs"))
     .ends_with("Blanca Ariadna 12 0 Ricard Zenó 12 17")
-  expect prose(game.hear("who blanca")).contains("to stand on: Ariadna 23,")
+  expect prose(play(edit game, "who blanca")).contains("to stand on: Ariadna 23,")
 }
 
 // A new game in which everyone has done some amount of training, from none to the most.
@@ -67,7 +62,7 @@ fn trained_game(seed: Int, edit rng: Rng) -> Game {
 // Nobody is left restless, so that people stay to be compared with what was said of them.
 fn Game.pass_a_year(edit self) -> Page {
   for edit one in @club.people { one.last_placed = @club.year }
-  @hear("festival;home")
+  play(edit self, "festival;home")
 }
 
 // A row that `who` gave, and the growth spurts that its person had had by then.
@@ -81,7 +76,7 @@ test "barring a growth spurt, each row of anyone's page is what's found in its y
   while not game.is_over() {
     for id in game.club.ids().filter(each => game.club.people[each].standing != :gone) {
       spurts = game.club.people[id].spurts
-      rows = reading.life_table(game.hear("who {game.club.name(id)}"))
+      rows = reading.life_table(play(edit game, "who {game.club.name(id)}"))
       for due in promises.filter(each => each.id == id and each.row.year == game.club.year) {
         if due.spurts != spurts { continue }
         expect due.row == rows[0]
@@ -218,7 +213,7 @@ test "pairs counts just the good years that come before each pair is outgrown" {
       _ = form(edit game.club, one, members[rng.below(members.size)], edit out)
     }
 
-    for line in game.hear("pairs").lines[3..] {
+    for line in play(edit game, "pairs").lines[3..] {
       [upper, lower, _, given] = line.text.words().list() else panic("a row has four columns")
       if check_good_years(game.club, upper, lower, given) { cut_short += 1 }
     }
@@ -237,7 +232,7 @@ test "advice counts just the good years that come before its pair is outgrown" {
     // Now Remei has nothing more pressing than a pair.
     game.sundays = 3
     game.club.feuds.clear()
-    advice = prose(game.hear("advice")).replace("\"", "")
+    advice = prose(play(edit game, "advice")).replace("\"", "")
     if not advice.contains("`pair ") { continue }
     (upper, lower) = (between(advice, "knitting. ", " "), between(advice, "weight for ", " "))
     if check_good_years(game.club, upper, lower, between(advice, "{lower} for ", " years")) {
@@ -251,11 +246,11 @@ test "advice counts just the good years that come before its pair is outgrown" {
 test "future leaves Pilar out until she's home from her studies" {
   var game = game_in_year(7, 2)
   for year in 2..=4 {
-    expect not prose(game.hear("future {year}")).contains("Pilar")
+    expect not prose(play(edit game, "future {year}")).contains("Pilar")
   }
 
-  expect game.hear("future 3").text().contains("  quints     Nàdia:53 Greta:54\n")
-  expect prose(game.hear("future 5")).contains(" Pilar:")
+  expect hear(edit game, "future 3").contains("  quints     Nàdia:53 Greta:54\n")
+  expect prose(play(edit game, "future 5")).contains(" Pilar:")
 }
 
 // Whether `future` listed a student or a baby for a year.
@@ -269,7 +264,7 @@ test "future lists a student or a baby for just the years in which they turn out
     while not game.is_over() {
       awaited = game.club.with_standing(:student) + game.club.with_standing(:baby)
       for year in game.club.year..=min(game.club.year + 7, 30) {
-        future = prose(game.hear("future {year}"))
+        future = prose(play(edit game, "future {year}"))
         for id in awaited {
           is_listed = future.contains(" {game.club.name(id)}:")
           listings.push(Listing { id, standing: game.club.people[id].standing, year, is_listed })

@@ -8,6 +8,7 @@ import ./fixtures { big_game }
 import ./game { Game }
 import ./page { Page }
 import ./person { Debut, Person }
+import ./playing { play }
 import ./reading { between, prose }
 import ./shape { Shape }
 
@@ -66,7 +67,7 @@ fn Sighting.is_joint(self, upper: Id, lower: Id) -> Bool {
 // Starts a tower, unless that's refused, and calls it at random until it's over.
 fn watch_attempt(edit game: Game, width: Int, planned: Int, edit rng: Rng) -> Sighting? {
   club = copy game.club
-  var page = game.respond("build {width} {planned}")
+  var page = play(edit game, "build {width} {planned}")
   if reading.drawn_tower(page).is_empty() { return none }
 
   var storeys = List<List<Id>>(), height = planned, is_crowned = false
@@ -104,7 +105,7 @@ fn watch_attempt(edit game: Game, width: Int, planned: Int, edit rng: Rng) -> Si
       ["up", "up", "up", "", "go", "go", "top", "down"][rng.below(8)]
     }
 
-    page = game.respond(line)
+    page = play(edit game, line)
     if line == "down" and not is_crowned { expect prose(page).starts_with("\"Avall!\"") }
   }
 }
@@ -177,7 +178,7 @@ fn check_club(seen: Sighting, before: Club, after: Club) {
 fn watch_festival(edit game: Game, edit wall: List<Text>, edit rng: Rng) -> List<Sighting> {
   year = game.club.year
   var day = List<Sighting>(), best = Map<Text, Int>()
-  _ = game.respond("festival")
+  _ = play(edit game, "festival")
   while game.club.year == year {
     before = copy game.club
     seen = watch_attempt(edit game, rng.between(2, 4), rng.between(6, 9), edit rng) else continue
@@ -202,7 +203,7 @@ fn watch_festival(edit game: Game, edit wall: List<Text>, edit rng: Rng) -> List
     expect text.contains("NEVER BEFORE") == (is_first and seen.height >= 8)
     expect text.contains("THE FIRST UNDER") == (is_first and seen.height <= 7)
     if is_first { wall.push(entry) }
-    expect game.respond("album").lines
+    expect play(edit game, "album").lines
         .filter(line => line.text.starts_with("  Year "))
         .map(line => between(line.text[7..].trim(), "  ", ","))
       == wall

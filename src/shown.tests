@@ -5,6 +5,7 @@ import ./festival { Day }
 import ./fixtures { big_game, feet }
 import ./game { Game }
 import ./page { Page }
+import ./playing { play }
 import ./reading { Figure, LoadsRow }
 import ./shape { Shape }
 import ./wobble
@@ -24,7 +25,7 @@ fn true_load(club: Club, wanted: Shape, tower: [List<Figure>], storey: Int, colu
 
 // Checks that `why`, `loads` and the drawing tell one story about a person's wobble.
 fn check_why(edit game: Game, figure: Figure, row: LoadsRow) {
-  why = reading.account(game.respond("why {figure.name}"))
+  why = reading.account(play(edit game, "why {figure.name}"))
   expect (why.name, why.carries, why.total) == (figure.name, row.carries, row.wobble)
   expect why.causes.sum(cause => cause.0) == why.total
   expect why.causes.all(cause => cause.0 > 0) and why.causes.map(cause => -cause.0).is_sorted()
@@ -46,7 +47,7 @@ fn check_why(edit game: Game, figure: Figure, row: LoadsRow) {
 // Checks a page with a drawing, and all that `loads` and `why` then say about that tower.
 fn check_tower(edit game: Game, wanted: Shape, standing: Int, drawn: Page) {
   tower = reading.drawn_tower(drawn)
-  rows = reading.loads_table(game.respond("loads"))
+  rows = reading.loads_table(play(edit game, "loads"))
   expect tower.size == standing
   expect rows.map(row => row.name) == tower.flat_map(storey => storey.map(figure => figure.name))
 
@@ -83,7 +84,7 @@ test "the blackboard shows everyone's true load, and all of their wobble" {
   wanted = each(shape.all())
   var game = big_game(wanted.height)
   game.day = each(none, Day { is_raining: true })
-  plan = game.respond("plan {wanted.name()}")
+  plan = play(edit game, "plan {wanted.name()}")
   check_tower(edit game, wanted, wanted.height, plan)
 }
 
@@ -91,7 +92,7 @@ test "the blackboard shows everyone's true load, and all of their wobble" {
 fn go_up_with_luck(edit game: Game) -> Page {
   loop {
     var trial = copy game
-    page = trial.respond("up")
+    page = play(edit trial, "up")
     if trial.climb is not none {
       game = trial
       return page
@@ -105,8 +106,8 @@ test "so does a tower in the square, at every storey, with the weight of only th
   set_time_limit(120s)
   wanted = each([(2, 8), (3, 5), (3, 9), (4, 7)].map(((width, height)) => Shape { width, height }))
   var game = big_game(wanted.width)
-  _ = game.respond("festival")
-  var drawn = game.respond("build {wanted.name()}")
+  _ = play(edit game, "festival")
+  var drawn = play(edit game, "build {wanted.name()}")
   for standing in 1..=wanted.height {
     if standing > 1 { drawn = go_up_with_luck(edit game) }
     check_tower(edit game, wanted, standing, drawn)

@@ -3,6 +3,7 @@ import random
 import ./fixtures { random_line }
 import ./game { Game }
 import ./page { Page }
+import ./playing { play }
 import ./reading { between, prose }
 
 type Storeys = List<List<Text>>
@@ -38,7 +39,7 @@ fn check_swaps(game: Game, swapped: Map<Text, Storeys>) {
   if game.climb is not none { return }
   for line in ["plan"] + swapped.keys().map(tower => "plan {tower}") {
     var trial = copy game
-    page = trial.respond(line)
+    page = play(edit trial, line)
     storeys = swapped.get(chalked(page) else panic("it's on the blackboard")) else continue
     expect drawn_names(page) == storeys
   }
@@ -62,7 +63,7 @@ test "swaps stay until the winter, unless they're changed or rubbed out" {
       random_line(game, if game.day is none { on_sundays } else { in_the_square }, edit rng)
     }
 
-    page = game.respond(line)
+    page = play(edit game, line)
     if game.club.year > 1 { break }
     if chalked(page) is some(tower) {
       if line.starts_with("swap") or line == "plan dream" { swapped[tower] = drawn_names(page) }

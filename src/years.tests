@@ -1,6 +1,7 @@
 // Plays whole games, and checks what each winter does to the club against NOTES.md.
 import ./club { Club, Id }
 import ./game { Game }
+import ./playing { play }
 import ./reading { between, prose }
 import ./shape { Shape }
 
@@ -82,20 +83,23 @@ test "thirty winters keep their rules, even with the rival out for revenge every
     // Laia is never paired, so that nothing but the story keeps her in the club.
     if year % 3 == 0 {
       others = game.club.members()[1..].sorted_by(id => game.club.people[id].weight())
-      _ = game.respond("pair {game.club.name(others[4])} {game.club.name(others[others.size - 2])}")
+      _ = play(
+        edit game,
+        "pair {game.club.name(others[4])} {game.club.name(others[others.size - 2])}",
+      )
     }
 
     note_places(game.club, edit last_place)
     rehearsed = game.plans.current
-    if year % 4 != 0 and prose(game.respond("rehearse")).starts_with("You rehearse") {
+    if year % 4 != 0 and prose(play(edit game, "rehearse")).starts_with("You rehearse") {
       for id in rehearsed.people { last_place[id] = year }
     }
 
     game.rival.grudge = 4
-    _ = game.respond("festival")
+    _ = play(edit game, "festival")
     before = copy game.club
     warned = idle(before, last_place)
-    news = prose(game.respond("home"))
+    news = prose(play(edit game, "home"))
     after = game.club
 
     check_growth(before, after, news)
@@ -122,22 +126,22 @@ test "thirty winters keep their rules, even with the rival out for revenge every
 test "a newcomer doesn't take the name of a member's wife" {
   var game = Game(58)
   for _ in 0..5 {
-    for line in ["festival", "home"] { _ = game.respond(line) }
+    for line in ["festival", "home"] { _ = play(edit game, line) }
   }
 
   // She has left for the pinya.
-  expect prose(game.respond("who Pol")).contains("Married to Teresa.")
-  expect not prose(game.respond("club")).contains("Teresa")
+  expect prose(play(edit game, "who Pol")).contains("Married to Teresa.")
+  expect not prose(play(edit game, "club")).contains("Teresa")
 }
 
 test "swaps are forgotten in the winter" {
   var game = Game(1), untouched = Game(1)
   baixos = game.plans.current.storey(0).map(id => game.club.name(id))
-  _ = game.respond("swap {baixos[0]} {baixos[1]}")
+  _ = play(edit game, "swap {baixos[0]} {baixos[1]}")
   expect game.plans != untouched.plans
   for line in ["festival", "home"] {
-    _ = game.respond(line)
-    _ = untouched.respond(line)
+    _ = play(edit game, line)
+    _ = play(edit untouched, line)
   }
 
   expect game.plans == untouched.plans
