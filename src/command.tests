@@ -1,8 +1,7 @@
 import random
 import ./fixtures { small_club }
-import ./game { Game }
 import ./names
-import ./playing { play }
+import ./playing { game_in_year }
 
 test "only a blank line carries on, and nothing is done without a verb" {
   words: List<Text> = fillers + ["", " \t", "pau", "3"]
@@ -32,11 +31,8 @@ fn named_in(order: Command) -> List<Id> {
 
 test "in every command, a whole name means its bearer who's about, or is refused" (seed: u16) {
   set_time_limit(120s)
-  var game = Game(seed), rng = random.new(seed)
-  for _ in 0..rng.between(1, 12) {
-    for line in ["festival", "home"] { _ = play(edit game, line) }
-  }
-
+  var rng = random.new(seed)
+  game = game_in_year(seed, rng.between(2, 13))
   for one in game.club.people {
     bearer = game.club.ids().first_where(id => {
       game.club.name(id) == one.name and game.club.people[id].standing != :gone

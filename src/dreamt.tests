@@ -1,7 +1,7 @@
 // A player dreams of a tower, and reads what the game has to say about it.
 import ./dream { Dream }
 import ./game { Game }
-import ./playing { hear, play }
+import ./playing { game_in_year, hear, play, skip_to, skip_year }
 
 fn Game.dreamt_of(self) -> Dream { @dream else panic("there's a dream") }
 
@@ -165,7 +165,7 @@ test "a match that's made at lunch is no surprise" {
   var game = Game(1)
   expect hear(edit game, "dream 3 7 6").contains("Júlia      56.1     72.2       119  Arnau 20\n")
   expect hear(edit game, "lunch julia arnau;dream").contains("119  Arnau 45\n")
-  expect hear(edit game, "festival;home").contains("Their trust is now 45")
+  expect skip_year(edit game).text().contains("Their trust is now 45")
   expect hear(edit game, "dream").contains("119  Arnau 45\n")
 }
 
@@ -204,11 +204,10 @@ test "a new dream replaces the last, unless it's refused" {
 test "those who drift away leave vacancies, and students who'll be home keep their places" {
   var game = Game(32)
   _ = play(edit game, "dream 3 7 10")
-  for _ in 0..2 {
-    expect not hear(edit game, "festival;home").contains("dream")
-  }
+  for _ in 0..2 { expect not skip_year(edit game).text().contains("dream") }
 
-  expect hear(edit game, "festival;home")
+  expect skip_year(edit game)
+    .text()
     .trim()
     .ends_with("Esteve.\n  • The dream has lost Jan, Robert, Eloi, Quim and Jaume.")
 
@@ -257,7 +256,8 @@ test "those who drift away leave vacancies, and students who'll be home keep the
 test "a student who won't be home in time is lost, and that comes before the reminder" {
   var game = Game(32)
   expect hear(edit game, "dream 3 7 2;cast zeno 14").contains("Zenó")
-  expect hear(edit game, "festival;home")
+  expect skip_year(edit game)
+    .text()
     .trim()
     .ends_with(
       "\n  • The dream has lost Zenó.\n  • This is the year of your dream. `plan dream` chalks it up."
@@ -288,7 +288,8 @@ test "in its year, the dream goes on the blackboard just as it was foreseen" {
     Try `pair Laia Aniol`, for a trust of 24 by then.
     """
 
-  expect hear(edit game, "festival;home")
+  expect skip_year(edit game)
+    .text()
     .trim()
     .ends_with("\n  • This is the year of your dream. `plan dream` chalks it up.")
   expect hear(edit game, "plan dream")
@@ -330,7 +331,9 @@ test "years early, those who are the right age take their places, and others sta
 
 test "students and babies have stand-ins until they're members" {
   var game = Game(32)
-  _ = play(edit game, "dream 3 7 10;festival;home;festival;home;festival;home;cast ulisses 2")
+  _ = play(edit game, "dream 3 7 10")
+  skip_to(edit game, 4)
+  _ = play(edit game, "cast ulisses 2")
   expect hear(edit game, "plan dream").contains("On the blackboard: 3 de 7")
   expect game.plans.current.people.all(id => game.club.members().has(id))
 }
@@ -373,7 +376,9 @@ test "once it's chalked up, swap doesn't change the dream, nor cast the blackboa
 
 test "a dream lasts until its year's festival ends" {
   var game = Game(4)
-  expect hear(edit game, "dream 3 6 2;festival;home;festival;dream").contains("a 3 de 6 in year 2")
+  _ = play(edit game, "dream 3 6 2")
+  skip_to(edit game, 2)
+  expect hear(edit game, "festival;dream").contains("a 3 de 6 in year 2")
   expect hear(edit game, "home;dream").trim() == no_dream
   expect hear(edit game, "dream 3 6 2").trim() == "Choose a year from 3 to 30."
 }
@@ -384,7 +389,7 @@ test "there's no dreaming with people in the air, or after the end" {
   _ = play(edit game, "dream 3 6 30;festival;build")
   expect hear(edit game, line).trim() == "Not with people in the air! Go `up`, or come `down`."
   _ = play(edit game, "down")
-  while not game.is_over() { _ = play(edit game, "festival;home") }
+  while not game.is_over() { _ = skip_year(edit game) }
   expect hear(edit game, line).starts_with("Your thirty years are done")
 }
 
@@ -455,8 +460,8 @@ test "someone who might have retired by the new year is lost, and moving back do
 }
 
 test "a dream that's brought forward loses the baby and the student who won't be there yet" {
-  var game = Game(32)
-  _ = play(edit game, "festival;home;festival;home;festival;home;dream 3 6 9")
+  var game = game_in_year(32, 4)
+  _ = play(edit game, "dream 3 6 9")
   expect hear(edit game, "dream 3").trim() == "Choose a year from 4 to 30."
   expect hear(edit game, "dream 6").trim() == """
     The dream has lost Ulisses and Roger.
@@ -518,7 +523,7 @@ test "a dream that's moved to this year ends with this year's festival" {
   expect hear(edit game, "dream 2 6 2;dream 1")
     .trim()
     .starts_with("── The dream: a 2 de 6 in year 1,")
-  expect not hear(edit game, "festival;home").contains("dream")
+  expect not skip_year(edit game).text().contains("dream")
   expect hear(edit game, each("dream", "dream 3")).trim() == no_dream
 }
 

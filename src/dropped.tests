@@ -1,9 +1,9 @@
 // The game may improve the lineup on the blackboard, but has to say if someone restless is out.
 import random { Rng }
-import ./fixtures { game_in_year }
+import ./fixtures
 import ./game { Game }
 import ./page { Page, listed }
-import ./playing { hear, play }
+import ./playing { game_in_year, hear, play }
 import ./reading { prose }
 
 fn last_line(page: Page) -> Text { page.lines.last()?.text else panic("there's an answer") }

@@ -65,16 +65,6 @@ pub fn big_game(seed: Int) -> Game {
   game
 }
 
-// A game whose player has gone straight home from every festival until this year.
-pub fn game_in_year(seed: Int, year: Int) -> Game {
-  var game = Game(seed)
-  for _ in 1..year {
-    for line in ["festival", "home"] { _ = game.respond(line) }
-  }
-
-  game
-}
-
 // In `forms`, @ stands for a member, & for a neighbour, % for a rival's climber, and # for a tower.
 pub fn random_line(game: Game, forms: [Text], edit rng: Rng) -> Text {
   club.pick(edit rng, forms)

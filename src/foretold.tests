@@ -7,7 +7,7 @@ import ./names
 import ./page { Page, Refusal }
 import ./pairs
 import ./person { Person, kilos }
-import ./playing { play }
+import ./playing { play, skip_year, skip_year_with_nobody_restless }
 import ./reading { DreamRow, prose }
 
 // A dream, with its places listed from the top as the page has them.
@@ -257,8 +257,7 @@ test "over the years, the dream's pages and news follow its rules" {
     }
 
     game.rival.grudge = 4
-    _ = play(edit game, "festival")
-    news = prose(play(edit game, "home"))
+    news = prose(skip_year(edit game))
     if model.year >= game.club.year {
       model.pass_winter(game.club, news)
       shown = play(edit game, "dream")
@@ -338,12 +337,7 @@ test "barring surprises, what the dream said is what loads says in its year" {
     scheme(edit game, game.dream?.joints() else [], edit rng)
     foretold = reading.dream_table(play(edit game, "dream"))
     before = copy game.club
-    while game.club.year < year {
-      // Nobody is restless, since to give them places would add to their trust.
-      for edit one in game.club.people { one.last_placed = game.club.year }
-      for line in ["festival", "home"] { _ = play(edit game, line) }
-    }
-
+    while game.club.year < year { _ = skip_year_with_nobody_restless(edit game) }
     if foretold.any(
       row => row.name == "?" or is_surprised(before, game.club, before.find(row.name))
     ) {

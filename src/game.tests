@@ -1,6 +1,5 @@
 import unicode
-import ./fixtures { game_in_year }
-import ./playing { hear, play }
+import ./playing { game_in_year, hear, play, skip_to, skip_year }
 import ./reading { between }
 
 test "a tower can be planned, changed and explained" {
@@ -26,8 +25,7 @@ test "a feast doesn't undo a swap, even a poor one" {
 }
 
 test "a club with just enough people for a tower can plan it" {
-  var game = Game(105)
-  _ = play(edit game, "festival;home")
+  var game = game_in_year(105, 2)
   ages = game.club.members().map(id => game.club.people[id].age).sorted()
   expect ages.size == 25 and ages[..6] == [6, 7, 8, 9, 10, 12]
   expect hear(edit game, "plan 4 8").contains("On the blackboard: 4 de 8")
@@ -40,8 +38,7 @@ test "a command with the wrong words gets a hint" {
 }
 
 test "once Martí has left, his name doesn't mean Martina" {
-  var game = Game(18)
-  for _ in 0..3 { _ = play(edit game, "festival;home") }
+  var game = game_in_year(18, 4)
   for line in ["pair marti laia", "who MARTÍ"] {
     expect hear(edit game, line) == "Martí isn't about any more. `club` lists everyone.\n"
   }
@@ -240,16 +237,16 @@ test "a neighbour costs one Sunday, and a rival's climber two" {
 
 test "the rival has all three rounds, even if you go home early" {
   var game = Game(1)
-  expect hear(edit game, "festival;home").contains("The day is Montaltiu's")
+  expect skip_year(edit game).text().contains("The day is Montaltiu's")
   expect game.seasons[0].ours == 0 and game.seasons[0].theirs > 300
 }
 
 test "the game ends after the thirtieth festival, and the album stays open" {
   var game = Game(1)
   _ = play(edit game, "festival;build 3 5;go;down;home")
-  for _ in 2..30 { _ = play(edit game, "festival;home") }
+  skip_to(edit game, 30)
   expect game.club.year == 30 and not game.is_over()
-  ending = hear(edit game, "festival;home")
+  ending = skip_year(edit game).text()
   expect ending.contains("You won 0 of 30 festivals, with 40 points")
     and ending.contains("Laia is 35")
   expect hear(edit game, each("festival", "feast")).starts_with("Your thirty years are done")
@@ -261,17 +258,16 @@ test "neither the album nor the ending takes the credit for six storeys, which R
   line = "\n  Year  1  your first 3 de 6, crowned by Alba Riera\n"
   expect hear(edit game, "festival;build 3 6;go;down;album").ends_with(line)
   _ = play(edit game, "home")
-  for _ in 2..30 { _ = play(edit game, "festival;home") }
-  expect hear(edit game, "festival;home")
+  skip_to(edit game, 30)
+  expect skip_year(edit game)
+    .text()
     .contains("\n  • Your finest tower was the 3 de 6, which you first brought down in year 1.\n")
   expect hear(edit game, "album").ends_with(line)
 }
 
 test "a loss in year 30 ends with vermouth all round" {
-  var game = Game(1)
-  for _ in 1..30 { _ = play(edit game, "festival;home") }
-  _ = play(edit game, "festival")
-  expect reading.prose(play(edit game, "home")).contains(
+  var game = game_in_year(1, 30)
+  expect reading.prose(skip_year(edit game)).contains(
     "The day is Montaltiu's. You stand them a vermouth, as is proper, and they stand you two. ── Thirty years"
   )
 }
@@ -296,7 +292,9 @@ test "won, tied or lost, a day only speaks of next year if there is one" {
 // Year 30, with no feud to see to and a rival who has a grudge.
 fn last_year_with_a_grudge() -> Game {
   var game = game_in_year(1, 29)
-  expect hear(edit game, "flat nil;flat rita;festival;home;lunch joan ona")
+  _ = play(edit game, "flat nil;flat rita")
+  skip_to(edit game, 30)
+  expect hear(edit game, "lunch joan ona")
     .ends_with("goes from 96% to 98%.\nRestless, and no longer in the 3 de 6: Elisa.\n")
   game
 }

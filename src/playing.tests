@@ -11,3 +11,25 @@ pub fn play(edit game: Game, lines: Str) -> Page {
 
 // Plays the lines, and returns that answer just as it's printed.
 pub fn hear(edit game: Game, lines: Str) -> Text { play(edit game, lines).text() }
+
+// Goes straight home from this year's festival. Returns the day's tally, and then the winter's news
+// or the ending.
+pub fn skip_year(edit game: Game) -> Page { play(edit game, "festival;home") }
+
+// The same, but nobody drifts away, so that people stay to be compared with what was said of them.
+// Really giving them places would add to their trust.
+pub fn skip_year_with_nobody_restless(edit game: Game) -> Page {
+  for edit one in game.club.people { one.last_placed = game.club.year }
+  skip_year(edit game)
+}
+
+pub fn skip_to(edit game: Game, year: Int) {
+  for _ in game.club.year..year { _ = skip_year(edit game) }
+}
+
+// A new game that has been skipped to this year.
+pub fn game_in_year(seed: Int, year: Int) -> Game {
+  var game = Game(seed)
+  skip_to(edit game, year)
+  game
+}

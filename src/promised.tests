@@ -1,12 +1,11 @@
 // Compares what `who`, `pair`, `pairs`, `advice` and `future` promise with what the winters bring.
 import random { Rng }
 import ./club { Club, Id }
-import ./fixtures { game_in_year }
 import ./game { Game }
 import ./page { Page, Refusal }
 import ./pairs
 import ./person { Standing }
-import ./playing { hear, play }
+import ./playing { game_in_year, hear, play, skip_to, skip_year_with_nobody_restless }
 import ./reading { LifeRow, between, prose }
 
 // What the page of `who` says that someone carries, as (year, kilos).
@@ -18,7 +17,8 @@ test "who allows for training that fades" {
   var game = Game(1)
   expect carried(play(edit game, "train;train;train;train;who roc"))
     == [(1, 184), (3, 183), (6, 182), (11, 162), (16, 142), (21, 122)]
-  expect carried(play(edit game, "festival;home;festival;home;who roc"))
+  skip_to(edit game, 3)
+  expect carried(play(edit game, "who roc"))
     == [(3, 183), (5, 183), (8, 174), (13, 154), (18, 134), (23, 114)]
 }
 
@@ -26,7 +26,9 @@ test "who allows for a little training, and for some that has begun to fade" {
   var once = Game(1), thrice = Game(1)
   expect carried(play(edit once, "train;who roc"))
     == [(1, 160), (3, 159), (6, 157), (11, 144), (16, 132), (21, 118)]
-  expect carried(play(edit thrice, "train;train;festival;home;train;who roc"))
+  _ = play(edit thrice, "train;train")
+  skip_to(edit thrice, 2)
+  expect carried(play(edit thrice, "train;who roc"))
     == [(2, 175), (4, 175), (7, 170), (12, 150), (17, 131), (22, 115)]
 }
 
@@ -59,12 +61,6 @@ fn trained_game(seed: Int, edit rng: Rng) -> Game {
   game
 }
 
-// Nobody is left restless, so that people stay to be compared with what was said of them.
-fn Game.pass_a_year(edit self) -> Page {
-  for edit one in @club.people { one.last_placed = @club.year }
-  play(edit self, "festival;home")
-}
-
 // A row that `who` gave, and the growth spurts that its person had had by then.
 data Promise { id: Id, spurts: Int, row: LifeRow }
 
@@ -86,7 +82,7 @@ test "barring a growth spurt, each row of anyone's page is what's found in its y
       for row in rows[1..] { promises.push(Promise { id, spurts, row }) }
     }
 
-    _ = game.pass_a_year()
+    _ = skip_year_with_nobody_restless(edit game)
     promises.retain(each => each.row.year >= game.club.year)
   }
 
@@ -151,7 +147,7 @@ test "barring surprises, the winter's news parts each pair in the year that pair
     start = copy game.club
     while game.club.year < 30 {
       before = copy game.club
-      news = prose(game.pass_a_year())
+      news = prose(skip_year_with_nobody_restless(edit game))
       for upper, outlook in outlooks {
         lower = before.people[upper].practises_on else continue
         are_unsurprised = [upper, lower].all(id => {
@@ -277,7 +273,7 @@ test "future lists a student or a baby for just the years in which they turn out
         checked.add((due.standing, has_come))
       }
 
-      _ = game.pass_a_year()
+      _ = skip_year_with_nobody_restless(edit game)
     }
   }
 

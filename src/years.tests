@@ -1,7 +1,7 @@
 // Plays whole games, and checks what each winter does to the club against NOTES.md.
 import ./club { Club, Id }
 import ./game { Game }
-import ./playing { play }
+import ./playing { game_in_year, play, skip_to }
 import ./reading { between, prose }
 import ./shape { Shape }
 
@@ -124,10 +124,7 @@ test "thirty winters keep their rules, even with the rival out for revenge every
 }
 
 test "a newcomer doesn't take the name of a member's wife" {
-  var game = Game(58)
-  for _ in 0..5 {
-    for line in ["festival", "home"] { _ = play(edit game, line) }
-  }
+  var game = game_in_year(58, 6)
 
   // She has left for the pinya.
   expect prose(play(edit game, "who Pol")).contains("Married to Teresa.")
@@ -139,10 +136,7 @@ test "swaps are forgotten in the winter" {
   baixos = game.plans.current.storey(0).map(id => game.club.name(id))
   _ = play(edit game, "swap {baixos[0]} {baixos[1]}")
   expect game.plans != untouched.plans
-  for line in ["festival", "home"] {
-    _ = play(edit game, line)
-    _ = play(edit untouched, line)
-  }
-
+  skip_to(edit game, 2)
+  skip_to(edit untouched, 2)
   expect game.plans == untouched.plans
 }
