@@ -1,9 +1,8 @@
 // The game may improve the lineup on the blackboard, but has to say if someone restless is out.
 import random { Rng }
-import ./fixtures
 import ./game { Game }
 import ./page { Page, listed }
-import ./playing { game_in_year, hear, play }
+import ./playing { game_in_year, hear, play, random_line }
 import ./reading { prose }
 
 fn last_line(page: Page) -> Text { page.lines.last()?.text else panic("there's an answer") }
@@ -41,17 +40,27 @@ fn given_a_place(line: Str, answer: Page, chalked: [Text]) -> List<Text> {
 }
 
 const on_sundays: List<Text> = [
-  "rehearse", "train", "feast", "pair @ @", "lunch @ @", "invite &", "flat %", "peace", "towers",
-  "plan 2 6", "plan 3 7", "advice",
+  "rehearse",
+  "train",
+  "feast",
+  "pair MEMBER MEMBER",
+  "lunch MEMBER MEMBER",
+  "invite NEIGHBOUR",
+  "flat RIVAL",
+  "peace",
+  "towers",
+  "plan 2 6",
+  "plan 3 7",
+  "advice",
 ]
 
 const in_the_square: List<Text> = [
-  "build", "build #", "wait", "towers", "up", "go", "top", "down", "down", "plan 4 6",
+  "build", "build 3 6..=7", "wait", "towers", "up", "go", "top", "down", "down", "plan 4 6",
 ]
 
 fn next_line(game: Game, edit rng: Rng) -> Text {
   if game.day is none and game.sundays == 0 { return "festival" }
-  fixtures.random_line(game, if game.day is none { on_sundays } else { in_the_square }, edit rng)
+  random_line(game, if game.day is none { on_sundays } else { in_the_square }, edit rng)
 }
 
 // Plays a year in which half the club is restless. Returns the commands that named someone.

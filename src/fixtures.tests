@@ -1,6 +1,6 @@
-// A club and a tower that are the same every time, for other tests to start from.
-import random { Rng }
-import ./club { Club, Id }
+// The clubs, towers and games that other tests start from, and `feet`, their model of who stands on
+// whom. playing.tests plays a game from there.
+import ./club { Club }
 import ./game { Game }
 import ./lineup { Lineup }
 import ./person { Person }
@@ -63,24 +63,6 @@ pub fn big_game(seed: Int) -> Game {
 
   game.club.crowd = 210
   game
-}
-
-// In `forms`, @ stands for a member, & for a neighbour, % for a rival's climber, and # for a tower.
-pub fn random_line(game: Game, forms: [Text], edit rng: Rng) -> Text {
-  club.pick(edit rng, forms)
-    .words()
-    .map(word => {
-      if word == "#" { return "3 {rng.between(6, 7)}" }
-      ids = match word {
-        "@" => game.club.members()
-        "&" => game.club.with_standing(:neighbour)
-        "%" => game.club.with_standing(:rival)
-        else => return Text(word)
-      }
-
-      if rng.choice(ids) is some(id) { game.club.name(id) } else { "nobody" }
-    })
-    .join(" ")
 }
 
 // The columns of the storey below that someone has a foot on, written apart from the game's own.

@@ -1,5 +1,5 @@
 import unicode
-import ./playing { game_in_year, hear, play, skip_to, skip_year }
+import ./playing { game_in_year, hear, play, random_line, skip_to, skip_year }
 import ./reading { between }
 
 test "a tower can be planned, changed and explained" {
@@ -437,32 +437,60 @@ fn Game.is_same_as(self, other: Game) -> Bool {
     and @rng.stand_in() == other.rng.stand_in()
 }
 
-// @ stands for somebody's name, and # for a tower.
 const anything: List<Text> = [
-  "club", "who @", "future 9", "pairs", "town", "album", "poster #", "advice", "help", "plan #",
-  "replan", "swap @ @", "why @", "loads", "rehearse", "train", "feast", "pair @ @", "lunch @ @",
-  "invite @", "flat @", "peace", "festival", "festival", "build #", "build #", "build", "wait",
-  "home", "", "", "up", "go", "go", "top", "down", "steady @", "dream # 4", "dream # 12", "dream",
-  "dream 3", "dream 9", "cast @ 3", "cast @ 7", "plan dream",
+  "club",
+  "who ANYONE",
+  "future 9",
+  "pairs",
+  "town",
+  "album",
+  "poster 2..=4 5..=8",
+  "advice",
+  "help",
+  "plan 2..=4 5..=8",
+  "replan",
+  "swap ANYONE ANYONE",
+  "why ANYONE",
+  "loads",
+  "rehearse",
+  "train",
+  "feast",
+  "pair ANYONE ANYONE",
+  "lunch ANYONE ANYONE",
+  "invite ANYONE",
+  "flat ANYONE",
+  "peace",
+  "festival",
+  "festival",
+  "build 2..=4 5..=8",
+  "build 2..=4 5..=8",
+  "build",
+  "wait",
+  "home",
+  "",
+  "",
+  "up",
+  "go",
+  "go",
+  "top",
+  "down",
+  "steady ANYONE",
+  "dream 2..=4 5..=8 4",
+  "dream 2..=4 5..=8 12",
+  "dream",
+  "dream 3",
+  "dream 9",
+  "cast ANYONE 3",
+  "cast ANYONE 7",
+  "plan dream",
 ]
-
-fn Game.random_line(self, edit rng: Rng) -> Text {
-  club.pick(edit rng, anything)
-    .words()
-    .map(word => match word {
-      "@" => @club.people[rng.below(@club.people.size)].name
-      "#" => "{rng.between(2, 4)} {rng.between(5, 8)}"
-      else => Text(word)
-    })
-    .join(" ")
-}
 
 test "a monkey can't break the rules, and a refused command changes nothing" {
   set_time_limit(300s)
   seed = each(0..4)
   var game = Game(seed), rng = random.new(seed)
   for _ in 0..1200 {
-    line = game.random_line(edit rng)
+    line = random_line(game, anything, edit rng)
     var trial = copy game, out = Page {}
     trial.obey(command.parse(line, trial.club), edit out) catch Refusal(_) {
       expect trial.is_same_as(game) and out.lines.is_empty()

@@ -1,10 +1,9 @@
 // What the pages offer the player, held against what the game does next.
 import random
-import ./club
 import ./fixtures { big_game }
 import ./game { Game }
 import ./page { Page }
-import ./playing { play }
+import ./playing { play, random_line }
 import ./reading { between, prose }
 import ./shape { Shape }
 
@@ -27,22 +26,42 @@ fn chances(page: Page) -> List<(Text, Int)> {
   })
 }
 
-// None of these costs the club anything. @ stands for a neighbour, and # for a tower.
+const any_plan = "plan 2..=4 7..=8"
+
+// None of these costs the club anything.
 const harmless: List<Text> = [
-  "plan #", "plan #", "plan #", "plan", "towers", "rehearse", "rehearse", "train", "feast",
-  "invite @",
+  any_plan,
+  any_plan,
+  any_plan,
+  "plan",
+  "towers",
+  "rehearse",
+  "rehearse",
+  "train",
+  "feast",
+  "invite NEIGHBOUR",
+]
+
+// Nor does a festival that starts like this, unless it rains or a tower falls.
+const warming_up: List<Text> = [
+  "festival",
+  "build 3 5",
+  "go",
+  "down",
+  "build 2..=4 7..=8",
+  "down",
+  any_plan,
+  "towers",
 ]
 
 test "on a dry day, no tower's chance drops without a swap, a fall or a winter" {
   set_time_limit(300s)
   seed = each(0..8)
   var game = big_game(seed), rng = random.new(seed), promised = Map<Text, Int>()
-  neighbours = game.club.with_standing(:neighbour).map(id => game.club.name(id))
-  var lines = List.filled_by(14, _ => club.pick(edit rng, harmless))
-  lines.append(["festival", "build 3 5", "go", "down", "build #", "down", "plan #", "towers"])
+  lines = List.filled_by(14, _ => random_line(game, harmless, edit rng))
+    + warming_up.map(form => random_line(game, [form], edit rng))
   for line in lines {
-    tower = "{rng.between(2, 4)} {rng.between(7, 8)}"
-    page = play(edit game, line.replace("#", tower).replace("@", club.pick(edit rng, neighbours)))
+    page = play(edit game, line)
     if prose(page).contains("in the rain") or prose(page).contains("folds softly") { break }
     for (name, chance) in chances(page) {
       expect chance >= (promised.get(name) else 0)
@@ -110,8 +129,9 @@ fn obstacle(game: Game, tower: Shape, is_own: Bool) -> Text? {
 }
 
 const meddling: List<Text> = [
-  "swap @ @", "swap @ @", "swap @ @", "swap @ @", "swap @ @", "swap @ @", "plan #", "plan 2 7",
-  "plan 3 8", "replan", "cast @ 8", "plan dream",
+  "swap MEMBER MEMBER", "swap MEMBER MEMBER", "swap MEMBER MEMBER", "swap MEMBER MEMBER",
+  "swap MEMBER MEMBER", "swap MEMBER MEMBER", "plan 3 6..=7", "plan 2 7", "plan 3 8", "replan",
+  "cast MEMBER 8", "plan dream",
 ]
 
 test "each row of towers has a chance if it can be built, and otherwise the true reason" {
@@ -122,7 +142,7 @@ test "each row of towers has a chance if it can be built, and otherwise the true
     if seed % 2 == 0 { game.club.crowd = 210 }
     _ = play(edit game, "dream 4 7 2;festival;build 3 6;go;go;down")
     for _ in 0..60 {
-      line = fixtures.random_line(game, meddling, edit rng)
+      line = random_line(game, meddling, edit rng)
       if not prose(play(edit game, line)).contains("On the blackboard") { continue }
       if line.starts_with("swap") or line == "plan dream" { own.add(game.plans.current.shape) }
       if line == "replan" { _ = own.swap_remove(game.plans.current.shape) }

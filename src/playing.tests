@@ -1,6 +1,9 @@
 // How every test plays the game. reading.tests makes sense of the pages that come back.
+import random { Rng }
+import ./club
 import ./game { Game }
 import ./page { Page }
+import ./reading { number }
 
 // Types each of some lines, which have semicolons between them, and returns the last one's answer.
 pub fn play(edit game: Game, lines: Str) -> Page {
@@ -32,4 +35,24 @@ pub fn game_in_year(seed: Int, year: Int) -> Game {
   var game = Game(seed)
   skip_to(edit game, year)
   game
+}
+
+// Picks one of the forms, and fills in its blanks. MEMBER, NEIGHBOUR and RIVAL each stand for the
+// name of someone like that, and ANYONE may even have gone. A range such as 5..=8 stands for a
+// number.
+pub fn random_line(game: Game, forms: [Text], edit rng: Rng) -> Text {
+  club.pick(edit rng, forms).words().map(word => fill_in(game, word, edit rng)).join(" ")
+}
+
+fn fill_in(game: Game, word: Str, edit rng: Rng) -> Text {
+  if word.cut_text("..=") is (low, some(high)) { return "{rng.between(number(low), number(high))}" }
+  ids = match word {
+    "MEMBER" => game.club.members()
+    "NEIGHBOUR" => game.club.with_standing(:neighbour)
+    "RIVAL" => game.club.with_standing(:rival)
+    "ANYONE" => game.club.ids()
+    else => return word
+  }
+
+  if rng.choice(ids) is some(id) { game.club.name(id) } else { "nobody" }
 }

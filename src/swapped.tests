@@ -1,9 +1,8 @@
 // A player swaps people and then does other things, and finds those lineups just as they left them.
 import random
-import ./fixtures { random_line }
 import ./game { Game }
 import ./page { Page }
-import ./playing { play }
+import ./playing { play, random_line }
 import ./reading { between, prose }
 
 type Storeys = List<List<Text>>
@@ -23,16 +22,27 @@ fn chalked(page: Page) -> Text? {
 }
 
 const on_sundays: List<Text> = [
-  "rehearse", "train", "feast", "pair @ @", "lunch @ @", "invite &", "flat %", "peace", "advice",
+  "rehearse",
+  "train",
+  "feast",
+  "pair MEMBER MEMBER",
+  "lunch MEMBER MEMBER",
+  "invite NEIGHBOUR",
+  "flat RIVAL",
+  "peace",
+  "advice",
 ]
 
 const in_the_square: List<Text> = [
-  "build #", "build #", "build", "wait", "up", "up", "go", "go", "top", "down", "steady @",
+  "build 3 6..=7", "build 3 6..=7", "build", "wait", "up", "up", "go", "go", "top", "down",
+  "steady MEMBER",
 ]
 
-const at_the_blackboard: List<Text> = ["swap @ @", "swap @ @", "plan #", "replan", "towers"]
+const at_the_blackboard: List<Text> = [
+  "swap MEMBER MEMBER", "swap MEMBER MEMBER", "plan 3 6..=7", "replan", "towers",
+]
 
-const in_a_dream: List<Text> = ["dream # 3", "cast @ 8", "plan dream"]
+const in_a_dream: List<Text> = ["dream 3 6..=7 3", "cast MEMBER 8", "plan dream"]
 
 // However it's asked for, a tower has the people that the player left in it.
 fn check_swaps(game: Game, swapped: Map<Text, Storeys>) {
@@ -54,7 +64,7 @@ test "swaps stay until the winter, unless they're changed or rubbed out" {
     line = if step == 30 {
       "festival"
     } else if step < 8 {
-      random_line(game, ["swap @ @"], edit rng)
+      random_line(game, ["swap MEMBER MEMBER"], edit rng)
     } else if is_dreamer and rng.chance(0.3) {
       random_line(game, in_a_dream, edit rng)
     } else if rng.chance(0.4) {
