@@ -11,7 +11,7 @@ import ./command { Call, Command, Scheme }
 import ./commentary
 import ./dream { Dream }
 import ./festival { Attempt, Day, Season }
-import ./forecast
+import ./dream_page
 import ./gossip
 import ./lineup { Lineup }
 import ./page { Page, Refusal }
@@ -230,19 +230,19 @@ fn Game.obey(edit self, order: Command, edit out: Page) {
     }
     :sketch(wanted, year) => {
       @dream = sketch.propose(@club, wanted, year)
-      forecast.show(@club, @dreamt(), edit out)
+      dream_page.show(@club, @dreamt(), edit out)
     }
-    :dream => forecast.show(@club, @dreamt(), edit out)
+    :dream => dream_page.show(@club, @dreamt(), edit out)
     :move_dream(year) => {
       var moved = @dreamt()
       moved.move_to(@club, year, edit out)
-      forecast.show(@club, moved, edit out)
+      dream_page.show(@club, moved, edit out)
       @dream = moved
     }
     :cast(id, number) => {
       var recast = @dreamt()
       recast.cast(@club, id, number)
-      forecast.show(@club, recast, edit out)
+      dream_page.show(@club, recast, edit out)
       @dream = recast
     }
     :plan_dream => {

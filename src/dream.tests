@@ -1,5 +1,5 @@
-// A player dreams of a tower, and reads what the game has to say about it.
-import ./dream { Dream }
+// Worked examples of the dream: sketching it, casting it, its winters, chalking it up and moving
+// it. dream_model.tests tries the same rules on random games.
 import ./game { Game }
 import ./playing { game_in_year, hear, play, skip_to, skip_year }
 
