@@ -1,5 +1,6 @@
 // The clubs, towers and games that other tests start from, and `feet`, their model of who stands on
 // whom. playing.tests plays a game from there.
+import random { Rng }
 import ./club { Club }
 import ./game { Game }
 import ./lineup { Lineup }
@@ -62,6 +63,13 @@ pub fn big_game(seed: Int) -> Game {
   }
 
   game.club.crowd = 210
+  game
+}
+
+// A new game in which everyone has done some amount of training, from none to the most.
+pub fn trained_game(seed: Int, edit rng: Rng) -> Game {
+  var game = Game(seed)
+  for edit one in game.club.people { one.fitness = rng.below(31) }
   game
 }
 

@@ -1,36 +1,13 @@
-// Compares what `who`, `pair`, `pairs`, `advice` and `future` promise with what the winters bring.
+// The year in which `pair` says that a pair will be outgrown, and the good years that `pairs` and
+// `advice` count until then, held against what the winters bring.
 import random { Rng }
 import ./club { Club, Id }
+import ./fixtures { trained_game }
 import ./game { Game }
 import ./page { Page, Refusal }
 import ./pairs
-import ./person { Standing }
-import ./playing { game_in_year, hear, play, skip_to, skip_year_with_nobody_restless }
-import ./reading { LifeRow, between, prose }
-
-// What the page of `who` says that someone carries, as (year, kilos).
-fn carried(page: Page) -> List<(Int, Int)> {
-  reading.life_table(page).map(row => (row.year, row.carries))
-}
-
-test "who allows for training that fades" {
-  var game = Game(1)
-  expect carried(play(edit game, "train;train;train;train;who roc"))
-    == [(1, 184), (3, 183), (6, 182), (11, 162), (16, 142), (21, 122)]
-  skip_to(edit game, 3)
-  expect carried(play(edit game, "who roc"))
-    == [(3, 183), (5, 183), (8, 174), (13, 154), (18, 134), (23, 114)]
-}
-
-test "who allows for a little training, and for some that has begun to fade" {
-  var once = Game(1), thrice = Game(1)
-  expect carried(play(edit once, "train;who roc"))
-    == [(1, 160), (3, 159), (6, 157), (11, 144), (16, 132), (21, 118)]
-  _ = play(edit thrice, "train;train")
-  skip_to(edit thrice, 2)
-  expect carried(play(edit thrice, "train;who roc"))
-    == [(2, 175), (4, 175), (7, 170), (12, 150), (17, 131), (22, 115)]
-}
+import ./playing { play, skip_year_with_nobody_restless }
+import ./reading { between, prose }
 
 test "pair allows for training that fades" {
   var game = Game(2)
@@ -52,41 +29,6 @@ test "pairs counts no good year after the parting, though who does" {
   expect prose(play(edit game, "pair ricard zeno;pairs"))
     .ends_with("Blanca Ariadna 12 0 Ricard Zenó 12 17")
   expect prose(play(edit game, "who blanca")).contains("to stand on: Ariadna 23,")
-}
-
-// A new game in which everyone has done some amount of training, from none to the most.
-fn trained_game(seed: Int, edit rng: Rng) -> Game {
-  var game = Game(seed)
-  for edit one in game.club.people { one.fitness = rng.below(31) }
-  game
-}
-
-// A row that `who` gave, and the growth spurts that its person had had by then.
-data Promise { id: Id, spurts: Int, row: LifeRow }
-
-test "barring a growth spurt, each row of anyone's page is what's found in its year" {
-  set_time_limit(300s)
-  seed = each(0..2)
-  var rng = random.new(seed), promises = List<Promise>(), kept = 0
-  var game = trained_game(seed, edit rng)
-  while not game.is_over() {
-    for id in game.club.ids().filter(each => game.club.people[each].standing != :gone) {
-      spurts = game.club.people[id].spurts
-      rows = reading.life_table(play(edit game, "who {game.club.name(id)}"))
-      for due in promises.filter(each => each.id == id and each.row.year == game.club.year) {
-        if due.spurts != spurts { continue }
-        expect due.row == rows[0]
-        kept += 1
-      }
-
-      for row in rows[1..] { promises.push(Promise { id, spurts, row }) }
-    }
-
-    _ = skip_year_with_nobody_restless(edit game)
-    promises.retain(each => each.row.year >= game.club.year)
-  }
-
-  expect kept >= 1000
 }
 
 // Pairs two people, and returns the one on top, or none if it's refused.
@@ -237,45 +179,4 @@ test "advice counts just the good years that come before its pair is outgrown" {
   }
 
   expect cut_short >= 3
-}
-
-test "future leaves Pilar out until she's home from her studies" {
-  var game = game_in_year(7, 2)
-  for year in 2..=4 {
-    expect not prose(play(edit game, "future {year}")).contains("Pilar")
-  }
-
-  expect hear(edit game, "future 3").contains("  quints     Nàdia:53 Greta:54\n")
-  expect prose(play(edit game, "future 5")).contains(" Pilar:")
-}
-
-// Whether `future` listed a student or a baby for a year.
-data Listing { id: Id, standing: Standing, year: Int, is_listed: Bool }
-
-test "future lists a student or a baby for just the years in which they turn out to be here" {
-  set_time_limit(300s)
-  var checked = Set<(Standing, Bool)>()
-  for seed in 0..6 {
-    var game = Game(seed), listings = List<Listing>()
-    while not game.is_over() {
-      awaited = game.club.with_standing(:student) + game.club.with_standing(:baby)
-      for year in game.club.year..=min(game.club.year + 7, 30) {
-        future = prose(play(edit game, "future {year}"))
-        for id in awaited {
-          is_listed = future.contains(" {game.club.name(id)}:")
-          listings.push(Listing { id, standing: game.club.people[id].standing, year, is_listed })
-        }
-      }
-
-      for due in listings.filter(each => each.year == game.club.year) {
-        has_come = game.club.people[due.id].standing != due.standing
-        expect due.is_listed == has_come
-        checked.add((due.standing, has_come))
-      }
-
-      _ = skip_year_with_nobody_restless(edit game)
-    }
-  }
-
-  expect checked.size == 4
 }
