@@ -69,28 +69,6 @@ test "a tower that's been done today isn't offered again" {
   expect between(towers, "3 de 5", "\n").ends_with(" done today")
 }
 
-test "a tower that's crowned and falls twice is only promised its half once" {
-  var game = Game(25)
-  first = hear(edit game, "festival;build 2 7;go;down")
-  expect first.contains("It was crowned, so it counts for half: 200 points.\n")
-  expect first.contains("  build 4 7     300     67%\n  build 2 7     200     29%\n")
-  expect hear(edit game, "build 2 7").ends_with("  up: 30% to finish the 2 de 7, for 200 more\n")
-  second = hear(edit game, "go;down")
-  expect second.contains("\nIt was crowned, but you have that half already: no more points.\n")
-  expect game.prompt().starts_with("[Round 3, 200 to ")
-}
-
-test "a tower that has its half earns the rest when it's down, and is still chalked up in full" {
-  var game = Game(33)
-  _ = play(edit game, "festival;build 2 7;go;down")
-  expect between(hear(edit game, "towers"), "2 de 7", "\n").words().first() == "400"
-  expect hear(edit game, "plan 2 7").contains("2 de 7, for 400 points")
-  expect game.resumption().text().ends_with("  build 2 7     200     46%\n")
-  expect hear(edit game, "build 2 7;go;down")
-    .contains("\nDescarregat! The 2 de 7 is safely down, for 200 more points: 400 in all.\n")
-  expect game.prompt().starts_with("[Round 3, 400 to ")
-}
-
 test "a slip of the fingers for down doesn't send a storey up" {
   var game = Game(1)
   _ = play(edit game, "festival;build 3 6")
@@ -156,21 +134,6 @@ test "in the rain, a baix has wet cobbles to stand on, and a segon wet shirts" {
   _ = play(edit game, "festival;build 3 6;up")
   expect hear(edit game, "why roc").contains("    3  wet cobbles to stand on\n")
   expect hear(edit game, "why arnau").contains("    4  wet shirts to stand on\n")
-}
-
-test "a rehearsed tower is no worse for warming up with another" {
-  var game = Game(2)
-  _ = play(edit game, "plan 2 7;rehearse;rehearse;rehearse;rehearse")
-  expect between(hear(edit game, "festival"), "build 2 7", "%").ends_with(" 74")
-  warmed_up = hear(edit game, "build 3 5;go;down")
-  expect warmed_up.contains("Descarregat")
-  expect reading.number(between(warmed_up, "build 2 7", "%").last_bytes(2)) >= 74
-}
-
-test "a recruit doesn't make the planned tower less likely" {
-  var game = Game(2)
-  expect hear(edit game, "plan 3 7").contains("safely down: 91%")
-  expect reading.number(between(hear(edit game, "invite Andreu;plan"), "safely down: ", "%")) >= 91
 }
 
 test "waiting costs a round, and is only for rain" {

@@ -15,6 +15,12 @@ pub fn play(edit game: Game, lines: Str) -> Page {
 // Plays the lines, and returns that answer just as it's printed.
 pub fn hear(edit game: Game, lines: Str) -> Text { play(edit game, lines).text() }
 
+// Whether a line would send anyone up.
+pub fn would_climb(game: Game, line: Str) -> Bool {
+  var trial = copy game
+  not reading.drawn_tower(play(edit trial, line)).is_empty()
+}
+
 // Goes straight home from this year's festival. Returns the day's tally, and then the winter's news
 // or the ending.
 pub fn skip_year(edit game: Game) -> Page { play(edit game, "festival;home") }

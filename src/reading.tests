@@ -1,5 +1,6 @@
 // Reads the game's pages as a player would, so that tests can judge what was really printed.
 import ./page { Page }
+import ./shape { Shape }
 
 // A page as one line, however it was wrapped.
 pub fn prose(page: Page) -> Text { page.text().words().map(word => Text(word)).join(" ") }
@@ -124,6 +125,14 @@ pub fn life_table(page: Page) -> List<LifeRow> {
       carries: number(words[3]),
     }
   })
+}
+
+// The points beside a tower in the round's list, if it's there.
+pub fn listed_points(page: Page, tower: Shape) -> Int? {
+  row = try page.lines.last_where(
+    line => line.text.starts_with("  build {tower.width} {tower.height} ")
+  )
+  number(try row.text.words().get(3))
 }
 
 // The account of one person's wobble that `why` prints, and so does a fall.
