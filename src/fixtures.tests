@@ -5,6 +5,7 @@ import ./club { Club }
 import ./game { Game }
 import ./lineup { Lineup }
 import ./person { Person }
+import ./playing { play }
 import ./shape { Shape }
 
 // Three each of 80, 70 and 52 kilos, then four children, and a spare grown-up and child.
@@ -71,6 +72,17 @@ pub fn trained_game(seed: Int, edit rng: Rng) -> Game {
   var game = Game(seed)
   for edit one in game.club.people { one.fitness = rng.below(31) }
   game
+}
+
+// A game in its first round.
+pub fn festival_day(is_raining: Bool) -> Game {
+  for seed in 0..100 {
+    var game = Game(seed)
+    _ = play(edit game, "festival")
+    if game.day?.is_raining == is_raining { return game }
+  }
+
+  panic("both kinds of weather are common")
 }
 
 // The columns of the storey below that someone has a foot on, written apart from the game's own.

@@ -103,80 +103,6 @@ test "a success gets a poster, and the first of its kind is kept" {
     and hear(edit game, "album").contains("your first 3 de 5")
 }
 
-// A game in its first round.
-fn festival_day(is_raining: Bool) -> Game {
-  for seed in 0..100 {
-    var game = Game(seed)
-    _ = play(edit game, "festival")
-    if game.is_raining() == is_raining { return game }
-  }
-
-  panic("both kinds of weather are common")
-}
-
-test "every page gives the odds for today's weather, and that's what the tower is built in" {
-  is_raining = each(true, false)
-  var game = festival_day(is_raining)
-  plan = hear(edit game, "plan 3 7")
-  odds = percent(wobble.odds(game.club, game.plans.current, is_raining))
-  expect odds != percent(wobble.odds(game.club, game.plans.current, not is_raining))
-  expect between(plan, "safely down: ", ".") == odds
-  expect between(hear(edit game, "towers"), "3 de 7", "\n").ends_with(" {odds}")
-  expect between(game.resumption().text(), "build 3 7", "\n").ends_with(" {odds}")
-
-  _ = play(edit game, "build")
-  baix = game.club.name(game.plans.current.people[0])
-  expect hear(edit game, "why {baix}").contains("wet cobbles") == is_raining
-}
-
-test "in the rain, a baix has wet cobbles to stand on, and a segon wet shirts" {
-  var game = Game(1)
-  _ = play(edit game, "festival;build 3 6;up")
-  expect hear(edit game, "why roc").contains("    3  wet cobbles to stand on\n")
-  expect hear(edit game, "why arnau").contains("    4  wet shirts to stand on\n")
-}
-
-test "waiting costs a round, and is only for rain" {
-  is_raining = each(true, false)
-  var game = festival_day(is_raining)
-  _ = play(edit game, "wait")
-  expect game.prompt().starts_with(if is_raining { "[Round 2, 0 to" } else { "[Round 1, 0 to" })
-}
-
-// What `why` puts down to someone's nerves.
-fn Game.nerves_of(edit self, name: Str) -> Int {
-  why = reading.account(play(edit self, "why {name}"))
-  why.causes.filter(cause => cause.1.starts_with("nerves")).sum(cause => cause.0)
-}
-
-test "a quiet word takes away one person's nerves, once a tower" {
-  var game = festival_day(false)
-  _ = play(edit game, "build 3 6;up;up")
-  names = game.plans.current.people[..9].map(id => game.club.name(id))
-  var nervous = List<Text>()
-  for name in names {
-    if game.nerves_of(name) > 0 { nervous.push(name) }
-  }
-
-  _ = play(edit game, "steady {nervous[0]}")
-  expect hear(edit game, "steady {nervous[1]}").starts_with("One quiet word")
-  expect game.nerves_of(nervous[0]) == 0 and game.nerves_of(nervous[1]) > 0
-}
-
-test "a fall adds to people's nerves for the rest of the day, and no longer" {
-  var game = festival_day(false)
-  _ = play(edit game, "plan 2 7")
-  baix = game.plans.current.people[0]
-  name = game.club.name(baix)
-  usual = game.nerves_of(name)
-  for edit one in game.club.people { one.balance = 0 }
-  _ = play(edit game, "build")
-  while game.climb is not none { _ = play(edit game, "") }
-  expect game.nerves_of(name) == usual + 6
-  _ = play(edit game, "home")
-  expect game.club.people.all(one => not one.is_shaken)
-}
-
 test "there are four Sundays a year, and a refused scheme doesn't use one" {
   var game = Game(1)
   _ = play(edit game, "feast;lunch laia laia;rehearse;train")
@@ -204,18 +130,6 @@ test "the rival has all three rounds, even if you go home early" {
   expect game.seasons[0].ours == 0 and game.seasons[0].theirs > 300
 }
 
-test "the game ends after the thirtieth festival, and the album stays open" {
-  var game = Game(1)
-  _ = play(edit game, "festival;build 3 5;go;down;home")
-  skip_to(edit game, 30)
-  expect game.club.year == 30 and not game.is_over()
-  ending = skip_year(edit game).text()
-  expect ending.contains("You won 0 of 30 festivals, with 40 points")
-    and ending.contains("Laia is 35")
-  expect hear(edit game, each("festival", "feast")).starts_with("Your thirty years are done")
-  expect hear(edit game, "album").contains("3 de 5")
-}
-
 test "neither the album nor the ending takes the credit for six storeys, which Remei built" {
   var game = Game(2)
   line = "\n  Year  1  your first 3 de 6, crowned by Alba Riera\n"
@@ -226,91 +140,6 @@ test "neither the album nor the ending takes the credit for six storeys, which R
     .text()
     .contains("\n  • Your finest tower was the 3 de 6, which you first brought down in year 1.\n")
   expect hear(edit game, "album").ends_with(line)
-}
-
-test "a loss in year 30 ends with vermouth all round" {
-  var game = game_in_year(1, 30)
-  expect reading.prose(skip_year(edit game)).contains(
-    "The day is Montaltiu's. You stand them a vermouth, as is proper, and they stand you two. ── Thirty years"
-  )
-}
-
-test "won, tied or lost, a day only speaks of next year if there is one" {
-  var game = Game(1)
-  game.club.year = each(1..=30)
-  game.seasons = List.filled(game.club.year - 1, Season { ours: 0, theirs: 0 })
-  (ours, theirs) = (each(Outcome.all), each(Outcome.fell, :safely_down))
-  tower = Shape { width: 3, height: 6 }
-  game.day = Day {
-    is_raining: false,
-    attempts: [Attempt { shape: tower, outcome: ours }],
-    rivals: List.filled(3, Attempt { shape: tower, outcome: theirs }),
-  }
-
-  text = reading.prose(play(edit game, "home"))
-  expect text.contains("next year")
-    == (text.contains("The day is Montaltiu's") and not game.is_over())
-}
-
-// Year 30, with no feud to see to and a rival who has a grudge.
-fn last_year_with_a_grudge() -> Game {
-  var game = game_in_year(1, 29)
-  _ = play(edit game, "flat nil;flat rita")
-  skip_to(edit game, 30)
-  expect hear(edit game, "lunch joan ona")
-    .ends_with("goes from 96% to 98%.\nRestless, and no longer in the 3 de 6: Elisa.\n")
-  game
-}
-
-test "in year 30 Remei skips peace, though it's still allowed" {
-  var game = last_year_with_a_grudge()
-  expect hear(edit game, "advice").ends_with("Try `plan 3 7`, then `rehearse`.\n")
-  expect hear(edit game, "peace").starts_with("You take the whole club over to Montaltiu")
-}
-
-test "in year 30 lunch makes no match, and costs no Sunday for trying" {
-  var game = last_year_with_a_grudge()
-  expect reading.prose(play(edit game, "lunch rita carles"))
-    == "Rita and Carles have no feud to mend, and there's no match to be made just now."
-  expect game.prompt().starts_with("[Year 30, 3 Sundays free")
-}
-
-test "in year 30 pair ends at their trust" {
-  var game = last_year_with_a_grudge()
-  expect reading.prose(play(edit game, "pair rita laia"))
-    == "Rita will stand on Laia's shoulders every Friday from now on. Their trust is 12."
-}
-
-test "a Sunday counts on the winter in every year but the last" {
-  set_time_limit(300s)
-  var game = Game(each(1..=2))
-  game.club.year = each(1..=30)
-  has_winter = game.club.year < 30
-
-  feud = game.club.feuds[0]
-  _ = play(edit game, "lunch {game.club.names([feud.one, feud.other])}")
-  expect game.club.feuds.is_empty()
-
-  with_no_grudge = hear(edit game, "advice")
-  game.rival.grudge = 3
-  advised = hear(edit game, "advice")
-  expect if has_winter { advised.ends_with("Try `peace`.\n") } else { advised == with_no_grudge }
-
-  var matches = 0
-  for one in game.club.members() {
-    for other in game.club.members().filter(each => each < one) {
-      var trial = copy game.club, lunched = Page {}, paired = Page {}
-      schemes.lunch(edit trial, one, other, edit game.rng, edit lunched) catch Refusal(_) {}
-      if trial.courting is not none { matches += 1 }
-
-      pairs.form(edit trial, one, other, edit paired) catch Refusal(_) { continue }
-      (answer, trust) = (reading.prose(paired), trial.trust.between(one, other))
-      expect answer.contains("Their trust is {trust}, and grows by 12 a year. ") == has_winter
-      expect answer.ends_with("Their trust is {trust}.") != has_winter
-    }
-  }
-
-  expect (matches > 0) == has_winter
 }
 
 // Plays one line, and checks the rules that must hold whatever it was.
