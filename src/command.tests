@@ -1,7 +1,8 @@
 import random
 import ./fixtures { small_club }
+import ./game { Game }
 import ./names
-import ./playing { game_in_year }
+import ./playing { game_in_year, hear, play }
 
 test "only a blank line carries on, and nothing is done without a verb" {
   words: List<Text> = fillers + ["", " \t", "pau", "3"]
@@ -50,4 +51,17 @@ test "in every command, a whole name means its bearer who's about, or is refused
       }
     }
   }
+}
+
+test "a command with the wrong words gets a hint" {
+  var game = Game(1)
+  expect hear(edit game, "swap").starts_with("Try `swap NAME NAME`")
+  expect hear(edit game, "plan 3 99999999999999999999").starts_with("A tower is 2, 3 or 4 wide")
+}
+
+test "a slip of the fingers for down doesn't send a storey up" {
+  var game = Game(1)
+  _ = play(edit game, "festival;build 3 6")
+  expect hear(edit game, "de").starts_with("I didn't follow that")
+  expect game.prompt().starts_with("[1 of 6 storeys]")
 }

@@ -1,5 +1,7 @@
 import ./fixtures
+import ./game { Game }
 import ./lineup { Lineup }
+import ./playing { hear, play, skip_to, skip_year }
 import ./reading { prose }
 import ./shape { Shape }
 
@@ -31,4 +33,16 @@ test "whatever's in the album, only eight and nine storeys are ever the town's f
   first = if best.height >= 8 { "first" } else { "which you first" }
   expect prose(ending)
     .contains("Your finest tower was the {best.name()}, {first} brought down in year {year}.")
+}
+
+test "neither the album nor the ending takes the credit for six storeys, which Remei built" {
+  var game = Game(2)
+  line = "\n  Year  1  your first 3 de 6, crowned by Alba Riera\n"
+  expect hear(edit game, "festival;build 3 6;go;down;album").ends_with(line)
+  _ = play(edit game, "home")
+  skip_to(edit game, 30)
+  expect skip_year(edit game)
+    .text()
+    .contains("\n  • Your finest tower was the 3 de 6, which you first brought down in year 1.\n")
+  expect hear(edit game, "album").ends_with(line)
 }

@@ -2,7 +2,7 @@
 import random
 import ./game { Game }
 import ./page { Page }
-import ./playing { play, random_line }
+import ./playing { hear, play, random_line, skip_to }
 import ./reading { between, prose }
 
 type Storeys = List<List<Text>>
@@ -87,4 +87,23 @@ test "swaps stay until the winter, unless they're changed or rubbed out" {
       expect tower.people.map(id => game.club.name(id)) == storeys.join([])
     }
   }
+}
+
+test "a feast doesn't undo a swap, even a poor one" {
+  var game = Game(1)
+  proposed = hear(edit game, "plan 3 7")
+  expect hear(edit game, "swap laia marina") != proposed
+  swapped = game.plans.current
+  _ = play(edit game, "feast;plan")
+  expect game.plans.current == swapped
+}
+
+test "swaps are forgotten in the winter" {
+  var game = Game(1), untouched = Game(1)
+  baixos = game.plans.current.storey(0).map(id => game.club.name(id))
+  _ = play(edit game, "swap {baixos[0]} {baixos[1]}")
+  expect game.plans != untouched.plans
+  skip_to(edit game, 2)
+  skip_to(edit untouched, 2)
+  expect game.plans == untouched.plans
 }

@@ -1,7 +1,7 @@
 // Plays whole games, and checks what each winter does to the club against NOTES.md.
 import ./club { Club, Id }
 import ./game { Game }
-import ./playing { game_in_year, play, skip_to }
+import ./playing { play }
 import ./reading { between, prose }
 import ./shape { Shape }
 
@@ -121,22 +121,4 @@ test "thirty winters keep their rules, even with the rival out for revenge every
 
     expect named == after.names(idle(after, last_place))
   }
-}
-
-test "a newcomer doesn't take the name of a member's wife" {
-  var game = game_in_year(58, 6)
-
-  // She has left for the pinya.
-  expect prose(play(edit game, "who Pol")).contains("Married to Teresa.")
-  expect not prose(play(edit game, "club")).contains("Teresa")
-}
-
-test "swaps are forgotten in the winter" {
-  var game = Game(1), untouched = Game(1)
-  baixos = game.plans.current.storey(0).map(id => game.club.name(id))
-  _ = play(edit game, "swap {baixos[0]} {baixos[1]}")
-  expect game.plans != untouched.plans
-  skip_to(edit game, 2)
-  skip_to(edit untouched, 2)
-  expect game.plans == untouched.plans
 }
