@@ -1,5 +1,6 @@
 // How every test plays the game. reading.tests makes sense of the pages that come back.
 import random { Rng }
+import unicode
 import ./club
 import ./game { Game }
 import ./page { Page }
@@ -14,6 +15,34 @@ pub fn play(edit game: Game, lines: Str) -> Page {
 
 // Plays the lines, and returns that answer just as it's printed.
 pub fn hear(edit game: Game, lines: Str) -> Text { play(edit game, lines).text() }
+
+// Plays one line, and checks the rules that must hold whatever it was.
+pub fn play_and_check(edit game: Game, line: Str) -> Page {
+  before = copy game
+  out = play(edit game, line)
+  expect out.lines.all(each => unicode.display_width(each.text) <= 80)
+  for (one, other) in before.club.trust.strongest() {
+    expect game.club.trust.between(one, other) >= before.club.trust.between(one, other)
+  }
+
+  // Only training or a growth spurt upsets the forecast of a body.
+  years = game.club.year - before.club.year
+  for at, was in before.club.people {
+    now = game.club.people[at]
+    if line == "train" or now.spurts > was.spurts { continue }
+    expect now.weight() == was.weight_in(years) and now.strength() == was.strength_in(years)
+  }
+
+  if game.climb is some(attempt) {
+    for at, state in attempt.states(game.club) {
+      id = attempt.tower.people[at]
+      expect game.club.people[id].standing == :member and state.load * 2 <= state.capacity * 3
+      expect attempt.tower.role_of(id)?.suits(game.club.people[id].age) == true
+    }
+  }
+
+  out
+}
 
 // Whether a line would send anyone up.
 pub fn would_climb(game: Game, line: Str) -> Bool {
