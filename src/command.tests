@@ -3,6 +3,7 @@ import ./fixtures { small_club }
 import ./game { Game }
 import ./names
 import ./playing { game_in_year, hear, play }
+import ./reading { prose }
 
 test "only a blank line carries on, and nothing is done without a verb" {
   words: List<Text> = fillers + ["", " \t", "pau", "3"]
@@ -64,4 +65,38 @@ test "a slip of the fingers for down doesn't send a storey up" {
   _ = play(edit game, "festival;build 3 6")
   expect hear(edit game, "de").starts_with("I didn't follow that")
   expect game.prompt().starts_with("[1 of 6 storeys]")
+}
+
+test "help gives every command under its heading, and then how to read a tower" {
+  var game = Game(1)
+  help = play(edit game, "help")
+  lines = help.lines.map(line => line.text)
+  expect lines.filter_map(line => Text((try line.strip_prefix("── ")).cut_text(" ─").0)) == [
+    "Looking around",
+    "Planning a tower",
+    "Dreaming of a tower, years ahead",
+    "Scheming, for a Sunday each",
+    "Festival day",
+    "While a tower stands",
+    "Reading a tower",
+  ]
+  expect lines.count(line => line.starts_with("  ")) == 35
+  expect lines[2] == "  advice           ask Remei what to do with a Sunday"
+  expect prose(help).ends_with("and their first letters will do. `quit` leaves.")
+}
+
+test "a command that has nobody or nothing to work on says why" {
+  var game = Game(1)
+  (line, refusal) = each(
+    ("who m", "That could be Marina, Mateu and Miquel. Type a little more."),
+    ("who zz", "Nobody here goes by that name. `club` lists everyone."),
+    ("invite laia", "Laia isn't waiting to be asked. `town` shows who is."),
+    ("why vinyet", "Vinyet isn't in the tower."),
+    ("album", "The clubhouse wall is bare, so far."),
+    ("poster 3 9", "There's a space on the wall for that one."),
+    ("up", "No tower is standing. On festival day, `build` starts one."),
+    ("wait", "That's for the day itself. `festival` starts it."),
+  )
+
+  expect hear(edit game, line) == "{refusal}\n"
 }

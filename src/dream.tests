@@ -353,6 +353,18 @@ test "an overloaded dream is chalked up, but faces the safety check" {
   expect hear(edit game, "rehearse").starts_with("Pilar would be under")
 }
 
+test "in the square an overloaded dream is neither offered nor built, until it's replanned" {
+  var game = Game(1)
+  expect hear(edit game, "dream 4 9 15;plan dream")
+    == "There aren't enough people for a 4 de 9: nobody is left to be a sisè.\n"
+  _ = play(edit game, "dream 2 7 1;cast pilar 7;plan dream")
+  expect not hear(edit game, "festival").contains("build 2 7")
+  expect hear(edit game, "build").starts_with("Pilar would be under 88 kg, and is good for 55.")
+  expect hear(edit game, "replan").ends_with("safely down: 32%.\n")
+  expect hear(edit game, "build").ends_with("  up: 35% to finish the 2 de 7, for 400\n")
+  expect hear(edit game, "down").ends_with("  build 2 7     400     32%\n")
+}
+
 test "the dream replaces the swaps in its own tower, and leaves the other lineups alone" {
   var game = Game(1)
   _ = play(edit game, "plan 3 7;swap laia marina")

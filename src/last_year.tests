@@ -105,3 +105,20 @@ test "a Sunday counts on the winter in every year but the last" {
 
   expect (matches > 0) == has_winter
 }
+
+test "the news that opens year 30 names the restless, and a club that never built has its ending" {
+  var game = game_in_year(5, 29)
+  expect reading.prose(skip_year(edit game))
+    .ends_with("may leave unless given a place this year: Enric, Adrià, Nil and Irene.")
+  expect reading.prose(skip_year(edit game)).contains(
+    "Some clubs do worse with nine. • You won 0 of 30 festivals, with 0 points in all. • Nobody trusts anybody more than Laia and Cesc do."
+  )
+  for line in ["festival", "dream 30"] {
+    expect hear(edit game, line)
+      == "Your thirty years are done. Someone else has the whistle now.\n"
+  }
+
+  expect hear(edit game, "album") == "The clubhouse wall is bare, so far.\n"
+  expect reading.life_table(play(edit game, "who laia"))
+    == [reading.LifeRow { year: 30, age: 35, weighs: 83, carries: 209 }]
+}

@@ -39,6 +39,22 @@ test "a game that's put down in mid-air goes on just as it would have" with scen
   })
 }
 
+test "a game that's quit in mid-air keeps its quiet word and its dream" with scenarios {
+  with_tool(() => {
+    input = "dream 3 7 6\nfestival\nbuild 3 7\nup\nup\nsteady vicenc\nquit\ndown\n"
+    standing = "  up: 87% to finish the 3 de 7, for 250\n  top: 99% to finish it as a 3 de 6, for 100\n\n[3 of 7 storeys] up, go, top, why NAME or down?\n"
+    expect run_command("game --seed 1", input: input).stdout.ends_with(standing)
+
+    resumed = run_command("game", input: "home\nloads\ndown\ndream\n").stdout
+    expect resumed.contains("{standing}Not with people in the air!")
+    expect resumed.contains(
+      "  segons  Vicenç     76.5     66.2       184  Andreu 0                4\n"
+    )
+    expect resumed.contains("You may try once more in this round, with fresh nerves.\n")
+    expect resumed.contains("Try `pair Marina Bilal`, for a trust of 92 by then.\n")
+  })
+}
+
 test "a dream is saved, and a game that was saved before there were dreams has none"
     with scenarios {
   with_tool(() => {
@@ -87,6 +103,18 @@ test "a file that isn't a sound game is refused, and left alone" (position: u16)
     }
 
     expect read_file_bytes("game") == damaged
+  })
+}
+
+test "so is a file that never was one" with scenarios {
+  with_tool(() => {
+    write_file("notes", "shopping list\n")
+    expect run_command("notes", input: "feast\n") == CommandResult {
+      exit_code: 1,
+      stderr: "shoulders: that file isn't a saved game, or it's damaged\n",
+    }
+
+    expect read_file_bytes("notes") == "shopping list\n".bytes
   })
 }
 

@@ -1,5 +1,7 @@
 import random
 import ./fixtures { small_club }
+import ./game { Game }
+import ./playing { play }
 
 test "the best climber works her way down from the top" {
   var rng = random.new(1)
@@ -33,4 +35,17 @@ test "a journey leaves out the steps back up" {
   }
 
   expect journey(one) == "dosos (1) → quarts (2) → segons (4)"
+}
+
+test "club lists the members from the lightest, with their places on the blackboard" {
+  var game = Game(1)
+  lines = play(edit game, "club").lines.map(line => line.text)
+  expect lines[1].starts_with("── The club: 23 climbers, and 75 in the pinya ─")
+  expect lines[2..6] == [
+    "                 age  kg  carries  balance  temper  in the 3 de 6",
+    "  Marina Rovira    9  21       26       33  calm    enxaneta",
+    "  Laia Roig        6  23       33       70  calm    acotxador",
+    "  Iu Bosch         7  25       27       43  lively  -",
+  ]
+  expect lines[25..] == ["  Andreu Ferrer   39  91      159       26  jumpy   baixos"]
 }

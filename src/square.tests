@@ -38,3 +38,24 @@ test "the rival has all three rounds, even if you go home early" {
   expect skip_year(edit game).text().contains("The day is Montaltiu's")
   expect game.seasons[0].ours == 0 and game.seasons[0].theirs > 300
 }
+
+test "after two rounds of rain, a tower is steadied and topped out early in the last" {
+  var game = Game(1)
+  expect hear(edit game, "festival;advice").starts_with("Remei is in the pinya")
+  expect hear(edit game, "wait").starts_with("You wait under the arcades. It only rains harder.\n")
+  expect hear(edit game, "wait").starts_with("You wait under the arcades, and the sun comes out.")
+  expect hear(edit game, "build 3 7;top") == "It needs two storeys before the children can go up.\n"
+  expect hear(edit game, "up;up").ends_with(
+    "  up: 85% to finish the 3 de 7, for 250\n  top: 97% to finish it as a 3 de 6, for 100\n"
+  )
+  expect hear(edit game, "why roc").contains(" 119.5 kg and is quivering.\n   32  nerves\n")
+  expect hear(edit game, "steady laia") == "They aren't up there.\n"
+  expect hear(edit game, "steady roc").contains("  up: 95% to finish the 3 de 7")
+  expect hear(edit game, "steady miquel") == "One quiet word is all that a tower can hear.\n"
+  expect hear(edit game, "why roc").contains(" 119.5 kg and is solid.\n    0  wobble in all.")
+  expect hear(edit game, "top").ends_with("  up: 99% to finish the 3 de 6, for 100\n")
+  expect hear(edit game, "go;up") == "There's only sky up there. Bring it `down`.\n"
+  expect hear(edit game, "down;album")
+    .ends_with("  Year  1  your first 3 de 6, crowned by Marina Rovira\n")
+  expect game.club.year == 2
+}
