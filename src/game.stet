@@ -1,5 +1,5 @@
 // The whole state of a game, and what each command does to it. Nothing here uses a port.
-part square, sundays
+part dreaming, square, sundays
 
 import bytes { Bytes }
 import random { Rng }
@@ -228,27 +228,11 @@ fn Game.obey(edit self, order: Command, edit out: Page) {
       (tower, states) = @tower_in_view()
       blackboard.show_loads(@club, tower, states, edit out)
     }
-    :sketch(wanted, year) => {
-      @dream = sketch.propose(@club, wanted, year)
-      dream_page.show(@club, @dreamt(), edit out)
-    }
-    :dream => dream_page.show(@club, @dreamt(), edit out)
-    :move_dream(year) => {
-      var moved = @dreamt()
-      moved.move_to(@club, year, edit out)
-      dream_page.show(@club, moved, edit out)
-      @dream = moved
-    }
-    :cast(id, number) => {
-      var recast = @dreamt()
-      recast.cast(@club, id, number)
-      dream_page.show(@club, recast, edit out)
-      @dream = recast
-    }
-    :plan_dream => {
-      @plans.chalk_up(@dreamt().lineup_today(@club))
-      @show_plan(edit out)
-    }
+    :sketch(wanted, year) => @sketch_dream(wanted, year, edit out)
+    :dream => @show_dream(edit out)
+    :move_dream(year) => @move_dream(year, edit out)
+    :cast(id, number) => @cast(id, number, edit out)
+    :plan_dream => @plan_dream(edit out)
     :scheme(plot) => @scheme(plot, edit out)
     :festival => @start_festival(edit out)
     :build(wanted) => @build(wanted, edit out)
@@ -275,10 +259,6 @@ fn Game.next_year(edit self, edit out: Page) {
   winter.warn_of_restlessness(@club, edit out)
   if edit @dream is some(kept) { kept.pass_winter(@club, edit out) }
   @plans = Plans(@club, @plans.current.shape)
-}
-
-fn Game.dreamt(self) -> Dream {
-  @dream else fail Refusal { why: "You have no dream. Try `dream 3 9 30`." }
 }
 
 fn Game.show_plan(self, edit out: Page) {
