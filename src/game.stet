@@ -1,5 +1,5 @@
 // The whole state of a game, and what each command does to it. Nothing here uses a port.
-part dreaming, square, sundays
+part dreaming, planning, square, sundays
 
 import bytes { Bytes }
 import random { Rng }
@@ -204,30 +204,12 @@ fn Game.obey(edit self, order: Command, edit out: Page) {
         else fail Refusal { why: "There's a space on the wall for that one." }
       kept.show(edit out)
     }
-    :towers => {
-      chalked = @plans.current
-      offers = @plans.offers(@club)
-      @plans.remember(offers)
-      blackboard.show_towers(@club, @plans, offers, @day, edit out)
-      blackboard.warn_of_lost_places(@club, chalked, @plans.current, edit out)
-    }
-    :plan(wanted) => {
-      if wanted is some(chosen) { @plans.choose(@club, chosen) }
-      @show_plan(edit out)
-    }
-    :replan => {
-      @plans.replan(@club)
-      @show_plan(edit out)
-    }
-    :swap(one, other) => {
-      @plans.swap(@club, one, other)
-      @show_plan(edit out)
-    }
+    :towers => @offer_towers(:every_tower, edit out)
+    :plan(wanted) => @plan(wanted, edit out)
+    :replan => @replan(edit out)
+    :swap(one, other) => @swap(one, other, edit out)
     :why(id) => @show_why(id, edit out)
-    :loads => {
-      (tower, states) = @tower_in_view()
-      blackboard.show_loads(@club, tower, states, edit out)
-    }
+    :loads => @show_loads(edit out)
     :sketch(wanted, year) => @sketch_dream(wanted, year, edit out)
     :dream => @show_dream(edit out)
     :move_dream(year) => @move_dream(year, edit out)
@@ -259,31 +241,6 @@ fn Game.next_year(edit self, edit out: Page) {
   winter.warn_of_restlessness(@club, edit out)
   if edit @dream is some(kept) { kept.pass_winter(@club, edit out) }
   @plans = Plans(@club, @plans.current.shape)
-}
-
-fn Game.show_plan(self, edit out: Page) {
-  blackboard.show_plan(@club, @plans.current, @is_raining(), edit out)
-}
-
-// The tower that's standing, or else the one on the blackboard.
-fn Game.tower_in_view(self) -> (Lineup, List<Wobble>) {
-  // `loads` and `why` are answered from true loads, counting only the storeys that are up.
-  claim result.0 == (@climb?.tower else @plans.current)
-  claim wobble.have_true_loads(
-    result.1,
-    result.0.shape,
-    result.0.weights(@club, @climb?.standing else result.0.shape.height),
-  )
-
-  if @climb is some(attempt) { return (attempt.tower, attempt.states(@club)) }
-  (@plans.current, blackboard.expected(@club, @plans.current, @is_raining()))
-}
-
-fn Game.show_why(self, id: Id, edit out: Page) {
-  (tower, states) = @tower_in_view()
-  at = tower.people[..states.size].find(id)
-    else fail Refusal { why: "{@club.name(id)} isn't in the tower." }
-  blackboard.show_why(@club, tower, at, states[at], edit out)
 }
 
 // The line that says where things stand, and asks for the next command.

@@ -220,11 +220,7 @@ fn Game.move_on(edit self, take day: Day, edit out: Page) {
     today.rivals.push(theirs)
   }
 
-  chalked = @plans.current
-  offers = @plans.offers(@club)
-  @plans.remember(offers)
-  commentary.show_choices(@club, offers, today, edit out)
-  blackboard.warn_of_lost_places(@club, chalked, @plans.current, edit out)
+  @offer_towers(:best_for_round(today), edit out)
   @day = today
 }
 
