@@ -54,7 +54,7 @@ pub fn Command.is_allowed_in_climb(self) -> Bool {
   self is :help | :club | :who(_) | :why(_) | :loads | :call(_)
 }
 
-pub fn Command.only_looks(self) -> Bool {
+pub fn Command.is_allowed_after_the_end(self) -> Bool {
   self is :help
     | :club
     | :who(_)

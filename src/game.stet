@@ -179,31 +179,17 @@ fn Game.obey(edit self, order: Command, edit out: Page) {
     or order is :plan(_) | :plan_dream | :replan | :swap(_, _) | :build(_)
     or @seasons.size > old @seasons.size
 
-  if @climb is not none and not order.is_allowed_in_climb() {
-    fail Refusal { why: "Not with people in the air! Go `up`, or come `down`." }
-  }
-
-  if @is_over() and not order.only_looks() {
-    fail Refusal { why: "Your thirty years are done. Someone else has the whistle now." }
-  }
-
+  @check_is_allowed(order)
   match order {
     :help => command.show_help(edit out)
-    :advice if @day is not none => out.say(
-      "Remei is in the pinya, with her face in somebody's back. \"Mmf,\" she says. \"And if you don't like the look of it, bring it down.\""
-    )
-    :advice => advice.suggest(@club, @plans, @rival, @sundays).show(edit out)
+    :advice => @advise(edit out)
     :club => roster.show_members(@club, @plans.current, edit out)
     :who(id) => roster.show_person(@club, id, edit out)
     :future(year) => roster.show_future(@club, year, edit out)
     :pairs => roster.show_pairs(@club, edit out)
     :town => town.show(@club, @rival, edit out)
     :album => poster.show_album(@album, edit out)
-    :poster(wanted) => {
-      kept = @album.first_where(each => each.shape == wanted)
-        else fail Refusal { why: "There's a space on the wall for that one." }
-      kept.show(edit out)
-    }
+    :poster(wanted) => poster.show_first(@album, wanted, edit out)
     :towers => @offer_towers(:every_tower, edit out)
     :plan(wanted) => @plan(wanted, edit out)
     :replan => @replan(edit out)
@@ -222,6 +208,16 @@ fn Game.obey(edit self, order: Command, edit out: Page) {
     :home => @go_home(edit out)
     :call(:carry_on) if @climb is none => {}
     :call(call) => @direct(call, edit out)
+  }
+}
+
+fn Game.check_is_allowed(self, order: Command) {
+  if @climb is not none and not order.is_allowed_in_climb() {
+    fail Refusal { why: "Not with people in the air! Go `up`, or come `down`." }
+  }
+
+  if @is_over() and not order.is_allowed_after_the_end() {
+    fail Refusal { why: "Your thirty years are done. Someone else has the whistle now." }
   }
 }
 

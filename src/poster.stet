@@ -138,3 +138,9 @@ pub fn show_album(album: [Poster], edit out: Page) {
     )
   }
 }
+
+pub fn show_first(album: [Poster], wanted: Shape, edit out: Page) {
+  kept = album.first_where(each => each.shape == wanted)
+    else fail Refusal { why: "There's a space on the wall for that one." }
+  kept.show(edit out)
+}

@@ -1,4 +1,4 @@
-// The commands that spend the Sundays between festivals.
+// The commands that spend the Sundays between festivals, and Remei's advice on them.
 part of game
 
 fn Game.scheme(edit self, plot: Scheme, edit out: Page) {
@@ -41,4 +41,14 @@ fn Game.scheme(edit self, plot: Scheme, edit out: Page) {
   }
 
   blackboard.warn_of_lost_places(@club, tower, @plans.current, edit out)
+}
+
+fn Game.advise(self, edit out: Page) {
+  if @day is none {
+    advice.suggest(@club, @plans, @rival, @sundays).show(edit out)
+  } else {
+    out.say(
+      "Remei is in the pinya, with her face in somebody's back. \"Mmf,\" she says. \"And if you don't like the look of it, bring it down.\""
+    )
+  }
 }
