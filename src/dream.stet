@@ -149,16 +149,21 @@ pub fn Dream.move_to(edit self, club: Club, year: Int, edit out: Page) {
 
   club.check_is_ahead(year)
   @year = year
+  lost = @vacate_unless((moved, id, at) => moved.suits(club, id, at))
+  if not lost.is_empty() { out.say(news_of_loss(club, lost), :uneasy) }
+}
 
+// Empties the place of each person who can't stay in it. Returns them, from the top down.
+fn Dream.vacate_unless(edit self, can_stay: fn(Dream, Id, Int) -> Bool) -> List<Id> {
   var lost = List<Id>()
   for at in reverse 0..@people.size {
-    if @people[at] is some(id) and not @suits(club, id, at) {
+    if @people[at] is some(id) and not can_stay(self, id, at) {
       @people[at] = none
       lost.push(id)
     }
   }
 
-  if not lost.is_empty() { out.say(news_of_loss(club, lost), :uneasy) }
+  lost
 }
 
 fn news_of_loss(club: Club, lost: [Id]) -> Text { "The dream has lost {club.names(lost)}." }
@@ -171,14 +176,7 @@ pub fn Dream.pass_winter(edit self, club: Club, edit out: Page) {
       == if holder is some(id) and will_be_climbing(club, id, @year) { holder } else { none }
   }
 
-  var lost = List<Id>()
-  for at in reverse 0..@people.size {
-    if @people[at] is some(id) and not @can_count_on(club, id) {
-      @people[at] = none
-      lost.push(id)
-    }
-  }
-
+  lost = @vacate_unless((kept, id, _) => kept.can_count_on(club, id))
   if not lost.is_empty() { out.bullet(news_of_loss(club, lost), :uneasy) }
 
   if @year == club.year {
