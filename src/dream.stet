@@ -54,11 +54,8 @@ pub fn Dream.role(self, at: Int) -> Role { @shape.role(@shape.place(at).storey) 
 
 // The positions of those whom a place stands on.
 pub fn Dream.beneath(self, at: Int) -> List<Int> {
-  place = @shape.place(at)
-  if place.storey == 0 { return [] }
-  (left, right) = @shape.footing(place)
-  first = @shape.index(Place { storey: place.storey - 1, column: left })
-  List.filled_by(right - left + 1, foot => first + foot)
+  (first, end) = @shape.span_beneath(@shape.place(at))
+  List.filled_by(end - first, foot => first + foot)
 }
 
 // Each two who'll stand one on the other, as (upper, lower), from the top down.
@@ -238,18 +235,7 @@ fn Dream.weights(self, then: Club) -> List<Row> {
     }
   }
 
-  List.filled_by(@shape.height, storey => @weights_on(then, storey))
-}
-
-fn Dream.weights_on(self, then: Club, storey: Int) -> Row {
-  require 0 <= storey < @shape.height
-
-  var row = [0; 4]
-  for column in 0..@shape.people_on(storey) {
-    row[column] = @weight(then, @shape.index(Place { storey, column }))
-  }
-
-  row
+  loads.by_storey(@shape, @shape.height, at => @weight(then, at))
 }
 
 // What someone would be good for in a place, with the smallest pinya that the tower allows.

@@ -41,9 +41,8 @@ pub fn Lineup.storey(self, storey: Int) -> [Id] {
 
 // The one or two people whom someone stands on, or nobody for those on the ground.
 pub fn Lineup.beneath(self, place: Place) -> [Id] {
-  if place.storey == 0 { return @people[..0] }
-  (left, right) = @shape.footing(place)
-  @storey(place.storey - 1)[left..right + 1]
+  (first, end) = @shape.span_beneath(place)
+  @people[first..end]
 }
 
 // Puts someone in a place. If they were in the tower already, the two change places.
@@ -75,18 +74,7 @@ pub fn Lineup.weights(self, club: Club, standing: Int) -> List<Row> {
     }
   }
 
-  List.filled_by(standing, storey => @weights_on(club, storey))
-}
-
-fn Lineup.weights_on(self, club: Club, storey: Int) -> Row {
-  require 0 <= storey < @shape.height
-
-  var row = [0; 4]
-  for column in 0..@shape.people_on(storey) {
-    row[column] = club.people[@at(Place { storey, column })].weight()
-  }
-
-  row
+  loads.by_storey(@shape, standing, at => club.people[@people[at]].weight())
 }
 
 // Every two who stood one on the other in the lowest storeys have gained this much trust, up

@@ -38,6 +38,20 @@ pub spec fn fits(shape: Shape, weights: [Row]) -> Bool {
     and every storey, row in weights { is_empty_from(row, shape.people_on(storey)) }
 }
 
+// Lays out the weights of the lowest storeys, given the weight at each position in a lineup.
+pub fn by_storey(shape: Shape, standing: Int, weight: fn(Int) -> Int) -> List<Row> {
+  require 0 <= standing <= shape.height
+
+  List.filled_by(standing, storey => {
+    var row = [0; 4]
+    for column in 0..shape.people_on(storey) {
+      row[column] = weight(shape.index(Place { storey, column }))
+    }
+
+    row
+  })
+}
+
 // Shares out what presses down from a storey among the people just below it.
 fn share_out(shape: Shape, storey: Int, pressing: Row) -> Row {
   // No weight is lost or made up, and none of it rests on thin air.

@@ -120,6 +120,15 @@ pub fn Shape.footing(self, place: Place) -> (Int, Int) {
   if place.column == 0 { (0, @width - 3) } else { (@width - 2, @width - 1) }
 }
 
+// The positions of those whom a place stands on: the first, and the one after the last. There are
+// none on the ground.
+pub fn Shape.span_beneath(self, place: Place) -> (Int, Int) {
+  if place.storey == 0 { return (0, 0) }
+  (left, right) = @footing(place)
+  first = @index(Place { storey: place.storey - 1, column: 0 })
+  (first + left, first + right + 1)
+}
+
 test "places are numbered from the ground up" (shape: Shape) {
   expect shape.places().map(place => shape.index(place))
     == List.filled_by(shape.headcount(), at => at)
