@@ -8,7 +8,6 @@ import ./loads { Row }
 import ./page { Page, Refusal }
 import ./person { Person }
 import ./planner
-import ./roster
 import ./safety
 import ./shape { Place, Role, Shape }
 import ./winter
@@ -206,11 +205,7 @@ fn Dream.holder_today(self, club: Club, at: Int) -> Id? {
 
 // In tenths of a kilo, as are loads.
 pub fn Dream.weight(self, then: Club, at: Int) -> Int {
-  if @people[at] is some(id) {
-    then.people[id].weight()
-  } else {
-    10 * roster.usual_kilos(@role(at))
-  }
+  if @people[at] is some(id) { then.people[id].weight() } else { 10 * shape.usual_kilos(@role(at)) }
 }
 
 // What each place carries.

@@ -46,23 +46,10 @@ pub fn show_people(
   out.columns(rows, "lrrrrll")
 }
 
-// The heaviest that someone is usually, in each storey of a tower of nine. A baix may be heavier.
-pub table usual_kilos(role: Role) -> Int {
-  :enxaneta  => 23
-  :acotxador => 28
-  :dos       => 38
-  :sise      => 49
-  :quint     => 57
-  :quart     => 65
-  :terc      => 73
-  :segon     => 82
-  :baix      => 90
-}
-
 // The storey of a tower of nine that someone will be built for, so many years from now.
 pub fn suited_role(one: Person, years: Int) -> Role {
   allowed = Role.all.filter(role => role.suits(max(one.age + years, person.joining_age)))
-  allowed.last_where(role => kilos(one.weight_in(years)) <= usual_kilos(role)) else allowed[0]
+  allowed.last_where(role => kilos(one.weight_in(years)) <= shape.usual_kilos(role)) else allowed[0]
 }
 
 // Each time that someone stood lower than they ever had before.

@@ -24,6 +24,19 @@ pub table Role | label: Str  | one: Str    | youngest: Int | oldest: Int {
 
 pub fn Role.suits(self, age: Int) -> Bool { @youngest <= age <= @oldest }
 
+// The heaviest that someone is usually, in each storey of a tower of nine. A baix may be heavier.
+pub table usual_kilos(role: Role) -> Int {
+  :enxaneta  => 23
+  :acotxador => 28
+  :dos       => 38
+  :sise      => 49
+  :quint     => 57
+  :quart     => 65
+  :terc      => 73
+  :segon     => 82
+  :baix      => 90
+}
+
 // A tower is never taller than its pinya could catch.
 pub table crowd_needed(height: Height) -> Int {
   5 => 30

@@ -3,7 +3,6 @@ import ./club { Club, Id }
 import ./dream { Dream }
 import ./names
 import ./person { kilos }
-import ./roster
 import ./safety
 import ./shape { Shape }
 
@@ -19,7 +18,7 @@ pub fn propose(club: Club, wanted: Shape, year: Int) -> Dream {
     candidates = alphabetical.filter(id => {
       not draft.people.has(id)
         and draft.suits(club, id, at)
-        and (role == :baix or kilos(then.people[id].weight()) <= roster.usual_kilos(role))
+        and (role == :baix or kilos(then.people[id].weight()) <= shape.usual_kilos(role))
     })
 
     if choose(then, draft, at, candidates) is some(id) { draft.fill(id, at) }
