@@ -7,7 +7,7 @@ import ./plans { Plans }
 import ./rival { Rival }
 import ./safety
 import ./shape { Shape }
-import ./wobble { Stage }
+import ./wobble
 
 pub data Tip { words: Text, commands: List<Text> }
 
@@ -42,7 +42,7 @@ pub fn suggest(club: Club, plans: Plans, them: Rival, sundays: Int) -> Tip {
     }
   }
 
-  states = wobble.wobbles(club, goal, Stage { standing: goal.shape.height }, false)
+  states = wobble.at_full_height(club, goal)
   is_weak = states.sum(state => state.strain) > states.sum(state => state.sway)
   if sundays == 4 and recruit(club, goal, is_weak) is some(tip) { return tip }
   if sundays >= 3 and best_pair(club, goal) is some((upper, lower)) {

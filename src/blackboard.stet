@@ -9,7 +9,7 @@ import ./plans { Plans }
 import ./safety
 import ./shape
 import ./winter
-import ./wobble { Cause, Stage, Wobble }
+import ./wobble { Cause, Wobble }
 
 // Never rounds to a certainty that isn't one.
 pub fn percent(chance: F64) -> Text {
@@ -28,7 +28,7 @@ expect [1.0, 0.999, 0.5, 0.001].map(chance => percent(chance)) == ["100%", "99%"
 pub fn expected(club: Club, tower: Lineup, is_raining: Bool) -> List<Wobble> {
   claim wobble.have_true_loads(result, tower.shape, tower.weights(club, tower.shape.height))
 
-  var states = wobble.wobbles(club, tower, Stage { standing: tower.shape.height }, is_raining)
+  var states = wobble.at_full_height(club, tower, is_raining)
   for at, id in tower.people { states[at].nerves += wobble.usual_nerves(club.people[id]) }
   states
 }

@@ -5,7 +5,7 @@ import ./page { Refusal }
 import ./person { Person }
 import ./safety
 import ./shape { Place, Shape }
-import ./wobble { Stage }
+import ./wobble
 
 pub fn propose(club: Club, wanted: Shape) -> Lineup {
   claim if succeeds { result.shape == wanted }
@@ -149,7 +149,7 @@ fn can_move(club: Club, tower: Lineup, id: Id, place: Place, pinned: [Id]) -> Bo
 // One bad wobble is worse than several small ones, and an overload is worst of all.
 fn cost(club: Club, tower: Lineup) -> Int {
   var sum = 0
-  for at, state in wobble.wobbles(club, tower, Stage { standing: tower.shape.height }, false) {
+  for at, state in wobble.at_full_height(club, tower) {
     worry = max(state.total() + wobble.usual_nerves(club.people[tower.people[at]]) - 10, 0)
     sum += worry * worry * worry
     if safety.is_overloaded(state) { sum += 1_000_000 }

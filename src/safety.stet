@@ -4,7 +4,7 @@ import ./lineup { Lineup }
 import ./page { Refusal }
 import ./person { kilos }
 import ./shape { Role, Shape }
-import ./wobble { Stage, Wobble }
+import ./wobble { Wobble }
 
 // Everyone is the right age for their place, and under at most half as much again as they can bear.
 pub spec fn suits_everyone(club: Club, tower: Lineup, states: [Wobble]) -> Bool {
@@ -48,18 +48,12 @@ pub fn age_limit(role: Role, age: Int) -> Text {
   "to be {role.one} you must be {limit}"
 }
 
-fn at_the_top(club: Club, tower: Lineup) -> List<Wobble> {
-  claim wobble.have_true_loads(result, tower.shape, tower.weights(club, tower.shape.height))
-
-  wobble.wobbles(club, tower, Stage { standing: tower.shape.height }, false)
-}
-
 // Every tower is checked before it's built in the square.
 pub fn check(club: Club, tower: Lineup) {
   // It refuses the unsafe, and nothing else.
   claim succeeds
     == (club.crowd >= shape.crowd_needed(tower.shape.height)
-      and suits_everyone(club, tower, at_the_top(club, tower)))
+      and suits_everyone(club, tower, wobble.at_full_height(club, tower)))
 
   check_crowd(club, tower.shape)
   check_people(club, tower)
@@ -67,7 +61,7 @@ pub fn check(club: Club, tower: Lineup) {
 
 // This is enough for a rehearsal, where there's a net to do the catching.
 pub fn check_people(club: Club, tower: Lineup) {
-  claim succeeds == suits_everyone(club, tower, at_the_top(club, tower))
+  claim succeeds == suits_everyone(club, tower, wobble.at_full_height(club, tower))
 
   // No child is ever at the bottom, no small one is in the trunk, and only children are on top.
   claim if succeeds {
@@ -79,7 +73,7 @@ pub fn check_people(club: Club, tower: Lineup) {
     }
   }
 
-  states = at_the_top(club, tower)
+  states = wobble.at_full_height(club, tower)
   for at, place in tower.shape.places() {
     id = tower.people[at]
     check_age(club, id, tower.shape.role(place.storey))

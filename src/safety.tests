@@ -41,11 +41,11 @@ test "each storey has its ages, and each height its pinya" {
 test "sending the children up early never asks more of anyone" (seed: u8, wanted: Shape) {
   club = fixtures.big_game(seed).club
   tower = planner.propose(club, wanted)
-  planned = at_the_top(club, tower)
+  planned = wobble.at_full_height(club, tower)
   for trunk in 2..=wanted.trunk() {
     lower = tower.shortened(trunk)
     check_crowd(club, lower.shape)
-    for at, state in at_the_top(club, lower) {
+    for at, state in wobble.at_full_height(club, lower) {
       id = lower.people[at]
       was = planned[tower.people.find(id) else panic("nobody is brought in")]
       expect lower.role_of(id) == tower.role_of(id)

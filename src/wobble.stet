@@ -165,6 +165,13 @@ pub fn wobbles(club: Club, tower: Lineup, stage: Stage, is_raining: Bool) -> Lis
   })
 }
 
+// The same once every storey is up, which is how a tower is planned and judged.
+pub fn at_full_height(club: Club, tower: Lineup, is_raining: Bool = false) -> List<Wobble> {
+  claim have_true_loads(result, tower.shape, tower.weights(club, tower.shape.height))
+
+  wobbles(club, tower, Stage { standing: tower.shape.height }, is_raining)
+}
+
 // The stages that are left once `standing` storeys are up: to the top, and all the way down.
 pub fn stages_after(standing: Int, height: Int) -> List<Stage> {
   var stages = List<Stage>()
