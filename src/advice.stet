@@ -52,7 +52,7 @@ pub fn suggest(club: Club, plans: Plans, them: Rival, sundays: Int) -> Tip {
     }
   }
 
-  bearers = goal.people[..goal.shape.trunk() * goal.shape.width]
+  bearers = goal.trunk_people()
   if is_weak and bearers.sum(id => club.people[id].fitness) < 15 * bearers.size {
     return Tip {
       words: "Those backs aren't ready for a {goal.shape.name()}.",

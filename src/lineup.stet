@@ -39,6 +39,9 @@ pub fn Lineup.storey(self, storey: Int) -> [Id] {
   @people[first..first + @shape.people_on(storey)]
 }
 
+// Everyone below the dosos.
+pub fn Lineup.trunk_people(self) -> [Id] { @people[..@shape.people_below(@shape.trunk())] }
+
 // The one or two people whom someone stands on, or nobody for those on the ground.
 pub fn Lineup.beneath(self, place: Place) -> [Id] {
   (first, end) = @shape.span_beneath(place)

@@ -31,3 +31,9 @@ test "only those who have stood one on the other gain trust" {
     == "Pau-Biel Quim-Pol Roc-Nil Biel-Ona Pol-Aina Nil-Neus Ona-Berta Aina-Clara Neus-Clara"
   expect club.trust.between(club.find("Clara"), club.find("Neus")) == 5
 }
+
+test "the trunk is everyone below the dosos" {
+  club = small_club()
+  expect club.names(three_of_six(club).trunk_people())
+    == "Pau, Quim, Roc, Biel, Pol, Nil, Ona, Aina and Neus"
+}

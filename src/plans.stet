@@ -68,9 +68,15 @@ pub fn Plans.new(club: Club, wanted: Shape) -> Plans {
 
 pub fn Plans.choose(edit self, club: Club, wanted: Shape) {
   chosen = @lineup_for(club, wanted)
+  @make_way_for(wanted)
+  @current = chosen
+}
+
+// Sets the current lineup aside for another that's about to be chalked up. Nothing stays set aside
+// for the new one's tower.
+fn Plans.make_way_for(edit self, wanted: Shape) {
   @set_aside.push(@current)
   @set_aside.retain(tower => tower.shape != wanted)
-  @current = chosen
 }
 
 // The lineup that the player would get by asking for a tower.
@@ -166,8 +172,7 @@ pub fn Plans.chalk_up(edit self, made: Lineup) {
   claim @current == made and @by_hand.has(made)
   claim @keeps_swaps_except(old self, made.shape)
 
-  @set_aside.push(@current)
-  @set_aside.retain(tower => tower.shape != made.shape)
+  @make_way_for(made.shape)
   @by_hand.retain(tower => tower.shape != made.shape)
   @by_hand.push(made)
   @current = made

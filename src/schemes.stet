@@ -30,7 +30,7 @@ pub fn rehearse(edit club: Club, tower: Lineup, edit out: Page) {
 const peak_fitness = 30
 
 pub fn train(edit club: Club, tower: Lineup, edit out: Page) {
-  bearers = tower.people[..tower.shape.trunk() * tower.shape.width]
+  bearers = tower.trunk_people()
   if bearers.all(id => club.people[id].fitness >= peak_fitness) {
     fail Refusal { why: "That trunk is as fit as flesh can be." }
   }
