@@ -47,7 +47,7 @@ pub fn suggest(club: Club, plans: Plans, them: Rival, sundays: Int) -> Tip {
   if sundays == 4 and recruit(club, goal, is_weak) is some(tip) { return tip }
   if sundays >= 3 and best_pair(club, goal) is some((upper, lower)) {
     return Tip {
-      words: "{club.name(upper)} will be the right weight for {club.name(lower)} for {pairs.good_years_together(club, upper, lower).size} years. Start them now.",
+      words: "{club.name(upper)} will be the right weight for {club.name(lower)} for {pairs.good_years_until_outgrown(club, upper, lower).size} years. Start them now.",
       commands: ["pair {club.name(upper)} {club.name(lower)}"],
     }
   }
@@ -121,5 +121,6 @@ fn best_pair(club: Club, goal: Lineup) -> (Id, Id)? {
 }
 
 fn promise(club: Club, upper: Id, lower: Id) -> Int {
-  pairs.good_years_together(club, upper, lower).size * (100 - club.trust.between(upper, lower))
+  pairs.good_years_until_outgrown(club, upper, lower).size
+    * (100 - club.trust.between(upper, lower))
 }

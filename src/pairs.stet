@@ -1,6 +1,8 @@
 // Standing pairs: two people who practise together every week, one on the other, for years.
 import ./club { Club, Id }
 import ./page { Page, Refusal, listed }
+import ./person { Weight }
+import ./winter
 
 pub const trust_a_year = 12
 
@@ -92,32 +94,40 @@ pub fn pass(edit club: Club, edit out: Page) {
   if not parted.is_empty() { out.bullet("No more Fridays for {listed(parted)}.") }
 }
 
-// Those of the years that are left in which `upper` will be the right weight for the storey above.
-pub fn good_years(club: Club, upper: Id, lower: Id) -> List<Int> {
+// The right weight for the storey above is 3 to 16 kg lighter. These are in tenths of a kilo.
+const least_good_gap: Weight = 30
+const greatest_good_gap: Weight = 160
+
+// Those of the years that are left in which `upper` will be the right weight for the storey above,
+// and neither can have retired, even if a standing pair would have been outgrown by then.
+pub fn all_good_years(club: Club, upper: Id, lower: Id) -> List<Int> {
   claim every year in result { club.year <= year <= club.year + club.years_left() }
 
   (top, bottom) = (club.people[upper], club.people[lower])
   var good = List<Int>()
   for years in 0..=club.years_left() {
     gap = bottom.weight_in(years) - top.weight_in(years)
-    if 30 <= gap <= 160 and max(top.age, bottom.age) + years <= 52 { good.push(club.year + years) }
+    are_sure_to_stay = max(top.age, bottom.age) + years <= winter.oldest_sure_to_stay
+    if least_good_gap <= gap <= greatest_good_gap and are_sure_to_stay {
+      good.push(club.year + years)
+    }
   }
 
   good
 }
 
 // The good years that they'd have as a standing pair, which ends when it's first outgrown.
-pub fn good_years_together(club: Club, upper: Id, lower: Id) -> List<Int> {
+pub fn good_years_until_outgrown(club: Club, upper: Id, lower: Id) -> List<Int> {
   // A good year counts just if they'll still fit after every winter until then.
   claim every year in result {
     every years in 1..=year - club.year { fits(club, upper, lower, years) }
   }
 
-  claim every year in good_years(club, upper, lower) {
+  claim every year in all_good_years(club, upper, lower) {
     result.has(year) or any years in 1..=year - club.year { not fits(club, upper, lower, years) }
   }
 
-  good = good_years(club, upper, lower)
+  good = all_good_years(club, upper, lower)
   parting = parting_year(club, upper, lower) else return good
   good.filter(year => year < parting)
 }

@@ -8,6 +8,12 @@ import ./person { Debut, Person, kilos }
 import ./shape { Role }
 import ./winter
 
+// The pages look past `winter.oldest_sure_to_stay`, since retiring takes a few years. Half of those
+// who reach it are still climbing at 55, and `future` counts on nobody older. `who` is about one
+// person, and goes on to 56, when three in ten are. No rule depends on the two being different.
+const oldest_in_future = 55
+const oldest_in_who = 56
+
 pub fn show_members(club: Club, tower: Lineup, edit out: Page) {
   members = club.members()
   out.heading("The club: {members.size} climbers, and {club.crowd} in the pinya")
@@ -79,7 +85,7 @@ pub fn show_person(club: Club, id: Id, edit out: Page) {
 
   var rows: List<List<Text>> = [["year", "age", "kg", "carries", "built for"]]
   for years in [0, 2, 5, 10, 15, 20, 25].filter(
-    each => each == 0 or (each <= club.years_left() and one.age + each <= 56)
+    each => each == 0 or (each <= club.years_left() and one.age + each <= oldest_in_who)
   ) {
     rows.push([
       "{club.year + years}",
@@ -114,9 +120,11 @@ fn show_ties(club: Club, id: Id, edit out: Page) {
   enemies = club.feuds.filter_map(feud => feud.enemy_of(id))
   if not enemies.is_empty() { out.say("Isn't speaking to {club.names(enemies)}.", :uneasy) }
   out.say(
-    "Years ahead at the right weight to stand on: {best(club, others, other => pairs.good_years(club, id, other).size)}."
+    "Years ahead at the right weight to stand on: {best(club, others, other => pairs.all_good_years(club, id, other).size)}."
   )
-  out.say("And to carry: {best(club, others, other => pairs.good_years(club, other, id).size)}.")
+  out.say(
+    "And to carry: {best(club, others, other => pairs.all_good_years(club, other, id).size)}."
+  )
 }
 
 fn best(club: Club, ids: [Id], measure: fn(Id) -> Int) -> Text {
@@ -133,7 +141,7 @@ fn climbing_in(club: Club, years: Int) -> List<Id> {
 
   club.ids().filter(id => {
     one = club.people[id]
-    winter.will_be_member(one.standing, one.age + years) and one.age + years <= 55
+    winter.will_be_member(one.standing, one.age + years) and one.age + years <= oldest_in_future
   })
 }
 
@@ -172,7 +180,7 @@ pub fn show_pairs(club: Club, edit out: Page) {
       club.name(upper),
       club.name(lower),
       "{club.trust.between(upper, lower)}",
-      "{pairs.good_years_together(club, upper, lower).size}",
+      "{pairs.good_years_until_outgrown(club, upper, lower).size}",
     ])
   }
 
