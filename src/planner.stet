@@ -102,14 +102,15 @@ fn fill(club: Club, wanted: Shape, given: [Id?], size: fn(Person) -> Int) -> Lin
   var free = club.members().filter(id => not given.has(id)), chosen = copy given
   base = min(wanted.trunk(), 3)
 
-  // The places with the strictest ages are filled first: the children's, and then the base.
+  // The places with the strictest ages are filled first: the children's, from the top down, and
+  // then the base, from the ground up. The rest of the trunk comes last, from the top down.
   in_order = wanted.places().sorted_by(place => {
     if place.storey >= wanted.trunk() {
-      -place.storey
+      (0, -place.storey)
     } else if place.storey < base {
-      place.storey
+      (1, place.storey)
     } else {
-      20 - place.storey
+      (2, -place.storey)
     }
   })
 
