@@ -45,7 +45,7 @@
   safely down, and 1 from any other attempt. A standing pair gains 12 at once, and 12 a year.
 - Each person has at most one standing partner above, and one below. A new one replaces the old.
 - `train` adds 6 points to the trunk's strength for their weight, where 100 is ordinary, up to 30. One
-  fades each winter, and `who`, `pair` and the dream all allow for that.
+  fades each winter, and every forecast allows for that.
 - `pair` gives the first year in which the one on top would be too heavy, if both went on climbing:
   when they'd weigh as much as the other does, or as the other can carry.
 - A good year is one, from now to 30, in which the one on top is 3 to 16 kg lighter and neither is over
@@ -64,17 +64,14 @@
 - In place of a chance, `towers` gives the first of these that applies: "done today", "needs a bigger
   pinya", "your own lineup is unsafe" and "needs more or stronger people". A lineup is the player's own
   after `swap` or `plan dream`, on the blackboard or off it. The round's list leaves all such towers out.
-- There's one dream at a time, for any year from now to 30. It lasts, in saves too, until its year's
-  festival ends. Its commands cost no Sunday, and are refused whenever `plan` is.
+- A dream is for any year from now to 30, and is kept in saves. Its commands are refused whenever `plan`
+  is, so it can be put off on its own festival day, between towers.
 - In a dream's forecast people grow, training fades, standing pairs gain trust each winter until
-  outgrown, and a couple who are courting marry, for 25 of trust. The pinya is the smallest that the
-  tower allows.
-- A dream can count on members, students who'll be home and babies who'll have joined, if they'll be
-  52 or under. Each winter anyone else leaves a vacancy, and nobody moves. The news ends with who was
-  lost, from the top down, and then with a reminder if it's the dream's year.
-- `dream 17` moves the dream to any year from now to 30, and it's then that year's in every way. With
-  no dream, it says so whatever the year. Anyone who can't be counted on then, or would be the wrong
-  age for their place, leaves a vacancy. One sentence before the page names them all, from the top down.
+  outgrown, and a couple who are courting marry, for 25 of trust.
+- Each winter, anyone whom the dream can't count on leaves a vacancy, and nobody moves. The news ends with
+  who was lost, from the top down, and then with a reminder if it's the dream's year.
+- A dream that's moved is its new year's in every way. One sentence before the page names all whom it has
+  lost, from the top down. With no dream, `dream 17` says so whatever the year.
 - A vacant place has its storey's usual weight: 23, 28, 38, 49, 57, 65, 73, 82 and 90 kg, from
   enxaneta to baixos.
 - The first sketch fills the places from the top. A candidate has no place yet, will be the right age,
@@ -88,9 +85,9 @@
 - `cast` gives whoever was there the newcomer's old place, if there was one and their age will suit
   it, and otherwise they drop out. Once the name is understood, it refuses a place that doesn't exist,
   then someone who can't be counted on, then the wrong age. It allows an overload.
-- `plan dream` gives each member who's the right age today their place, and fills the rest without
-  moving them, or else refuses and names a storey that's short. The lineup counts as the player's
-  swaps, even if it's unsafe. After that, `swap` doesn't change the dream, nor `cast` the blackboard.
+- `plan dream` finds its stand-ins without moving the dream's people, or else refuses and names a storey
+  that's short. The lineup counts as the player's swaps, even if it's unsafe, and faces the usual safety
+  check. After that, `swap` doesn't change the dream, nor `cast` the blackboard.
 - Every success gets a poster, and the first of each tower a bigger one. For eight and nine storeys
   that first is the town's: the poster says "never before seen in this town", the album "the first" and
   the ending "first brought down". For five to seven it's the player's: "the first under your whistle",

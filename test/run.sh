@@ -10,6 +10,11 @@ expect_text() {
 printf '%s\n' 'who laia' 'plan 3 7' rehearse feast festival 'build 3 6' up up go down |
   "$PROGRAM" --seed 1 > out
 expect_text out 'Laia Roig, 6, schoolgirl'
+expect_text out 'terços              Júlia       Vicenç      Arlet'
+expect_text out 'segons              Arnau       Bruna      Ulisses          55 77 66 kg'
+expect_text out 'baixos               Roc        Andreu     ~Miquel~         120 155 132 kg'
+expect_text out '  • Miquel (27): nerves; wet cobbles to stand on.'
+expect_text out '  up: 99% to finish the 3 de 6, for 100'
 expect_text out 'THE FIRST UNDER YOUR WHISTLE!'
 [ "$(ls)" = out ]
 
