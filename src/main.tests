@@ -106,7 +106,7 @@ test "a file that isn't a sound game is refused, and left alone" (position: u16)
   })
 }
 
-test "so is a file that never was one" with scenarios {
+test "a file that was never a game is refused, and left alone" with scenarios {
   with_tool(() => {
     write_file("notes", "shopping list\n")
     expect run_command("notes", input: "feast\n") == CommandResult {
